@@ -1,0 +1,114 @@
+// Exact fractions of any size, so that a share can be divided any number of times.
+import big { Nat }
+import system
+
+// A fraction that's zero or more. It's kept in lowest terms, so `==` compares values.
+pub type Fraction { numerator: Nat, denominator: Nat }
+  claim @denominator.value() > 0
+
+pub fn Fraction.whole(number: Int) -> Fraction {
+  require number >= 0
+
+  Fraction { numerator: Nat.from_u64(u64(number)), denominator: Nat.from_u64(1) }
+}
+
+pub fn Fraction.new(numerator: Int, denominator: Int) -> Fraction {
+  require numerator >= 0, denominator > 0
+
+  reduced(Nat.from_u64(u64(numerator)), Nat.from_u64(u64(denominator)))
+}
+
+fn reduced(numerator: Nat, denominator: Nat) -> Fraction {
+  proved require denominator.value() > 0
+
+  common = numerator.gcd(denominator)
+  Fraction {
+    numerator: without_factor(numerator, common),
+    denominator: without_factor(denominator, common),
+  }
+}
+
+fn without_factor(number: Nat, factor: Nat) -> Nat {
+  claim result.value() * factor.value() == number.value()
+
+  division = number.div_rem(factor) else panic("a factor isn't zero")
+  if not division.remainder.is_zero() { panic("a factor leaves no remainder") }
+  division.quotient
+}
+
+pub fn Fraction.plus(self, other: Fraction) -> Fraction {
+  sum = @numerator.mul(other.denominator).add(other.numerator.mul(@denominator))
+  reduced(sum, @denominator.mul(other.denominator))
+}
+
+pub fn Fraction.minus(self, other: Fraction) -> Fraction {
+  difference = @numerator.mul(other.denominator).checked_sub(other.numerator.mul(@denominator))
+    else panic("a fraction can't be negative")
+  reduced(difference, @denominator.mul(other.denominator))
+}
+
+pub fn Fraction.times(self, other: Fraction) -> Fraction {
+  reduced(@numerator.mul(other.numerator), @denominator.mul(other.denominator))
+}
+
+pub fn Fraction.is_zero(self) -> Bool { @numerator.is_zero() }
+
+// The order of fractions, for claims.
+pub spec fn less(a: Fraction, b: Fraction) -> Bool {
+  a.numerator.value() * b.denominator.value() < b.numerator.value() * a.denominator.value()
+}
+
+pub fn Fraction.is_below(self, other: Fraction) -> Bool {
+  claim result == less(self, other)
+
+  @numerator.mul(other.denominator).compare(other.numerator.mul(@denominator)) < 0
+}
+
+pub fn sum(fractions: [Fraction]) -> Fraction {
+  var total = Fraction.whole(0)
+  for each in fractions { total = total.plus(each) }
+  total
+}
+
+fn Fraction.divided(self) -> big.NatDivision {
+  @numerator.div_rem(@denominator) else panic("a denominator isn't zero")
+}
+
+// Returns none if the result is too large for an Int.
+pub fn Fraction.rounded_up(self) -> Int? {
+  parts = @divided()
+  parts.quotient.to_integer().add_int(if parts.remainder.is_zero() { 0 } else { 1 }).to_int()
+}
+
+// A fraction is written as 12, 2/3 or 12+2/3.
+pub Fraction is Shown {
+  fn text(self) -> Text {
+    parts = @divided()
+    if parts.remainder.is_zero() { return "{parts.quotient}" }
+    rest = "{parts.remainder}/{@denominator}"
+    if parts.quotient.is_zero() { rest } else { "{parts.quotient}+{rest}" }
+  }
+}
+
+pub Fraction is FromText {
+  misfit = "must be a number such as 12, 2/3 or 12+2/3"
+
+  fn read(text: Str) -> Fraction? {
+    match text.cut('+') {
+      (whole, some(rest)) => (try parse_whole(whole)).plus(try parse_ratio(rest))
+      _ => parse_whole(text) else parse_ratio(text)
+    }
+  }
+}
+
+fn parse_whole(text: Str) -> Fraction? { reduced(try parse_digits(text), Nat.from_u64(1)) }
+
+fn parse_ratio(text: Str) -> Fraction? {
+  (above, below) = text.cut('/')
+  denominator = try parse_digits(try below)
+  if denominator.is_zero() { return none }
+  reduced(try parse_digits(above), denominator)
+}
+
+// There's no limit on the digits, since whatever is printed has to be readable again.
+fn parse_digits(text: Str) -> Nat? { Nat.parse_decimal(text, system.no_limit) }

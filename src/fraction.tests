@@ -1,0 +1,40 @@
+type Numerator = Int where 0 <= it <= 1000
+type Denominator = Int where 1 <= it <= 1000
+
+test "arithmetic agrees with the schoolbook's" (
+  a: Numerator,
+  b: Denominator,
+  c: Numerator,
+  d: Denominator,
+) {
+  x = Fraction(a, b)
+  y = Fraction(c, d)
+  expect x.plus(y) == Fraction(a * d + c * b, b * d)
+  expect x.times(y) == Fraction(a * c, b * d)
+  expect x.plus(y).minus(y) == x
+  expect x.is_below(y) == (a * d < c * b)
+  expect (x == y) == (a * d == c * b)
+  expect x.rounded_up() == a.ceil_div(b)
+  expect Fraction.read("{x}") == x
+}
+
+test "a fraction is written in lowest terms, with its whole part first" {
+  expect "{Fraction(0, 5)} {Fraction(24, 2)} {Fraction(4, 6)} {Fraction(76, 6)}"
+    == "0 12 2/3 12+2/3"
+}
+
+test "what isn't a fraction is refused" {
+  expect Fraction.read(each("", "1/0", "-1", "1.5", "1+2", "+1/2", "1/", "1/2/3", "1/2+1/2", " 1"))
+    is none
+}
+
+test "nothing is lost by a hundred divisions into sevenths" {
+  var kept = Fraction.whole(1), given = List<Fraction>()
+  for _ in 0..100 {
+    given.push(kept.times(Fraction(6, 7)))
+    kept = kept.times(Fraction(1, 7))
+  }
+
+  expect not kept.is_zero() and sum(given).plus(kept) == Fraction.whole(1)
+  expect Fraction.read("{kept}") == kept
+}
