@@ -55,7 +55,23 @@ pub fn Fraction.is_zero(self) -> Bool { @numerator.is_zero() }
 
 // The order of fractions, for claims.
 pub spec fn less(a: Fraction, b: Fraction) -> Bool {
+  opaque
   a.numerator.value() * b.denominator.value() < b.numerator.value() * a.denominator.value()
+}
+
+pub proof fn less_is_asymmetric(a: Fraction, b: Fraction) {
+  about less(a, b)
+  claim not (less(a, b) and less(b, a))
+}
+
+// Any third fraction is above the lower of two, or below the higher. Transitivity follows.
+pub proof fn less_is_linear(low: Fraction, high: Fraction, third: Fraction) {
+  about less
+  claim if less(low, high) { less(low, third) or less(third, high) }
+}
+
+pub proof fn nothing_is_below_zero(a: Fraction, b: Fraction) {
+  claim if b.is_zero() { not less(a, b) }
 }
 
 pub fn Fraction.is_below(self, other: Fraction) -> Bool {

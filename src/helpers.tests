@@ -1,0 +1,13 @@
+// Lets tests write values as the steward would type them.
+import time { Date }
+import ./name { Name }
+import ./share { Share }
+import ./stretch { Stretch }
+
+pub fn named(text: Str) -> Name { Name.read(text) else panic("not a name") }
+pub fn athars(text: Str) -> Stretch { Stretch.read(text) else panic("not a stretch") }
+pub fn day(text: Str) -> Date { Date.parse(text) else panic("not a date") }
+
+pub fn shares_of(text: Str) -> List<Share> {
+  text.words().map(word => Share.read(word) else panic("not a share"))
+}

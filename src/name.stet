@@ -1,0 +1,21 @@
+import unicode
+
+// A person's name. It can be printed as it is, since it has no control characters.
+pub type Name { spelling: Text }
+
+// Two names have the same key if they differ only in their capitals or spacing.
+pub fn Name.key(self) -> Text { unicode.name_key(@spelling.words().list().join(" ")) }
+
+pub Name is Shown {
+  fn text(self) -> Text { @spelling }
+}
+
+pub Name is FromText {
+  misfit = "must be a name, with no control characters and no space at either end"
+
+  fn read(text: Str) -> Name? {
+    if text.is_empty() or unicode.trim(text) != text { return none }
+    if text.chars.any(char => char.is_unsafe_to_print()) { return none }
+    Name { spelling: text }
+  }
+}

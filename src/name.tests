@@ -1,0 +1,9 @@
+import ./helpers { named }
+
+test "a name may be in any script, but has to be fit to print" {
+  expect "{named("سالم بن علي")}" == "سالم بن علي"
+  expect Name.read(each("", " Ali", "Ali ", "A\nli", "A\tli", "A\u{1b}li", "A\u{202e}li")) is none
+}
+
+expect named("Salim bin Ali").key() == named("salim  Bin ali").key()
+expect named("Salim").key() != named("Salima").key()
