@@ -25,6 +25,14 @@ pub spec fn Stretch.covers(self, moment: Fraction) -> Bool {
   not less(moment, @start) and less(moment, @end)
 }
 
+pub spec fn Stretch.straddles(self, moment: Fraction) -> Bool {
+  less(@start, moment) and less(moment, @end)
+}
+
+pub spec fn Stretch.overlaps(self, other: Stretch) -> Bool {
+  less(other.start, @end) and less(@start, other.end)
+}
+
 pub fn Stretch.athars(self) -> Fraction { @end.minus(@start) }
 
 // Returns the part that's inside `other`, which this has to overlap.

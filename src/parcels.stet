@@ -1,0 +1,223 @@
+// The rotation, cut into parcels. All of a parcel has the same title and the same past.
+import ./fraction { Fraction, less }
+import ./share { Share }
+import ./stretch { Stretch, rotation_end }
+import ./title { Grant, Ownership, Title }
+
+// `past_owners` begins with the founder.
+pub data Parcel { stretch: Stretch, title: Title, past_owners: List<Ownership> = [] }
+
+pub type Parcels { pub readonly list: List<Parcel> }
+  claim fill_rotation(@list)
+
+// The parcels lie end to end, from the rotation's start to its end.
+spec fn fill_rotation(list: [Parcel]) -> Bool {
+  list.size > 0
+    and list[0].stretch.start.is_zero()
+    and list[list.size - 1].stretch.end == rotation_end
+    and every i in 1..list.size { list[i - 1].stretch.end == list[i].stretch.start }
+}
+
+// The title to a moment of the rotation, for claims.
+pub spec fn Parcels.title_at(self, moment: Fraction) -> Title {
+  @list[index_at(@list, moment)].title
+}
+
+spec fn index_at(list: [Parcel], moment: Fraction) -> Int {
+  claim list.is_empty() or 0 <= result < list.size
+
+  list.find_where(parcel => less(moment, parcel.stretch.end)) else 0
+}
+
+// Every moment of water is in exactly one parcel, and so has exactly one holder.
+pub proof fn one_parcel_for_each_moment(parcels: Parcels, moment: Fraction) {
+  require less(moment, rotation_end)
+
+  spec list = parcels.list
+  claim any parcel in list {
+    parcel.stretch.covers(moment) and parcel.title == parcels.title_at(moment)
+  }
+
+  claim every i in 0..list.size {
+    every j in 0..i {
+      not (list[i].stretch.covers(moment) and list[j].stretch.covers(moment))
+    }
+  }
+
+  locate(list, moment)
+}
+
+proof fn locate(list: [Parcel], moment: Fraction) {
+  require fill_rotation(list)
+
+  claim every i in 0..list.size {
+    list[i].stretch.covers(moment) == (less(moment, rotation_end) and i == index_at(list, moment))
+  }
+
+  fraction.nothing_is_below_zero(moment, list[0].stretch.start)
+  all_in_order(list)
+}
+
+proof fn all_in_order(list: [Parcel]) {
+  require fill_rotation(list)
+
+  claim every j in 0..list.size {
+    every i in 0..j { not less(list[j].stretch.start, list[i].stretch.end) }
+  } by {
+    in_order(list, i, j)
+  }
+}
+
+proof fn in_order(list: [Parcel], i: Int, j: Int) {
+  require fill_rotation(list), 0 <= i < j < list.size
+  decreases j
+
+  claim not less(list[j].stretch.start, list[i].stretch.end)
+
+  if i < j - 1 { in_order(list, i, j - 1) }
+}
+
+// Lays the founders' shares end to end. Returns none unless they fill the rotation exactly.
+pub fn Parcels.founded(founders: [Share]) -> Parcels? {
+  var list = List<Parcel>(), start = Fraction.whole(0)
+  for founder in founders {
+    invariant if list.is_empty() {
+      start.is_zero()
+    } else {
+      list[0].stretch.start.is_zero() and list[list.size - 1].stretch.end == start
+    }
+
+    invariant every i in 1..list.size { list[i - 1].stretch.end == list[i].stretch.start }
+
+    stretch = try Stretch.of(start, start.plus(founder.amount))
+    start = stretch.end
+    ownership = Ownership { owner: founder.name, entry: none }
+    list.push(Parcel { stretch, title: Title { ownership } })
+  }
+
+  if list.is_empty() or start != rotation_end { none } else { Parcels { list } }
+}
+
+// Returns the parcels that share a moment with the stretch.
+pub fn Parcels.overlapping(self, stretch: Stretch) -> [Parcel] {
+  (first, end) = @overlap(stretch)
+  @list[first..end]
+}
+
+fn Parcels.overlap(self, stretch: Stretch) -> (Int, Int) {
+  claim 0 <= result.0 <= @list.size and 0 <= result.1 <= @list.size
+  claim every i, parcel in @list {
+    (result.0 <= i < result.1) == parcel.stretch.overlaps(stretch)
+  }
+
+  proof all_in_order(@list)
+  var end = @count_ended_by(stretch.end)
+  if end < @list.size and @list[end].stretch.start.is_below(stretch.end) { end += 1 }
+  (@count_ended_by(stretch.start), end)
+}
+
+fn Parcels.count_ended_by(self, moment: Fraction) -> Int {
+  claim 0 <= result <= @list.size
+  claim every i, parcel in @list { (i >= result) == less(moment, parcel.stretch.end) }
+
+  proof all_in_order(@list)
+  count = @list.partition_point(parcel => not moment.is_below(parcel.stretch.end))
+  prove count == 0 or not less(moment, @list[count - 1].stretch.end)
+  prove count == @list.size or less(moment, @list[count].stretch.end)
+  count
+}
+
+// Changes the title to exactly this stretch.
+pub fn Parcels.grant(edit self, stretch: Stretch, grant: Grant) {
+  claim every moment: Fraction {
+    if less(moment, rotation_end) {
+      was = (old self).title_at(moment)
+      @title_at(moment) == if stretch.covers(moment) { was.after(grant) } else { was }
+    }
+  }
+
+  @cut_at(stretch.start)
+  @cut_at(stretch.end)
+  (first, end) = @overlap(stretch)
+  spec before = @list
+  for at in first..end {
+    invariant @list.size == before.size
+    invariant every i, parcel in @list {
+      parcel.stretch == before[i].stretch
+        and parcel.title
+          == if first <= i < at { before[i].title.after(grant) } else { before[i].title }
+    }
+
+    @list[at].accept(grant)
+  }
+
+  prove fill_rotation(@list)
+  prove every moment: Fraction {
+    if less(moment, rotation_end) {
+      was = before[index_at(before, moment)].title
+      @title_at(moment) == if stretch.covers(moment) { was.after(grant) } else { was }
+    }
+  } by {
+    locate(before, moment)
+    locate(@list, moment)
+    index = index_at(before, moment)
+    inside_or_outside(before[index].stretch, stretch, moment)
+    prove @list[index].stretch.covers(moment)
+  }
+}
+
+// A piece that neither end of a stretch cuts through is wholly inside it, or wholly outside.
+proof fn inside_or_outside(piece: Stretch, stretch: Stretch, moment: Fraction) {
+  require piece.covers(moment), not piece.straddles(stretch.start), not piece.straddles(stretch.end)
+
+  claim stretch.covers(moment) == piece.overlaps(stretch)
+}
+
+fn Parcel.accept(edit self, grant: Grant) {
+  claim @stretch == old @stretch and @title == (old @title).after(grant)
+
+  if grant is :ownership(_) { @past_owners.push(@title.ownership) }
+  @title = @title.after(grant)
+}
+
+spec fn Parcels.is_cut_at(self, moment: Fraction) -> Bool {
+  every parcel in @list { not parcel.stretch.straddles(moment) }
+}
+
+// Splits the parcel that `cut` is inside, if there is one. No moment's title changes.
+fn Parcels.cut_at(edit self, cut: Fraction) {
+  claim @is_cut_at(cut)
+  claim every moment: Fraction {
+    if (old self).is_cut_at(moment) { @is_cut_at(moment) }
+  }
+
+  claim every moment: Fraction {
+    if less(moment, rotation_end) { @title_at(moment) == (old self).title_at(moment) }
+  }
+
+  at = @count_ended_by(cut)
+  if at == @list.size or not @list[at].stretch.start.is_below(cut) { return }
+
+  later = Parcel { ..@list[at], stretch: Stretch(cut, @list[at].stretch.end) }
+  @list[at].stretch = Stretch(@list[at].stretch.start, cut)
+  @list.insert(at + 1, later)
+
+  prove every moment: Fraction {
+    if (old self).is_cut_at(moment) { @is_cut_at(moment) }
+  } by {
+    prove not (old @list)[at].stretch.straddles(moment)
+    prove not @list[at].stretch.straddles(moment) and not @list[at + 1].stretch.straddles(moment)
+  }
+
+  prove fill_rotation(@list)
+  prove every moment: Fraction {
+    if less(moment, rotation_end) { @title_at(moment) == (old self).title_at(moment) }
+  } by {
+    locate(old @list, moment)
+    locate(@list, moment)
+    was = index_at(old @list, moment)
+    prove (old @list)[was].stretch.covers(moment)
+    now = if was < at or (was == at and less(moment, cut)) { was } else { was + 1 }
+    prove @list[now].stretch.covers(moment)
+  }
+}
