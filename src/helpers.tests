@@ -1,5 +1,6 @@
 // Lets tests write values as the steward would type them.
 import time { Date }
+import ./entry { Entry, Lease, Sale }
 import ./name { Name }
 import ./share { Share }
 import ./stretch { Stretch }
@@ -10,4 +11,23 @@ pub fn day(text: Str) -> Date { Date.parse(text) else panic("not a date") }
 
 pub fn shares_of(text: Str) -> List<Share> {
   text.words().map(word => Share.read(word) else panic("not a share"))
+}
+
+pub fn sold(stretch: Str, seller: Str, buyer: Str, date: Str) -> Entry {
+  :sale(Sale {
+    stretch: athars(stretch),
+    seller: named(seller),
+    buyer: named(buyer),
+    date: day(date),
+  })
+}
+
+pub fn leased(stretch: Str, owner: Str, tenant: Str, date: Str, last_day: Str) -> Entry {
+  :lease(Lease {
+    stretch: athars(stretch),
+    owner: named(owner),
+    tenant: named(tenant),
+    date: day(date),
+    last_day: day(last_day),
+  })
 }

@@ -100,6 +100,24 @@ pub fn Parcels.founded(founders: [Share]) -> Parcels? {
 
 // Returns the parcels that share a moment with the stretch.
 pub fn Parcels.overlapping(self, stretch: Stretch) -> [Parcel] {
+  claim every moment: Fraction {
+    if stretch.covers(moment) {
+      any parcel in result { parcel.title == @title_at(moment) }
+    }
+  } by {
+    locate(@list, moment)
+    prove @list[index_at(@list, moment)].stretch.covers(moment)
+    prove result[index_at(@list, moment) - @overlap(stretch).0].title == @title_at(moment)
+  }
+
+  claim every moment: Fraction {
+    every parcel in result {
+      if parcel.stretch.covers(moment) { parcel.title == @title_at(moment) }
+    }
+  } by {
+    locate(@list, moment)
+  }
+
   (first, end) = @overlap(stretch)
   @list[first..end]
 }

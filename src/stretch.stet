@@ -37,6 +37,8 @@ pub fn Stretch.athars(self) -> Fraction { @end.minus(@start) }
 
 // Returns the part that's inside `other`, which this has to overlap.
 pub fn Stretch.clipped_to(self, other: Stretch) -> Stretch {
+  claim @covers(result.start) and other.covers(result.start)
+
   start = if @start.is_below(other.start) { other.start } else { @start }
   end = if other.end.is_below(@end) { other.end } else { @end }
   Stretch(start, end)

@@ -1,0 +1,117 @@
+// The rules for each kind of entry. A Ledger is how things stand after some entries, which have to
+// be applied in the order of their dates.
+import time { Date }
+import ./entry { Entry, Lease, Sale }
+import ./fraction { Fraction, less }
+import ./name { Name }
+import ./parcels { Parcels }
+import ./share { Share }
+import ./stretch { Stretch, rotation_end }
+import ./title { EntryNumber, Ownership, Tenancy, Title }
+
+pub type Ledger { pub readonly parcels: Parcels }
+
+// Why an entry can't be applied.
+pub type Obstacle =
+  | not_owner(claimant: Name, stretch: Stretch, actual: Ownership)
+  | leased_out(stretch: Stretch, tenancy: Tenancy)
+
+// Returns none unless the founders' shares fill the rotation exactly.
+pub fn Ledger.founded(founders: [Share]) -> Ledger? {
+  Ledger { parcels: try Parcels.founded(founders) }
+}
+
+pub fn Ledger.apply(edit self, entry: Entry, number: EntryNumber) {
+  match entry {
+    :sale(sale) => @sell(sale, number)
+    :lease(lease) => @lease(lease, number)
+  }
+}
+
+// The person is the owner, and any lease ended before this date.
+spec fn is_free_for(title: Title, person: Name, date: Date) -> Bool {
+  title.ownership.owner == person
+    and if title.latest_tenancy is some(lease) {
+      lease.last_day.day_number() < date.day_number()
+    } else {
+      true
+    }
+}
+
+spec fn Ledger.holds(self, person: Name, stretch: Stretch, date: Date) -> Bool {
+  every moment: Fraction {
+    if stretch.covers(moment) { is_free_for(@parcels.title_at(moment), person, date) }
+  }
+}
+
+fn Ledger.sell(edit self, sale: Sale, number: EntryNumber) {
+  // A sale goes through exactly when the seller holds all of the time.
+  claim succeeds == (old self).holds(sale.seller, sale.stretch, sale.date)
+
+  // The buyer gets just the time that was sold.
+  claim every moment: Fraction {
+    if succeeds and sale.stretch.covers(moment) {
+      @parcels.title_at(moment).ownership.owner == sale.buyer
+    } else if less(moment, rotation_end) {
+      @parcels.title_at(moment) == (old @parcels).title_at(moment)
+    }
+  }
+
+  // Nobody but the seller loses anything by it.
+  claim spares_others(old self, self, sale.seller, sale.date)
+
+  @check_holds(sale.seller, sale.stretch, sale.date)
+  @parcels.grant(sale.stretch, :ownership(Ownership { owner: sale.buyer, entry: number }))
+}
+
+fn Ledger.lease(edit self, lease: Lease, number: EntryNumber) {
+  // A lease goes through exactly when the owner holds all of the time.
+  claim succeeds == (old self).holds(lease.owner, lease.stretch, lease.date)
+
+  // The tenant gets just the time that was leased, until the agreed day, and it keeps its owner.
+  claim every moment: Fraction {
+    if succeeds and lease.stretch.covers(moment) {
+      now = @parcels.title_at(moment)
+      now.ownership.owner == lease.owner
+        and now.latest_tenancy is some(tenancy)
+        and tenancy.tenant == lease.tenant
+        and tenancy.last_day == lease.last_day
+    } else if less(moment, rotation_end) {
+      @parcels.title_at(moment) == (old @parcels).title_at(moment)
+    }
+  }
+
+  // Nobody but the owner loses anything by it.
+  claim spares_others(old self, self, lease.owner, lease.date)
+
+  @check_holds(lease.owner, lease.stretch, lease.date)
+  granted = Tenancy { tenant: lease.tenant, last_day: lease.last_day, entry: number }
+  @parcels.grant(lease.stretch, :tenancy(granted))
+}
+
+// Whatever someone else owned, or a tenant still had on this date, is as it was.
+spec fn spares_others(before: Ledger, after: Ledger, giver: Name, date: Date) -> Bool {
+  every moment: Fraction {
+    if less(moment, rotation_end)
+        and not is_free_for(before.parcels.title_at(moment), giver, date) {
+      after.parcels.title_at(moment) == before.parcels.title_at(moment)
+    }
+  }
+}
+
+fn Ledger.check_holds(self, person: Name, stretch: Stretch, date: Date) {
+  claim succeeds == @holds(person, stretch, date)
+
+  found = @parcels.overlapping(stretch)
+  for at, parcel in found {
+    invariant every earlier in found[..at] { is_free_for(earlier.title, person, date) }
+
+    part = parcel.stretch.clipped_to(stretch)
+    prove stretch.covers(part.start) and @parcels.title_at(part.start) == parcel.title
+    if parcel.title.owner() != person {
+      fail Obstacle.not_owner(person, part, parcel.title.ownership)
+    }
+
+    if parcel.title.tenancy_on(date) is some(tenancy) { fail Obstacle.leased_out(part, tenancy) }
+  }
+}
