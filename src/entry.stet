@@ -1,6 +1,8 @@
 // What the steward records. Each entry takes effect as the water day of its date begins.
 import time { Date }
+import ./fraction { Fraction }
 import ./name { Name }
+import ./share { Share }
 import ./stretch { Stretch }
 
 pub data Sale { stretch: Stretch, seller: Name, buyer: Name, date: Date }
@@ -10,4 +12,17 @@ pub data Lease { stretch: Stretch, owner: Name, tenant: Name, date: Date, last_d
   where owner != tenant, "the owner and the tenant are the same person",
     not last_day.is_before(date), "the lease ends before it begins"
 
-pub type Entry = sale(Sale) | lease(Lease)
+pub data Inheritance { deceased: Name, heirs: List<Share>, date: Date }
+  where share.total(heirs) == Fraction.whole(1), "the heirs' shares have to add up to 1",
+    Set.of(heirs.map(heir => heir.name)).size == heirs.size, "an heir is named twice",
+    not heirs.any(heir => heir.name == deceased), "the deceased can't be an heir"
+
+pub type Entry = sale(Sale) | lease(Lease) | inheritance(Inheritance)
+
+pub fn Entry.people(self) -> List<Name> {
+  match self {
+    :sale(sale) => [sale.seller, sale.buyer]
+    :lease(lease) => [lease.owner, lease.tenant]
+    :inheritance(inheritance) => [inheritance.deceased] + inheritance.heirs.map(heir => heir.name)
+  }
+}

@@ -1,6 +1,6 @@
 // Lets tests write values as the steward would type them.
 import time { Date }
-import ./entry { Entry, Lease, Sale }
+import ./entry { Entry, Inheritance, Lease, Sale }
 import ./name { Name }
 import ./share { Share }
 import ./stretch { Stretch }
@@ -30,4 +30,8 @@ pub fn leased(stretch: Str, owner: Str, tenant: Str, date: Str, last_day: Str) -
     date: day(date),
     last_day: day(last_day),
   })
+}
+
+pub fn died(deceased: Str, heirs: Str, date: Str) -> Entry {
+  :inheritance(Inheritance { deceased: named(deceased), heirs: shares_of(heirs), date: day(date) })
 }

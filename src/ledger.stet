@@ -1,7 +1,7 @@
 // The rules for each kind of entry. A Ledger is how things stand after some entries, which have to
 // be applied in the order of their dates.
 import time { Date }
-import ./entry { Entry, Lease, Sale }
+import ./entry { Entry, Inheritance, Lease, Sale }
 import ./fraction { Fraction, less }
 import ./name { Name }
 import ./parcels { Parcels }
@@ -9,12 +9,14 @@ import ./share { Share }
 import ./stretch { Stretch, rotation_end }
 import ./title { EntryNumber, Ownership, Tenancy, Title }
 
-pub type Ledger { pub readonly parcels: Parcels }
+pub type Ledger { pub readonly parcels: Parcels, deaths: Map<Name, EntryNumber> = Map() }
 
 // Why an entry can't be applied.
 pub type Obstacle =
   | not_owner(claimant: Name, stretch: Stretch, actual: Ownership)
   | leased_out(stretch: Stretch, tenancy: Tenancy)
+  | has_died(person: Name, inheritance: EntryNumber)
+  | owns_nothing(person: Name)
 
 // Returns none unless the founders' shares fill the rotation exactly.
 pub fn Ledger.founded(founders: [Share]) -> Ledger? {
@@ -22,9 +24,14 @@ pub fn Ledger.founded(founders: [Share]) -> Ledger? {
 }
 
 pub fn Ledger.apply(edit self, entry: Entry, number: EntryNumber) {
+  for person in entry.people() {
+    if @deaths.get(person) is some(inheritance) { fail Obstacle.has_died(person, inheritance) }
+  }
+
   match entry {
     :sale(sale) => @sell(sale, number)
     :lease(lease) => @lease(lease, number)
+    :inheritance(inheritance) => @inherit(inheritance, number)
   }
 }
 
@@ -114,4 +121,46 @@ fn Ledger.check_holds(self, person: Name, stretch: Stretch, date: Date) {
 
     if parcel.title.tenancy_on(date) is some(tenancy) { fail Obstacle.leased_out(part, tenancy) }
   }
+}
+
+// Each unbroken stretch of the estate is divided by itself, so every heir gets a part of each.
+fn Ledger.inherit(edit self, inheritance: Inheritance, number: EntryNumber) {
+  // No tenant is turned out by an owner's death, and no lease is prolonged.
+  claim has_same_leases(old @parcels, @parcels)
+
+  estate = @stretches_owned_by(inheritance.deceased)
+  if estate.is_empty() { fail Obstacle.owns_nothing(inheritance.deceased) }
+
+  shares = inheritance.heirs.map(heir => heir.amount)
+  for stretch in estate {
+    invariant has_same_leases(old @parcels, @parcels)
+
+    for at, piece in stretch.divided(shares) {
+      invariant has_same_leases(old @parcels, @parcels)
+
+      @parcels.grant(piece, :ownership(Ownership {
+        owner: inheritance.heirs[at].name,
+        entry: number,
+      }))
+    }
+  }
+
+  @deaths[inheritance.deceased] = number
+}
+
+spec fn has_same_leases(before: Parcels, after: Parcels) -> Bool {
+  every moment: Fraction {
+    if less(moment, rotation_end) {
+      after.title_at(moment).latest_tenancy == before.title_at(moment).latest_tenancy
+    }
+  }
+}
+
+fn Ledger.stretches_owned_by(self, person: Name) -> List<Stretch> {
+  var stretches = List<Stretch>()
+  for run in @parcels.list.chunks_by(parcel => parcel.title.owner() == person) {
+    if run[0].title.owner() == person { stretches.push(parcels.span(run)) }
+  }
+
+  stretches
 }

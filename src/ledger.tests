@@ -1,4 +1,4 @@
-import ./helpers { athars, day, leased, named, shares_of, sold }
+import ./helpers { athars, day, died, leased, named, shares_of, sold }
 
 fn after(entries: [Entry]) -> Ledger {
   var ledger = Ledger.founded(shares_of("Salim=100 Aisha=284")) else panic("they fill the rotation")
@@ -55,4 +55,46 @@ test "a tenant can neither sell nor sublet" {
     leased("0..1", "Hamad", "Zahra", "2027-02-01", "2027-02-09"),
   )
   expect after([winter_lease(), deal]) fails :not_owner(_, _, _)
+}
+
+test "heirs divide each stretch of the estate, in the order that they're named" {
+  ledger = after([
+    sold("200..201", "Aisha", "Salim", "2027-01-01"),
+    died("Salim", "Zahra=1/8 Badr=7/8", "2027-02-01"),
+  ])
+  expect ledger.holders("2027-02-01")
+    == "0..12+1/2 Zahra, 12+1/2..100 Badr, 100..200 Aisha, "
+      + "200..200+1/8 Zahra, 200+1/8..201 Badr, 201..384 Aisha"
+}
+
+test "a lease outlives its owner, doesn't affect the division, and returns to the heirs" {
+  ledger = after([winter_lease(), died("Salim", "Zahra=1/20 Badr=19/20", "2027-02-01")])
+  expect ledger.holders("2027-03-31") == "0..5 Hamad, 5..10 Hamad, 10..100 Badr, 100..384 Aisha"
+  expect ledger.holders("2027-04-01") == "0..5 Zahra, 5..10 Badr, 10..100 Badr, 100..384 Aisha"
+}
+
+test "the dead can't give or receive water" {
+  deal = each(
+    sold("0..1", "Salim", "Aisha", "2027-03-01"),
+    sold("200..201", "Aisha", "Salim", "2027-03-01"),
+    leased("200..201", "Aisha", "Salim", "2027-03-01", "2027-04-01"),
+    died("Aisha", "Salim=1", "2027-03-01"),
+    died("Salim", "Badr=1", "2027-03-01"),
+  )
+  expect after([died("Salim", "Zahra=1", "2027-02-01"), deal]) fails :has_died(_, 1)
+}
+
+test "someone who only rents leaves no estate" {
+  expect after([winter_lease(), died("Hamad", "Badr=1", "2027-02-01")]) fails :owns_nothing(_)
+}
+
+test "a share is still exact after sixty generations of sevenths" {
+  var entries: List<Entry> = [died("Salim", "Heir0=1", "2027-01-01")], share = Fraction.whole(100)
+  for at in 0..60 {
+    entries.push(died("Heir{at}", "Cousin{at}=6/7 Heir{at + 1}=1/7", "2027-01-01"))
+    share = share.times(Fraction(1, 7))
+  }
+
+  end = Fraction.whole(100)
+  expect after(entries).stretches_owned_by(named("Heir60")) == [Stretch(end.minus(share), end)]
 }

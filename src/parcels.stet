@@ -7,6 +7,13 @@ import ./title { Grant, Ownership, Title }
 // `past_owners` begins with the founder.
 pub data Parcel { stretch: Stretch, title: Title, past_owners: List<Ownership> = [] }
 
+// Returns the stretch that some neighboring parcels fill.
+pub fn span(run: [Parcel]) -> Stretch {
+  require not run.is_empty()
+
+  Stretch(run[0].stretch.start, run[run.size - 1].stretch.end)
+}
+
 pub type Parcels { pub readonly list: List<Parcel> }
   claim fill_rotation(@list)
 
