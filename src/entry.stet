@@ -19,6 +19,14 @@ pub data Inheritance { deceased: Name, heirs: List<Share>, date: Date }
 
 pub type Entry = sale(Sale) | lease(Lease) | inheritance(Inheritance)
 
+pub fn Entry.date(self) -> Date {
+  match self {
+    :sale(sale) => sale.date
+    :lease(lease) => lease.date
+    :inheritance(inheritance) => inheritance.date
+  }
+}
+
 pub fn Entry.people(self) -> List<Name> {
   match self {
     :sale(sale) => [sale.seller, sale.buyer]

@@ -2,6 +2,7 @@
 import time { Date }
 import ./entry { Entry, Inheritance, Lease, Sale }
 import ./name { Name }
+import ./register { Opening, Register }
 import ./share { Share }
 import ./stretch { Stretch }
 
@@ -34,4 +35,15 @@ pub fn leased(stretch: Str, owner: Str, tenant: Str, date: Str, last_day: Str) -
 
 pub fn died(deceased: Str, heirs: Str, date: Str) -> Entry {
   :inheritance(Inheritance { deceased: named(deceased), heirs: shares_of(heirs), date: day(date) })
+}
+
+// Salim has athars 0..100 and Aisha the rest, from the first day of 2027.
+pub fn register_with(entries: [Entry]) -> Register {
+  var history = Register.open(Opening {
+    founders: shares_of("Salim=100 Aisha=284"),
+    first_day: day("2027-01-01"),
+  })
+
+  for each in entries { _ = history.record(each) }
+  history
 }

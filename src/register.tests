@@ -1,0 +1,66 @@
+import ./helpers { died, leased, register_with, sold }
+import ./wording
+
+// Records the entries in this order, and says why the last one is refused.
+fn outcome(entries: [Entry]) -> Text {
+  var history = register_with(entries[..entries.size - 1])
+  _ = history.record(entries[entries.size - 1]) catch refusal {
+    return wording.explain(refusal, entries.size)
+  }
+
+  "accepted"
+}
+
+fn june_sale() -> Entry { sold("0..4", "Salim", "Hamad", "2027-06-01") }
+
+const undermines_june_sale = "it would undermine a later entry.\n"
+  + "  Entry 1, 2027-06-01: Salim sells athars 0..4 to Hamad.\n"
+  + "  But with the new entry, on 2027-06-01 "
+
+test "a late sale, lease or inheritance that undermines a later sale is explained" {
+  expect outcome([june_sale(), sold("3..9", "Salim", "Zahra", "2027-05-01")])
+    == undermines_june_sale + "athars 3..4 belong to Zahra (the new entry), not to Salim."
+  expect outcome([june_sale(), leased("3..9", "Salim", "Zahra", "2027-05-01", "2027-06-01")])
+    == undermines_june_sale + "athars 3..4 are leased to Zahra through 2027-06-01 (the new entry)."
+  expect outcome([june_sale(), died("Salim", "Zahra=1", "2027-05-01")])
+    == undermines_june_sale + "Salim has already died (the new entry)."
+}
+
+test "a late entry that undermines nothing takes its place by date" {
+  history = register_with([
+    june_sale(),
+    sold("4..9", "Salim", "Zahra", "2027-05-01"),
+    leased("0..4", "Salim", "Zahra", "2027-01-01", "2027-05-31"),
+  ])
+  expect history.numbers_by_date() == [3, 2, 1]
+}
+
+test "a late sale of other time can undermine an heir's sale, by moving the heirs' boundaries" {
+  expect outcome([
+    died("Salim", "Zahra=1/2 Badr=1/2", "2027-03-01"),
+    sold("40..50", "Zahra", "Hamad", "2027-06-01"),
+    sold("90..100", "Salim", "Aisha", "2027-02-01"),
+  ]).ends_with("on 2027-06-01 athars 45..50 belong to Badr (entry 1), not to Zahra.")
+}
+
+test "entries of one date take effect as they were recorded" {
+  expect outcome([june_sale(), sold("0..4", "Hamad", "Zahra", "2027-06-01")]) == "accepted"
+  expect outcome([june_sale(), june_sale()])
+    == "on 2027-06-01 athars 0..4 belong to Hamad (entry 1), not to Salim."
+}
+
+test "time can't be sold before it's bought" {
+  expect outcome([june_sale(), sold("0..4", "Hamad", "Zahra", "2027-05-31")])
+    == "on 2027-05-31 athars 0..4 belong to Salim (founding share), not to Hamad."
+}
+
+test "an entry may be dated far ahead, but not before the opening" {
+  expect outcome([sold("0..4", "Salim", "Hamad", "9999-12-31")]) == "accepted"
+  expect outcome([june_sale(), sold("8..9", "Salim", "Hamad", "2026-12-31")])
+    == "the register only begins on 2027-01-01."
+}
+
+test "a name keeps its spelling" {
+  expect outcome([sold("0..4", "Salim", "aisha", "2027-01-01")])
+    == `"aisha" is already written as "Aisha".`
+}
