@@ -1,4 +1,6 @@
 // What the steward records. Each entry takes effect as the water day of its date begins.
+import cli
+import json { Json }
 import time { Date }
 import ./fraction { Fraction }
 import ./name { Name }
@@ -18,6 +20,21 @@ pub data Inheritance { deceased: Name, heirs: List<Share>, date: Date }
     not heirs.any(heir => heir.name == deceased), "the deceased can't be an heir"
 
 pub type Entry = sale(Sale) | lease(Lease) | inheritance(Inheritance)
+
+pub Entry is Json { tag = :member("kind") }
+
+pub Sale is cli.Cli {
+  stretch as "STRETCH", seller as "--from SELLER", buyer as "--to BUYER", date as "--on DATE"
+}
+
+pub Lease is cli.Cli {
+  stretch as "STRETCH", owner as "--from OWNER", tenant as "--to TENANT"
+  date as "--on DATE", last_day as "--through DATE"
+}
+
+pub Inheritance is cli.Cli {
+  deceased as "--from DECEASED", heirs as "HEIR=FRACTION", date as "--on DATE"
+}
 
 pub fn Entry.date(self) -> Date {
   match self {

@@ -1,4 +1,6 @@
 // The whole history. No balance is ever stored: who holds what is found by replaying the entries.
+import cli
+import json { Json }
 import time { Date }
 import ./entry { Entry }
 import ./ledger { Ledger, Obstacle }
@@ -11,13 +13,25 @@ import ./title { EntryNumber }
 pub data Opening { founders: List<Share>, first_day: Date }
   where share.total(founders) == rotation_end, "the founders' shares have to add up to 384 athars"
 
+pub Opening is cli.Cli { founders as "NAME=ATHARS", first_day as "--on DATE" }
+
 // The entries are in the order that they were recorded, which needn't be that of their dates.
 pub type Register { pub readonly opening: Opening, pub readonly entries: List<Entry> }
+
+pub Register is Json { is_saved = true }
 
 pub type Refusal =
   | before_opening(first_day: Date)
   | respelled(given: Name, known: Name)
-  | conflict(number: EntryNumber, entry: Entry, obstacle: Obstacle)
+  | conflict(Conflict)
+
+// An entry that doesn't hold. `proposed` is the number of the one being recorded, if there is one.
+pub data Conflict {
+  number: EntryNumber,
+  entry: Entry,
+  obstacle: Obstacle,
+  proposed: EntryNumber? = none,
+}
 
 pub fn Register.open(take opening: Opening) -> Register {
   register = Register { opening, entries: [] }
@@ -35,7 +49,10 @@ pub fn Register.record(edit self, entry: Entry) -> EntryNumber {
   claim if fails { self == old self }
 
   proposed = Register { opening: @opening, entries: @entries + [entry] }
-  proposed.verify()
+  proposed.verify() catch :conflict(conflict) {
+    fail Refusal.conflict(Conflict { ..conflict, proposed: proposed.entries.size })
+  }
+
   self = proposed
   @entries.size
 }
@@ -81,7 +98,10 @@ pub fn Replay.advance_to(edit self, date: Date) {
   while @pending.last() is some(next) and not @register.entry(next).date().is_after(date) {
     due = @register.entry(next)
     @register.opening.check_reaches(due.date())
-    @ledger.apply(due, next) catch obstacle { fail Refusal.conflict(next, due, obstacle) }
+    @ledger.apply(due, next) catch obstacle {
+      fail Refusal.conflict(Conflict { number: next, entry: due, obstacle })
+    }
+
     _ = @pending.pop()
   }
 }

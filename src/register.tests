@@ -4,9 +4,7 @@ import ./wording
 // Records the entries in this order, and says why the last one is refused.
 fn outcome(entries: [Entry]) -> Text {
   var history = register_with(entries[..entries.size - 1])
-  _ = history.record(entries[entries.size - 1]) catch refusal {
-    return wording.explain(refusal, entries.size)
-  }
+  _ = history.record(entries[entries.size - 1]) catch refusal { return wording.explain(refusal) }
 
   "accepted"
 }

@@ -1,29 +1,35 @@
 // Entries and refusals, in the steward's words.
 import ./entry { Entry }
 import ./ledger { Obstacle }
-import ./register { Refusal }
+import ./register { Conflict, Opening, Refusal }
+import ./share { Share }
 import ./title { EntryNumber }
+
+pub fn opening_line(opening: Opening) -> Text {
+  "Opened {opening.first_day}, with these athars: {share_list(opening.founders)}."
+}
+
+fn share_list(shares: [Share]) -> Text {
+  shares.map(each => "{each.name} ({each.amount})").join(", ")
+}
 
 pub fn entry_line(number: EntryNumber, entry: Entry) -> Text {
   what = match entry {
     :sale(sale) => "{sale.seller} sells athars {sale.stretch} to {sale.buyer}"
     :lease(lease) =>
       "{lease.owner} leases athars {lease.stretch} to {lease.tenant} through {lease.last_day}"
-    :inheritance(inheritance) => {
-      heirs = inheritance.heirs.map(heir => "{heir.name} ({heir.amount})").join(", ")
-      "the water of {inheritance.deceased} passes to {heirs}"
-    }
+    :inheritance(inheritance) =>
+      "the water of {inheritance.deceased} passes to {share_list(inheritance.heirs)}"
   }
 
   "Entry {number}, {entry.date()}: {what}."
 }
 
-// `proposed` is the number that the entry being recorded would have had, if there is one.
-pub fn explain(refusal: Refusal, proposed: EntryNumber? = none) -> Text {
+pub fn explain(refusal: Refusal) -> Text {
   match refusal {
     :before_opening(first_day) => "the register only begins on {first_day}."
     :respelled(given, known) => "\"{given}\" is already written as \"{known}\"."
-    :conflict(number, entry, obstacle) => {
+    :conflict(Conflict { number, entry, obstacle, proposed }) => {
       reason = "on {entry.date()} {obstacle_text(obstacle, proposed)}."
       if proposed is none {
         "an entry doesn't hold.\n  {entry_line(number, entry)}\n  But {reason}"

@@ -1,0 +1,34 @@
+// Keeps a register in a JSON file, which is replaced whole or not at all.
+import io
+import json
+import ./entry { Entry }
+import ./register { Opening, Register }
+import ./title { EntryNumber }
+import ./wording
+
+pub data Damaged { reason: Text }
+
+pub fn create(path: Path, opening: Opening) { io.save_new(path, encode(Register.open(opening))) }
+
+pub fn load(path: Path) -> Register { decode(io.read(path)) }
+
+// Runs take turns here, so each entry is checked against all that were recorded before it.
+pub fn record(path: Path, entry: Entry) -> EntryNumber {
+  var number: EntryNumber? = none
+  io.update(path, contents => {
+    var history = decode(contents else fail io.error(path, :missing))
+    number = history.record(entry)
+    encode(history)
+  })
+
+  number else panic("an update that succeeds has called its closure")
+}
+
+fn encode(history: Register) -> List<u8> { concat([json.pretty(json.encode(history)), "\n"]) }
+
+// The file may have been edited by hand, so its history is replayed before it's trusted.
+fn decode(contents: [u8]) -> Register {
+  history = json.decode_saved<Register>(contents) catch e { fail Damaged { reason: "{e}" } }
+  history.verify() catch refusal { fail Damaged { reason: wording.explain(refusal) } }
+  history
+}
