@@ -1,0 +1,1 @@
+# files: legacy/falaj_book.py

@@ -1,0 +1,36 @@
+// The dates of each rotation, from the old Python calendar. rotations.py answers the port.
+import glue
+import time { Date }
+import ./fraction { Fraction }
+import ./stretch { Stretch, day_athars, rotation_days }
+
+pub data Rotation { number: Int, dates: List<Date> }
+
+pub port OldCalendar {
+  rotation_on(first_day: Date, day: Date) readonly -> Rotation fails glue.LibraryError
+}
+
+pub type DayIndex = Int where 0 <= it < rotation_days
+
+// A water day runs from 06:00 on its date until 06:00 on the next.
+pub data WaterDay { date: Date, rotation: Int, index: DayIndex }
+
+pub data NoRotation { date: Date, reason: Text }
+
+pub fn water_day(first_day: Date, date: Date) -> WaterDay {
+  if first_day.year == 0 or date.year == 0 { fail NoRotation { date, reason: "it has no year 0" } }
+  rotation = OldCalendar.rotation_on(first_day, date) catch e {
+    fail NoRotation { date, reason: e.message }
+  }
+
+  if rotation.dates.size != rotation_days {
+    fail NoRotation { date, reason: "it has the wrong number of days" }
+  }
+
+  index = rotation.dates.find(date) else fail NoRotation { date, reason: "it leaves out that date" }
+  WaterDay { date, rotation: rotation.number, index }
+}
+
+pub fn WaterDay.stretch(self) -> Stretch {
+  Stretch(Fraction.whole(@index * day_athars), Fraction.whole((@index + 1) * day_athars))
+}
