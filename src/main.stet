@@ -2,9 +2,14 @@
 // or the file can't be used.
 import cli
 import io
+import time { Date }
 import ./entry { Entry, Inheritance, Lease, Sale }
-import ./register { Opening, Refusal, Register }
+import ./register { Opening, Refusal, Register, Replay }
 import ./register_file { Damaged }
+import ./rotations { NoRotation }
+import ./schedule
+import ./stretch { rotation_days }
+import ./water_clock
 import ./wording
 
 // Keeps the register of a falaj's water. A rotation is 8 days, or 384 athars of half an hour.
@@ -20,8 +25,17 @@ type Command =
   | lease(Lease)          // record a seasonal lease
   | inherit(Inheritance)  // divide someone's water among the heirs
   | history               // list the entries by date
+  | turns(Period)         // print the coming turns
+
+data Period {
+  on: Date?,  // the first day, if it isn't today
+  days: DayCount = rotation_days,
+}
+
+type DayCount = Int where it >= 1
 
 Options is cli.Cli { register as "--register FILE", command as "COMMAND" }
+Period is cli.Cli { on as "--on DATE" }
 
 fn run(options: Options) {
   path: Path = if options.register is some(file) { file.path() } else { "falaj.json" }
@@ -34,6 +48,7 @@ fn run(options: Options) {
     :lease(lease) => record(path, :lease(lease))
     :inherit(inheritance) => record(path, :inheritance(inheritance))
     :history => print_history(register_file.load(path))
+    :turns(period) => print_turns(register_file.load(path), period)
   }
 }
 
@@ -49,12 +64,23 @@ fn print_history(history: Register) {
   }
 }
 
+fn print_turns(history: Register, period: Period) {
+  var replay = Replay(history), date = period.on else water_clock.today()
+  for _ in 0..period.days {
+    replay.advance_to(date)
+    day = rotations.water_day(history.opening.first_day, date)
+    Console.print(schedule.timetable(history, day, schedule.turns(replay.ledger.parcels, day)))
+    date = date.plus_days(1) else fail NoRotation { date, reason: "it ends after the year 9999" }
+  }
+}
+
 fn main() -> u8 {
   options = cli.read<Options>("falaj") catch e { return cli.report(e) }
   run(options) catch failure {
     return match failure {
       Refusal(refusal) => report(1, "refused: {wording.explain(refusal)}")
       Damaged(damage) => report(2, "the register is damaged: {damage.reason}")
+      NoRotation(gap) => report(2, "the calendar has no rotation for {gap.date}: {gap.reason}")
       io.Error(error) => report(2, "{error.unquoted()}")
     }
   }

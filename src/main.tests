@@ -101,6 +101,54 @@ test "a damaged register is reported, and left as it is" with scenarios {
   })
 }
 
+// Salim sells a little, leases some more and dies. One of his heirs sells to Hamad too.
+fn record_a_year() {
+  _ = falaj("sell 0..4 --from Salim --to Hamad --on 2027-01-09")
+  _ = falaj("lease 30..40 --from Salim --to Nasser --on 2027-01-10 --through 2027-02-02")
+  _ = falaj("inherit --from Salim Zahra=1/7 Badr=6/7 --on 2027-01-20")
+  _ = falaj("sell 4..6 --from Zahra --to Hamad --on 2027-01-21")
+}
+
+test "the turns say who has the water, and why" with scenarios {
+  with_register(() => {
+    record_a_year()
+    expect falaj("turns --on 2027-02-02 --days 2").trim() == """
+      2027-02-02: rotation 5, day 1
+      From      Until     Athars     Holder  Why
+      06:00     08:00     0..4       Hamad   bought from Salim on 2027-01-09 (entry 1)
+      08:00     09:00     4..6       Hamad   bought from Zahra on 2027-01-21 (entry 4)
+      09:00     10:34:18  6..9+1/7   Zahra   inherited from Salim on 2027-01-20 (entry 3)
+      10:34:18  21:00     9+1/7..30  Badr    inherited from Salim on 2027-01-20 (entry 3)
+      21:00     02:00+1   30..40     Nasser  leased through 2027-02-02, then back to Badr (entry 2)
+      02:00+1   06:00+1   40..48     Aisha   founding share
+
+      2027-02-03: rotation 5, day 2
+      From   Until    Athars  Holder  Why
+      06:00  06:00+1  48..96  Aisha   founding share
+      """
+    expect falaj("turns --on 2027-02-10 --days 1").contains("9+1/7..40  Badr")
+    expect falaj("turns --on 2027-01-01 --days 1").contains("0..40   Salim")
+    expect run_command("turns --on 2026-12-31") == CommandResult {
+      exit_code: 1,
+      stderr: "falaj: refused: the register only begins on 2027-01-01.\n",
+    }
+  })
+}
+
+fn wait_until(moment: Str) {
+  _ = tasks.sleep((time.parse(moment) else panic("not a time")) - Clock.now())
+}
+
+test "the coming turns are a rotation's, from the water day that's under way in Oman"
+    with scenarios {
+  with_register(() => {
+    wait_until("2040-01-06T05:59:00+04:00")
+    expect falaj("turns").starts_with("2040-01-05") and falaj("turns").count("rotation") == 8
+    wait_until("2040-01-06T06:00:00+04:00")
+    expect falaj("turns").starts_with("2040-01-06")
+  })
+}
+
 table Concurrent | arguments: Str {
   sale           | "sell 0..4 --from Salim --to Hamad --on 2027-06-01"
   rival_lease    | "lease 2..6 --from Salim --to Zahra --on 2027-05-01 --through 2027-07-01"

@@ -1,9 +1,10 @@
-// Entries and refusals, in the steward's words.
+// Entries, titles and refusals, in the steward's words.
 import ./entry { Entry }
 import ./ledger { Obstacle }
-import ./register { Conflict, Opening, Refusal }
+import ./name { Name }
+import ./register { Conflict, Opening, Refusal, Register }
 import ./share { Share }
-import ./title { EntryNumber }
+import ./title { EntryNumber, Ownership, Tenancy }
 
 pub fn opening_line(opening: Opening) -> Text {
   "Opened {opening.first_day}, with these athars: {share_list(opening.founders)}."
@@ -23,6 +24,21 @@ pub fn entry_line(number: EntryNumber, entry: Entry) -> Text {
   }
 
   "Entry {number}, {entry.date()}: {what}."
+}
+
+pub fn how_acquired(history: Register, ownership: Ownership) -> Text {
+  number = ownership.entry else return "founding share"
+  how = match history.entry(number) {
+    :sale(sale) => "bought from {sale.seller}"
+    :inheritance(inheritance) => "inherited from {inheritance.deceased}"
+    :lease(_) => panic("a lease makes nobody an owner")
+  }
+
+  "{how} on {history.entry(number).date()} (entry {number})"
+}
+
+pub fn lease_terms(tenancy: Tenancy, owner: Name) -> Text {
+  "leased through {tenancy.last_day}, then back to {owner} (entry {tenancy.entry})"
 }
 
 pub fn explain(refusal: Refusal) -> Text {
