@@ -2,14 +2,15 @@
 // or the file can't be used.
 import cli
 import io
-import time { Date }
+import time { Date, TimeOfDay }
 import ./entry { Entry, Inheritance, Lease, Sale }
+import ./lineage
 import ./register { Opening, Refusal, Register, Replay }
 import ./register_file { Damaged }
 import ./rotations { NoRotation }
 import ./schedule
-import ./stretch { rotation_days }
-import ./water_clock
+import ./stretch { Stretch, rotation_days }
+import ./water_clock { WaterTime }
 import ./wording
 
 // Keeps the register of a falaj's water. A rotation is 8 days, or 384 athars of half an hour.
@@ -26,16 +27,30 @@ type Command =
   | inherit(Inheritance)  // divide someone's water among the heirs
   | history               // list the entries by date
   | turns(Period)         // print the coming turns
+  | who(When)             // say whose turn it is, and why
+  | trace(Subject)        // follow a stretch back through its owners
 
 data Period {
   on: Date?,  // the first day, if it isn't today
   days: DayCount = rotation_days,
 }
 
+data When {
+  on: Date?,       // the date on the calendar, if it isn't now
+  at: TimeOfDay?,  // the time on the clock, such as 14:30
+} where (on is none) == (at is none), "give both --on and --at, or neither"
+
+data Subject {
+  stretch: Stretch,
+  on: Date?,  // the day to look back from, if it isn't today
+}
+
 type DayCount = Int where it >= 1
 
 Options is cli.Cli { register as "--register FILE", command as "COMMAND" }
 Period is cli.Cli { on as "--on DATE" }
+When is cli.Cli { on as "--on DATE", at as "--at TIME" }
+Subject is cli.Cli { stretch as "STRETCH", on as "--on DATE" }
 
 fn run(options: Options) {
   path: Path = if options.register is some(file) { file.path() } else { "falaj.json" }
@@ -49,6 +64,11 @@ fn run(options: Options) {
     :inherit(inheritance) => record(path, :inheritance(inheritance))
     :history => print_history(register_file.load(path))
     :turns(period) => print_turns(register_file.load(path), period)
+    :who(when) => print_holder(register_file.load(path), when.water_time())
+    :trace(subject) => {
+      date = subject.on else water_clock.now().date
+      print_lineage(register_file.load(path), subject.stretch, date)
+    }
   }
 }
 
@@ -65,13 +85,33 @@ fn print_history(history: Register) {
 }
 
 fn print_turns(history: Register, period: Period) {
-  var replay = Replay(history), date = period.on else water_clock.today()
+  var replay = Replay(history), date = period.on else water_clock.now().date
   for _ in 0..period.days {
     replay.advance_to(date)
     day = rotations.water_day(history.opening.first_day, date)
     Console.print(schedule.timetable(history, day, schedule.turns(replay.ledger.parcels, day)))
     date = date.plus_days(1) else fail NoRotation { date, reason: "it ends after the year 9999" }
   }
+}
+
+fn When.water_time(self) -> WaterTime {
+  if @on is some(date) and @at is some(clock) {
+    water_clock.at(date, clock)
+  } else {
+    water_clock.now()
+  }
+}
+
+fn print_holder(history: Register, when: WaterTime) {
+  standing = history.parcels_on(when.date)
+  day = rotations.water_day(history.opening.first_day, when.date)
+  turn = schedule.turn_at(standing, day, when.athars_since_dawn)
+  Console.print(schedule.timetable(history, day, [turn]))
+  print_lineage(history, turn.stretch, when.date)
+}
+
+fn print_lineage(history: Register, stretch: Stretch, date: Date) {
+  Console.print(lineage.report(history, stretch, date).trim_end())
 }
 
 fn main() -> u8 {

@@ -135,6 +135,50 @@ test "the turns say who has the water, and why" with scenarios {
   })
 }
 
+test "a turn in the small hours belongs to the day before, and is traced to its founder"
+    with scenarios {
+  with_register(() => {
+    record_a_year()
+    expect falaj("who --on 2027-02-03 --at 01:59").trim() == """
+      2027-02-02: rotation 5, day 1
+      From   Until    Athars  Holder  Why
+      21:00  02:00+1  30..40  Nasser  leased through 2027-02-02, then back to Badr (entry 2)
+
+      Athars 30..40, held by Nasser on 2027-02-02:
+        Nasser  leased through 2027-02-02, then back to Badr (entry 2)
+        Badr    inherited from Salim on 2027-01-20 (entry 3)
+        Salim   founding share
+      """
+    expect falaj("who --on 2027-02-03 --at 02:00").contains("held by Aisha")
+    expect falaj("who --on 2027-02-02 --at 10:34:17").contains("held by Zahra")
+    expect falaj("who --on 2027-02-02 --at 10:34:18").contains("held by Badr")
+    expect run_command("who --on 2027-01-01 --at 05:59").exit_code == 1
+    expect run_command("who --on 0000-01-01 --at 00:00").exit_code == 1
+    expect run_command("who --at 05:59").exit_code == 2
+  })
+}
+
+test "a turn that was put together from two pasts is traced through both" with scenarios {
+  with_register(() => {
+    record_a_year()
+    _ = falaj("sell 0..6 --from Hamad --to Aisha --on 2027-03-01")
+    expect falaj("trace 1..6 --on 2027-03-01").trim() == """
+      Athars 1..4, held by Aisha on 2027-03-01:
+        Aisha  bought from Hamad on 2027-03-01 (entry 5)
+        Hamad  bought from Salim on 2027-01-09 (entry 1)
+        Salim  founding share
+
+      Athars 4..6, held by Aisha on 2027-03-01:
+        Aisha  bought from Hamad on 2027-03-01 (entry 5)
+        Hamad  bought from Zahra on 2027-01-21 (entry 4)
+        Zahra  inherited from Salim on 2027-01-20 (entry 3)
+        Salim  founding share
+      """
+    expect falaj("trace 1..6 --on 2027-01-08")
+      == "Athars 1..6, held by Salim on 2027-01-08:\n  Salim  founding share\n"
+  })
+}
+
 fn wait_until(moment: Str) {
   _ = tasks.sleep((time.parse(moment) else panic("not a time")) - Clock.now())
 }

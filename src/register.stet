@@ -5,6 +5,7 @@ import time { Date }
 import ./entry { Entry }
 import ./ledger { Ledger, Obstacle }
 import ./name { Name }
+import ./parcels { Parcels }
 import ./share { Share }
 import ./stretch { rotation_end }
 import ./title { EntryNumber }
@@ -83,6 +84,12 @@ pub fn Register.numbers_by_date(self) -> List<EntryNumber> {
 }
 
 pub fn Register.entry(self, number: EntryNumber) -> read Entry { @entries[number - 1] }
+
+pub fn Register.parcels_on(self, date: Date) -> Parcels {
+  var replay = Replay(self)
+  replay.advance_to(date)
+  replay.ledger.parcels
+}
 
 // Walks forward through a register's history.
 pub type Replay { register: read Register, pending: List<EntryNumber>, pub readonly ledger: Ledger }

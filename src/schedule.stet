@@ -1,6 +1,7 @@
 // Whose turn it is on a day, and why.
 import time { Date }
 import unicode
+import ./fraction { Fraction }
 import ./name { Name }
 import ./parcels { Parcels }
 import ./register { Register }
@@ -22,6 +23,12 @@ pub fn turns(standing: Parcels, day: WaterDay) -> List<Turn> {
     holder: run[0].title.holder_on(day.date),
     title: run[0].title,
   })
+}
+
+pub fn turn_at(standing: Parcels, day: WaterDay, athars_since_dawn: Fraction) -> Turn {
+  moment = day.stretch().start.plus(athars_since_dawn)
+  turns(standing, day).first_where(turn => moment.is_below(turn.stretch.end))
+    else panic("the turns fill the day")
 }
 
 pub fn timetable(history: Register, day: WaterDay, listed: [Turn]) -> Text {

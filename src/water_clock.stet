@@ -1,5 +1,5 @@
 // Converts between athars and the village's clock. A water day begins at 06:00.
-import time { Date }
+import time { Date, TimeOfDay }
 import ./fraction { Fraction }
 import ./rotations { WaterDay }
 
@@ -7,8 +7,20 @@ const athar_seconds = 30 * 60
 const dawn = 6h
 const oman_utc_offset = 4h  // Oman has no summer time.
 
-// Returns the date of the water day that's under way.
-pub fn today() -> Date { time.date(Clock.now() + oman_utc_offset - dawn) }
+// `date` is the water day's, so before 06:00 it's the day before the calendar's.
+pub data WaterTime { date: Date, athars_since_dawn: Fraction }
+
+pub fn now() -> WaterTime { from_local(Clock.now() + oman_utc_offset) }
+
+pub fn at(date: Date, clock: TimeOfDay) -> WaterTime { from_local(date.at(clock)) }
+
+fn from_local(local: Moment) -> WaterTime {
+  since_dawn = time.time_of_day(local - dawn).ms_since_midnight()
+  WaterTime {
+    date: time.date(local - dawn),
+    athars_since_dawn: Fraction(since_dawn, athar_seconds * 1000),
+  }
+}
 
 // Writes a moment of the day as 14:30 or 14:34:18, with +1 after midnight. It's rounded up to the
 // second, so that a turn has begun by the time that's printed for it.
