@@ -6,3 +6,5 @@ limits src/main.stet
   only src/register_file may use files
 
 foreign src/rotations sandboxed
+
+foreign src/old_book sandboxed
