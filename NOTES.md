@@ -8,6 +8,8 @@
   day. An inheritance divides only what was owned.
 - **How is a mistaken entry put right?** The spec has no corrections, so no command changes or
   removes an entry. A mistaken sale can be sold back on the same date.
+- **What if someone dies before a deal that was recorded ahead takes effect?** The inheritance would
+  undermine that deal, so it's refused unless it's dated on or after the deal's first day.
 
 ## Rules that must always hold
 1. Every moment of water has exactly one holder, however often a share is divided.
@@ -16,3 +18,18 @@
 4. Leased water always returns to its owner.
 5. Heirs get exactly their shares, and nothing is lost to rounding.
 6. An entry that was accepted is never lost, and one that was refused changes nothing.
+
+## Other rules
+- An entry takes effect at 06:00 on its date, even in the middle of a rotation. Entries of one date
+  take effect in the order that they were recorded. None may be dated before the opening.
+- A lease includes all of its last water day, until 06:00 the next morning.
+- The founders' shares add up to 384 athars, and a founder may have several.
+- The heirs' shares are as the family agreed them, and add up to 1. Each unbroken stretch of the
+  estate is divided by itself, in the order that the heirs are named. The rotation's end is a break.
+- A late entry that changes an estate moves its heirs' boundaries. It's accepted if every later entry
+  still holds.
+- Nobody can give or receive water after their own inheritance, so a namesake needs a fuller name.
+- A name that differs from a known one only in capitals or spacing is refused as a slip.
+- "Now" and "today" go by Oman's clock (UTC+4), whatever the computer's time zone.
+- Printed clock times are rounded up to the second. The athars beside them are exact.
+- A file that can't be read, or whose history doesn't hold, is reported and never overwritten.
