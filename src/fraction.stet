@@ -70,10 +70,6 @@ pub proof fn less_is_linear(low: Fraction, high: Fraction, third: Fraction) {
   claim if less(low, high) { less(low, third) or less(third, high) }
 }
 
-pub proof fn nothing_is_below_zero(a: Fraction, b: Fraction) {
-  claim if b.is_zero() { not less(a, b) }
-}
-
 pub fn Fraction.is_below(self, other: Fraction) -> Bool {
   claim result == less(self, other)
 

@@ -109,12 +109,8 @@ spec fn spares_others(before: Ledger, after: Ledger, giver: Name, date: Date) ->
 fn Ledger.check_holds(self, person: Name, stretch: Stretch, date: Date) {
   claim succeeds == @holds(person, stretch, date)
 
-  found = @parcels.overlapping(stretch)
-  for at, parcel in found {
-    invariant every earlier in found[..at] { is_free_for(earlier.title, person, date) }
-
+  for parcel in @parcels.overlapping(stretch) {
     part = parcel.stretch.clipped_to(stretch)
-    prove stretch.covers(part.start) and @parcels.title_at(part.start) == parcel.title
     if parcel.title.owner() != person {
       fail Obstacle.not_owner(person, part, parcel.title.ownership)
     }
@@ -133,11 +129,7 @@ fn Ledger.inherit(edit self, inheritance: Inheritance, number: EntryNumber) {
 
   shares = inheritance.heirs.map(heir => heir.amount)
   for stretch in estate {
-    invariant has_same_leases(old @parcels, @parcels)
-
     for at, piece in stretch.divided(shares) {
-      invariant has_same_leases(old @parcels, @parcels)
-
       @parcels.grant(piece, :ownership(Ownership {
         owner: inheritance.heirs[at].name,
         entry: number,

@@ -61,7 +61,6 @@ proof fn locate(list: [Parcel], moment: Fraction) {
     list[i].stretch.covers(moment) == (less(moment, rotation_end) and i == index_at(list, moment))
   }
 
-  fraction.nothing_is_below_zero(moment, list[0].stretch.start)
   all_in_order(list)
 }
 
@@ -112,7 +111,6 @@ pub fn Parcels.overlapping(self, stretch: Stretch) -> [Parcel] {
       any parcel in result { parcel.title == @title_at(moment) }
     }
   } by {
-    locate(@list, moment)
     prove @list[index_at(@list, moment)].stretch.covers(moment)
     prove result[index_at(@list, moment) - @overlap(stretch).0].title == @title_at(moment)
   }
@@ -135,7 +133,6 @@ fn Parcels.overlap(self, stretch: Stretch) -> (Int, Int) {
     (result.0 <= i < result.1) == parcel.stretch.overlaps(stretch)
   }
 
-  proof all_in_order(@list)
   var end = @count_ended_by(stretch.end)
   if end < @list.size and @list[end].stretch.start.is_below(stretch.end) { end += 1 }
   (@count_ended_by(stretch.start), end)
@@ -148,7 +145,6 @@ fn Parcels.count_ended_by(self, moment: Fraction) -> Int {
   proof all_in_order(@list)
   count = @list.partition_point(parcel => not moment.is_below(parcel.stretch.end))
   prove count == 0 or not less(moment, @list[count - 1].stretch.end)
-  prove count == @list.size or less(moment, @list[count].stretch.end)
   count
 }
 
@@ -166,8 +162,8 @@ pub fn Parcels.grant(edit self, stretch: Stretch, grant: Grant) {
   (first, end) = @overlap(stretch)
   spec before = @list
   for at in first..end {
-    invariant @list.size == before.size
-    invariant every i, parcel in @list {
+    // No boundary moves, and only the parcels that the loop has passed have a new title.
+    invariant @list.size == before.size and every i, parcel in @list {
       parcel.stretch == before[i].stretch
         and parcel.title
           == if first <= i < at { before[i].title.after(grant) } else { before[i].title }
@@ -176,7 +172,6 @@ pub fn Parcels.grant(edit self, stretch: Stretch, grant: Grant) {
     @list[at].accept(grant)
   }
 
-  prove fill_rotation(@list)
   prove every moment: Fraction {
     if less(moment, rotation_end) {
       was = before[index_at(before, moment)].title
@@ -231,7 +226,6 @@ fn Parcels.cut_at(edit self, cut: Fraction) {
     if (old self).is_cut_at(moment) { @is_cut_at(moment) }
   } by {
     prove not (old @list)[at].stretch.straddles(moment)
-    prove not @list[at].stretch.straddles(moment) and not @list[at + 1].stretch.straddles(moment)
   }
 
   prove fill_rotation(@list)
@@ -241,7 +235,6 @@ fn Parcels.cut_at(edit self, cut: Fraction) {
     locate(old @list, moment)
     locate(@list, moment)
     was = index_at(old @list, moment)
-    prove (old @list)[was].stretch.covers(moment)
     now = if was < at or (was == at and less(moment, cut)) { was } else { was + 1 }
     prove @list[now].stretch.covers(moment)
   }
