@@ -57,7 +57,8 @@ village and on generated deals, and show where the old one rounds.
 - A lease leaves the owner as it was, and an inheritance leaves every lease as it was. After a
   lease's last day, its water's holder is the owner, until it's leased again.
 
-Those are about one entry at a time. That the entries are replayed in order of date is only tested.
+Those are proved of the rule for each kind of entry. That the replay hands every entry to its rule,
+in order of date, is only tested.
 
 **Checked on every run:** the whole history is replayed when it's read, and again with any new entry
 before that's saved. Each rotation from Python has to have 8 dates, including the one asked for.
