@@ -1,0 +1,46 @@
+import ./fraction { Fraction }
+import ./helpers { day, died, leased, shares_of, sold }
+import ./name { Name }
+import ./share { Share }
+import ./stretch { rotation_end }
+
+// The first version of the program wrote this file, apart from its line breaks.
+const first_format = `
+  {
+    "opening": {"founders": ["Salim=40+1/3", "عائشة=343+2/3"], "first_day": "2027-01-01"},
+    "entries": [
+      {"kind": "sale", "stretch": "0..14+1/2", "seller": "Salim", "buyer": "Hamad",
+        "date": "2027-06-01"},
+      {"kind": "lease", "stretch": "20..30", "owner": "Salim", "tenant": "Nasser",
+        "date": "2027-02-01", "last_day": "2027-04-30"},
+      {"kind": "inheritance", "deceased": "Salim", "heirs": ["Zahra=1/7", "Badr=6/7"],
+        "date": "2027-07-01"}
+    ]
+  }
+  `
+
+test "a file from the first version is read as it was written" {
+  history = decode(first_format)
+  expect history.opening
+    == Opening { founders: shares_of("Salim=121/3 عائشة=1031/3"), first_day: day("2027-01-01") }
+  expect history.entries == [
+    sold("0..29/2", "Salim", "Hamad", "2027-06-01"),
+    leased("20..30", "Salim", "Nasser", "2027-02-01", "2027-04-30"),
+    died("Salim", "Zahra=2/14 Badr=6/7", "2027-07-01"),
+  ]
+}
+
+test "any name and any fraction are read back as they were saved" (
+  spelling: Text,
+  above: u64,
+  below: u64,
+) {
+  name = Name.read(each(spelling, `a"b\c`, "A=1/2", "بدر بن سالم")) else return
+  amount = Fraction.read("{above}1/{max(above, below)}2") else panic("not a fraction")
+  founders: List<Share> = [
+    Share { name, amount },
+    Share { name, amount: rotation_end.minus(amount) },
+  ]
+  history = Register.open(Opening { founders, first_day: day("2027-01-01") })
+  expect decode(encode(history)).opening == history.opening
+}
