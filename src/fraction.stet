@@ -1,13 +1,22 @@
 // Exact fractions of any size, so that a share can be divided any number of times.
 import big { Nat }
 import system
+import ./divisor { gcd }
+import ./ratio { Ratio }
 
 // A fraction that's zero or more. It's kept in lowest terms, so `==` compares values.
 pub type Fraction { numerator: Nat, denominator: Nat }
   claim @denominator.value() > 0
+  claim gcd(@numerator.value(), @denominator.value()) == 1
+
+pub spec fn Fraction.value(self) -> Ratio {
+  Ratio { above: @numerator.value(), below: @denominator.value() }
+}
 
 pub fn Fraction.whole(number: Int) -> Fraction {
   require number >= 0
+
+  claim result.value() == ratio.whole(number)
 
   Fraction { numerator: Nat.from_u64(u64(number)), denominator: Nat.from_u64(1) }
 }
@@ -15,17 +24,21 @@ pub fn Fraction.whole(number: Int) -> Fraction {
 pub fn Fraction.new(numerator: Int, denominator: Int) -> Fraction {
   require numerator >= 0, denominator > 0
 
+  claim result.value().equals(Ratio { above: numerator, below: denominator })
+
   reduced(Nat.from_u64(u64(numerator)), Nat.from_u64(u64(denominator)))
 }
 
 fn reduced(numerator: Nat, denominator: Nat) -> Fraction {
   proved require denominator.value() > 0
 
-  common = numerator.gcd(denominator)
-  Fraction {
-    numerator: without_factor(numerator, common),
-    denominator: without_factor(denominator, common),
-  }
+  claim result.value().equals(Ratio { above: numerator.value(), below: denominator.value() })
+
+  common = divisor.greatest_common(numerator, denominator)
+  above = without_factor(numerator, common)
+  below = without_factor(denominator, common)
+  proof divisor.gcd_scales(above.value(), below.value(), common.value())
+  Fraction { numerator: above, denominator: below }
 }
 
 fn without_factor(number: Nat, factor: Nat) -> Nat {
@@ -37,17 +50,23 @@ fn without_factor(number: Nat, factor: Nat) -> Nat {
 }
 
 pub fn Fraction.plus(self, other: Fraction) -> Fraction {
+  claim result.value().equals(@value().plus(other.value()))
+
   sum = @numerator.mul(other.denominator).add(other.numerator.mul(@denominator))
   reduced(sum, @denominator.mul(other.denominator))
 }
 
 pub fn Fraction.minus(self, other: Fraction) -> Fraction {
+  claim result.value().equals(@value().minus(other.value()))
+
   difference = @numerator.mul(other.denominator).checked_sub(other.numerator.mul(@denominator))
     else panic("a fraction can't be negative")
   reduced(difference, @denominator.mul(other.denominator))
 }
 
 pub fn Fraction.times(self, other: Fraction) -> Fraction {
+  claim result.value().equals(@value().times(other.value()))
+
   reduced(@numerator.mul(other.numerator), @denominator.mul(other.denominator))
 }
 
@@ -70,15 +89,41 @@ pub proof fn less_is_linear(low: Fraction, high: Fraction, third: Fraction) {
   claim if less(low, high) { less(low, third) or less(third, high) }
 }
 
+// A value has just one form in lowest terms, so `==` never misses a match.
+pub proof fn equals_by_value(a: Fraction, b: Fraction) {
+  claim (a == b) == a.value().equals(b.value())
+  claim (a == b) == not (less(a, b) or less(b, a))
+
+  divisor.gcd_scales(a.numerator.value(), a.denominator.value(), b.denominator.value())
+  divisor.gcd_scales(b.numerator.value(), b.denominator.value(), a.denominator.value())
+  a.numerator.equals_by_value(b.numerator)
+  a.denominator.equals_by_value(b.denominator)
+}
+
 pub fn Fraction.is_below(self, other: Fraction) -> Bool {
   claim result == less(self, other)
 
   @numerator.mul(other.denominator).compare(other.numerator.mul(@denominator)) < 0
 }
 
+pub spec fn exact_sum(fractions: [Fraction]) -> Ratio {
+  last = fractions.last() else return ratio.whole(0)
+  exact_sum(fractions[..fractions.size - 1]).plus(last.value())
+}
+
 pub fn sum(fractions: [Fraction]) -> Fraction {
+  claim result.value().equals(exact_sum(fractions))
+
   var total = Fraction.whole(0)
-  for each in fractions { total = total.plus(each) }
+  for at, each in fractions {
+    invariant total.value().equals(exact_sum(fractions[..at]))
+
+    spec added = total.value().plus(each.value())
+    proof ratio.equal_sums(total.value(), each.value(), exact_sum(fractions[..at]), each.value())
+    total = total.plus(each)
+    proof ratio.equals_is_transitive(total.value(), added, exact_sum(fractions[..at + 1]))
+  }
+
   total
 }
 

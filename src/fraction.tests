@@ -18,6 +18,32 @@ test "arithmetic agrees with the schoolbook's" (
   expect Fraction.read("{x}") == x
 }
 
+// Each part has up to 60 digits, and they often share a factor.
+data Large { above: [u64; 2], below: [u64; 2], factor: u64 }
+
+fn Large.numerator(self) -> Nat { Nat.from_limbs(@above).mul(Nat.from_u64(max(@factor, 1))) }
+
+fn Large.denominator(self) -> Nat {
+  Nat.from_limbs(@below).add(Nat.from_u64(1)).mul(Nat.from_u64(max(@factor, 1)))
+}
+
+fn written(numerator: Nat, denominator: Nat) -> Fraction {
+  Fraction.read("{numerator}/{denominator}") else panic("not a fraction")
+}
+
+test "numbers too large for a word are read, worked with and printed exactly" (p: Large, q: Large) {
+  (a, b, c, d) = (p.numerator(), p.denominator(), q.numerator(), q.denominator())
+  x = written(a, b)
+  y = written(c, d)
+  expect x.numerator.mul(b) == a.mul(x.denominator)
+  expect x.numerator.gcd(x.denominator) == Nat.from_u64(1)
+  expect x.plus(y) == written(a.mul(d).add(c.mul(b)), b.mul(d))
+  expect x.times(y) == written(a.mul(c), b.mul(d))
+  expect x.plus(y).minus(y) == x
+  expect Fraction.read("{x}") == x
+  expect Fraction.read("{c}+{a}/{b}") == written(c.mul(b).add(a), b)
+}
+
 test "a fraction is written in lowest terms, with its whole part first" {
   expect "{Fraction(0, 5)} {Fraction(24, 2)} {Fraction(4, 6)} {Fraction(76, 6)}"
     == "0 12 2/3 12+2/3"
