@@ -31,3 +31,27 @@ pub proof fn equal_sums(a: Ratio, b: Ratio, c: Ratio, d: Ratio) {
 
   claim a.plus(b).equals(c.plus(d))
 }
+
+pub proof fn equal_products(a: Ratio, b: Ratio, c: Ratio, d: Ratio) {
+  require a.equals(c), b.equals(d)
+
+  claim a.times(b).equals(c.times(d))
+}
+
+pub proof fn minus_undoes_plus(sum: Ratio, a: Ratio, b: Ratio) {
+  claim sum.equals(a.plus(b)) == sum.minus(a).equals(b)
+}
+
+pub proof fn differences_add_up(low: Ratio, middle: Ratio, high: Ratio) {
+  claim high.minus(low).equals(middle.minus(low).plus(high.minus(middle)))
+}
+
+pub proof fn times_distributes(factor: Ratio, a: Ratio, b: Ratio) {
+  claim factor.times(a).plus(factor.times(b)).equals(factor.times(a.plus(b)))
+}
+
+pub proof fn minus_cancels(a: Ratio, b: Ratio, taken: Ratio) {
+  require a.minus(taken).equals(b.minus(taken))
+
+  claim a.equals(b)
+}

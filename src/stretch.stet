@@ -1,6 +1,9 @@
 // Water time is counted in athars, of half an hour each, from the start of the rotation. A *moment*
 // is a Fraction that says how many athars have passed.
+part proofs/stretch
+
 import ./fraction { Fraction, less }
+import ./ratio { Ratio }
 
 pub const rotation_days = 8
 pub const day_athars = 48
@@ -33,7 +36,33 @@ pub spec fn Stretch.overlaps(self, other: Stretch) -> Bool {
   less(other.start, @end) and less(@start, other.end)
 }
 
-pub fn Stretch.athars(self) -> Fraction { @end.minus(@start) }
+pub spec fn Stretch.length(self) -> Ratio { @end.value().minus(@start.value()) }
+
+pub fn Stretch.athars(self) -> Fraction {
+  claim result.value().equals(@length())
+
+  @end.minus(@start)
+}
+
+// The pieces lie end to end, from this stretch's start to its end.
+pub spec fn Stretch.is_filled_by(self, pieces: [Stretch]) -> Bool {
+  pieces.size > 0
+    and pieces[0].start == @start
+    and pieces[pieces.size - 1].end == @end
+    and every i in 1..pieces.size { pieces[i - 1].end == pieces[i].start }
+}
+
+// The pieces fill this stretch, and each is exactly its share of it.
+pub spec fn Stretch.divides_into(self, pieces: [Stretch], shares: [Fraction]) -> Bool {
+  @is_filled_by(pieces)
+    and pieces.size == shares.size
+    and every i, piece in pieces { @has_part(piece, shares[i].value()) }
+}
+
+pub spec fn Stretch.has_part(self, piece: Stretch, share: Ratio) -> Bool {
+  opaque
+  piece.length().equals(@length().times(share))
+}
 
 // Returns the part that's inside `other`, which this has to overlap.
 pub fn Stretch.clipped_to(self, other: Stretch) -> Stretch {
@@ -48,14 +77,53 @@ pub fn Stretch.clipped_to(self, other: Stretch) -> Stretch {
 pub fn Stretch.divided(self, shares: [Fraction]) -> List<Stretch> {
   require fraction.sum(shares) == Fraction.whole(1), not shares.any(share => share.is_zero())
 
+  claim @divides_into(result, shares)
+
   var pieces = List<Stretch>(), start = copy @start
-  for share in shares {
-    end = start.plus(@athars().times(share))
-    pieces.push(Stretch(start, end))
-    start = end
+  for at, share in shares {
+    invariant pieces.size == at and @reaches(start, fraction.exact_sum(shares[..at]))
+    invariant if at == 0 {
+      start == @start
+    } else {
+      pieces[0].start == @start and pieces[at - 1].end == start
+    }
+
+    invariant every i in 1..at { pieces[i - 1].end == pieces[i].start }
+    invariant every i, piece in pieces { @has_part(piece, shares[i].value()) }
+
+    piece = @part_from(start, share)
+    proof reaches_further(self, piece, fraction.exact_sum(shares[..at]), share.value())
+    start = piece.end
+    pieces.push(piece)
   }
 
+  proof ratio.equals_is_transitive(
+    fraction.exact_sum(shares),
+    fraction.sum(shares).value(),
+    ratio.whole(1),
+  )
+  proof all_reaches_end(self, start, fraction.exact_sum(shares))
   pieces
+}
+
+fn Stretch.part_from(self, start: Fraction, share: Fraction) -> Stretch {
+  claim result.start == start and @has_part(result, share.value())
+
+  whole = @athars()
+  part = whole.times(share)
+  piece = Stretch(start, start.plus(part))
+  prove @has_part(piece, share.value()) by {
+    ratio.minus_undoes_plus(piece.end.value(), start.value(), part.value())
+    ratio.equal_products(whole.value(), share.value(), @length(), share.value())
+    ratio.equals_is_transitive(
+      part.value(),
+      whole.value().times(share.value()),
+      @length().times(share.value()),
+    )
+    ratio.equals_is_transitive(piece.length(), part.value(), @length().times(share.value()))
+  }
+
+  piece
 }
 
 pub Stretch is Shown {

@@ -11,6 +11,17 @@ test "a stretch is divided exactly, in order" {
   expect pieces.map(piece => "{piece}") == ["10..10+1/4", "10+1/4..11+5/12", "11+5/12..12"]
 }
 
+type Weights = List<u32> where 1 <= it.size <= 12
+
+// The claims only cover a division that returns.
+test "any stretch can be divided among any number of shares" (weights: Weights, offset: u32) {
+  total = weights.sum(weight => Int(weight) + 1)
+  whole = Stretch(Fraction(offset, Int(offset) + 7), Fraction(383 * total + 1, total))
+  shares = weights.map(weight => Fraction(Int(weight) + 1, total))
+  expect whole.divided(shares).map(piece => piece.athars())
+    == shares.map(share => share.times(whole.athars()))
+}
+
 test "clipping keeps what two stretches share" {
   expect athars("0..10").clipped_to(athars("4..20")) == athars("4..10")
   expect athars("4..20").clipped_to(athars("0..10")) == athars("4..10")

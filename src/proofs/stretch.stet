@@ -1,0 +1,42 @@
+part of stretch
+
+// The moment comes once this share of the stretch has passed.
+spec fn Stretch.reaches(self, moment: Fraction, share: Ratio) -> Bool {
+  opaque
+  moment.value().minus(@start.value()).equals(@length().times(share))
+}
+
+proof fn reaches_further(whole: Stretch, piece: Stretch, passed: Ratio, share: Ratio) {
+  require whole.reaches(piece.start, passed), whole.has_part(piece, share)
+
+  claim whole.reaches(piece.end, passed.plus(share))
+
+  to_start = piece.start.value().minus(whole.start.value())
+  to_end = piece.end.value().minus(whole.start.value())
+  parts = whole.length().times(passed).plus(whole.length().times(share))
+  ratio.differences_add_up(whole.start.value(), piece.start.value(), piece.end.value())
+  ratio.equal_sums(
+    to_start,
+    piece.length(),
+    whole.length().times(passed),
+    whole.length().times(share),
+  )
+  ratio.equals_is_transitive(to_end, to_start.plus(piece.length()), parts)
+  ratio.times_distributes(whole.length(), passed, share)
+  ratio.equals_is_transitive(to_end, parts, whole.length().times(passed.plus(share)))
+}
+
+proof fn all_reaches_end(whole: Stretch, moment: Fraction, share: Ratio) {
+  require whole.reaches(moment, share), share.equals(ratio.whole(1))
+
+  claim moment == whole.end
+
+  ratio.equal_products(whole.length(), share, whole.length(), ratio.whole(1))
+  ratio.equals_is_transitive(
+    moment.value().minus(whole.start.value()),
+    whole.length().times(share),
+    whole.length(),
+  )
+  ratio.minus_cancels(moment.value(), whole.end.value(), whole.start.value())
+  fraction.equals_by_value(moment, whole.end)
+}
