@@ -100,6 +100,15 @@ pub proof fn equals_by_value(a: Fraction, b: Fraction) {
   a.denominator.equals_by_value(b.denominator)
 }
 
+pub proof fn sum_is_not_less(total: Fraction, a: Fraction, b: Fraction) {
+  require total.value().equals(a.value().plus(b.value()))
+
+  claim not less(total, a)
+
+  prove total.value().minus(a.value()).equals(b.value())
+  prove total.value().minus(a.value()).above >= 0
+}
+
 pub fn Fraction.is_below(self, other: Fraction) -> Bool {
   claim result == less(self, other)
 

@@ -1,4 +1,6 @@
 // The rotation, cut into parcels. All of a parcel has the same title and the same past.
+part proofs/parcels
+
 import ./fraction { Fraction, less }
 import ./share { Share }
 import ./stretch { Stretch, rotation_end }
@@ -25,10 +27,10 @@ spec fn fill_rotation(list: [Parcel]) -> Bool {
     and every i in 1..list.size { list[i - 1].stretch.end == list[i].stretch.start }
 }
 
-// The title to a moment of the rotation, for claims.
-pub spec fn Parcels.title_at(self, moment: Fraction) -> Title {
-  @list[index_at(@list, moment)].title
-}
+// The parcel that a moment of the rotation is in, for claims.
+pub spec fn Parcels.parcel_at(self, moment: Fraction) -> Parcel { @list[index_at(@list, moment)] }
+
+pub spec fn Parcels.title_at(self, moment: Fraction) -> Title { @parcel_at(moment).title }
 
 spec fn index_at(list: [Parcel], moment: Fraction) -> Int {
   claim list.is_empty() or 0 <= result < list.size
@@ -52,35 +54,6 @@ pub proof fn one_parcel_for_each_moment(parcels: Parcels, moment: Fraction) {
   }
 
   locate(list, moment)
-}
-
-proof fn locate(list: [Parcel], moment: Fraction) {
-  require fill_rotation(list)
-
-  claim every i in 0..list.size {
-    list[i].stretch.covers(moment) == (less(moment, rotation_end) and i == index_at(list, moment))
-  }
-
-  all_in_order(list)
-}
-
-proof fn all_in_order(list: [Parcel]) {
-  require fill_rotation(list)
-
-  claim every j in 0..list.size {
-    every i in 0..j { not less(list[j].stretch.start, list[i].stretch.end) }
-  } by {
-    in_order(list, i, j)
-  }
-}
-
-proof fn in_order(list: [Parcel], i: Int, j: Int) {
-  require fill_rotation(list), 0 <= i < j < list.size
-  decreases j
-
-  claim not less(list[j].stretch.start, list[i].stretch.end)
-
-  if i < j - 1 { in_order(list, i, j - 1) }
 }
 
 // Lays the founders' shares end to end. Returns none unless they fill the rotation exactly.
@@ -125,6 +98,75 @@ pub fn Parcels.overlapping(self, stretch: Stretch) -> [Parcel] {
 
   (first, end) = @overlap(stretch)
   @list[first..end]
+}
+
+// A stretch whose parcels all look the same in some view of them.
+pub data Run<View> { stretch: Stretch, seen: View }
+
+// Cuts the stretch wherever the view of its parcels changes, and nowhere else.
+pub fn Parcels.runs<View: Equal + Copy>(
+  self,
+  stretch: Stretch,
+  view: fn(Parcel) -> View,
+) -> List<Run<View>> {
+  claim stretch.is_filled_by(result.map(run => run.stretch))
+  claim every run in result {
+    every moment: Fraction {
+      if run.stretch.covers(moment) { view(@parcel_at(moment)) == run.seen }
+    }
+  }
+
+  claim every i in 1..result.size { result[i - 1].seen != result[i].seen }
+
+  (first, end) = @overlap(stretch)
+  proof overlap_has_both_ends(self, stretch, first, end)
+  var runs = List<Run<View>>(), from = first
+  while from < end {
+    decreases end - from
+    invariant first <= from <= end and runs.is_empty() == (from == first)
+    invariant if runs.last() is some(last) {
+      runs[0].stretch.start == stretch.start
+        and if from == end {
+          last.stretch.end == stretch.end
+        } else {
+          last.stretch.end == @list[from].stretch.start and last.seen != view(@list[from])
+        }
+    }
+
+    invariant every i in 1..runs.size {
+      runs[i - 1].stretch.end == runs[i].stretch.start and runs[i - 1].seen != runs[i].seen
+    }
+
+    invariant every run in runs {
+      every moment: Fraction {
+        if run.stretch.covers(moment) { view(@parcel_at(moment)) == run.seen }
+      }
+    }
+
+    seen = view(@list[from])
+    var until = from + 1
+    while until < end and view(@list[until]) == seen {
+      decreases end - until
+      invariant from < until <= end and every i in from..until { view(@list[i]) == seen }
+
+      until += 1
+    }
+
+    part = Stretch(
+      if from == first { stretch.start } else { @list[from].stretch.start },
+      if until == end { stretch.end } else { @list[until].stretch.start },
+    )
+    prove every moment: Fraction {
+      if part.covers(moment) { view(@parcel_at(moment)) == seen }
+    } by {
+      locate_between(@list, from, until, moment)
+    }
+
+    runs.push(Run { stretch: part, seen })
+    from = until
+  }
+
+  runs
 }
 
 fn Parcels.overlap(self, stretch: Stretch) -> (Int, Int) {
@@ -184,13 +226,6 @@ pub fn Parcels.grant(edit self, stretch: Stretch, grant: Grant) {
     inside_or_outside(before[index].stretch, stretch, moment)
     prove @list[index].stretch.covers(moment)
   }
-}
-
-// A piece that neither end of a stretch cuts through is wholly inside it, or wholly outside.
-proof fn inside_or_outside(piece: Stretch, stretch: Stretch, moment: Fraction) {
-  require piece.covers(moment), not piece.straddles(stretch.start), not piece.straddles(stretch.end)
-
-  claim stretch.covers(moment) == piece.overlaps(stretch)
 }
 
 fn Parcel.accept(edit self, grant: Grant) {

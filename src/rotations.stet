@@ -2,6 +2,7 @@
 import glue
 import time { Date }
 import ./fraction { Fraction }
+import ./ratio
 import ./stretch { Stretch, day_athars, rotation_days }
 
 pub data Rotation { number: Int, dates: List<Date> }
@@ -32,5 +33,8 @@ pub fn water_day(first_day: Date, date: Date) -> WaterDay {
 }
 
 pub fn WaterDay.stretch(self) -> Stretch {
+  claim result.start.value() == ratio.whole(48 * @index)
+  claim result.end.value() == ratio.whole(48 * @index + 48)
+
   Stretch(Fraction.whole(@index * day_athars), Fraction.whole((@index + 1) * day_athars))
 }

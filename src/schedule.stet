@@ -14,21 +14,41 @@ import ./wording
 // A stretch that one person has for one reason.
 pub data Turn { stretch: Stretch, holder: Name, title: Title }
 
+// At every moment of the turn, the parcels give the water to its holder, and for its reason.
+spec fn Turn.agrees_with(self, standing: Parcels, date: Date) -> Bool {
+  every moment: Fraction {
+    if @stretch.covers(moment) {
+      @holder == standing.title_at(moment).holder_on(date)
+        and @title == standing.title_at(moment).as_of(date)
+    }
+  }
+}
+
 // `standing` has to be the parcels as they stand on that day.
 pub fn turns(standing: Parcels, day: WaterDay) -> List<Turn> {
-  runs = standing.overlapping(day.stretch())
-    .chunks_by(parcel => (parcel.title.ownership, parcel.title.tenancy_on(day.date)))
+  claim day.stretch().is_filled_by(result.map(turn => turn.stretch))
+  claim every turn in result { turn.agrees_with(standing, day.date) }
+
+  // A turn only ends where the reason changes.
+  claim every i in 1..result.size { result[i - 1].title != result[i].title }
+
+  runs = standing.runs(day.stretch(), parcel => parcel.title.as_of(day.date))
   runs.map(run => Turn {
-    stretch: parcels.span(run).clipped_to(day.stretch()),
-    holder: run[0].title.holder_on(day.date),
-    title: run[0].title,
+    stretch: run.stretch,
+    holder: run.seen.holder_on(day.date),
+    title: run.seen,
   })
 }
 
 pub fn turn_at(standing: Parcels, day: WaterDay, athars_since_dawn: Fraction) -> Turn {
+  claim result.stretch.covers(day.stretch().start.plus(athars_since_dawn))
+  claim result.agrees_with(standing, day.date)
+
   moment = day.stretch().start.plus(athars_since_dawn)
-  turns(standing, day).first_where(turn => moment.is_below(turn.stretch.end))
-    else panic("the turns fill the day")
+  proof fraction.sum_is_not_less(moment, day.stretch().start, athars_since_dawn)
+  listed = turns(standing, day)
+  prove every i in 1..listed.size { listed[i - 1].stretch.end == listed[i].stretch.start }
+  listed.first_where(turn => moment.is_below(turn.stretch.end)) else panic("the turns fill the day")
 }
 
 pub fn timetable(history: Register, day: WaterDay, listed: [Turn]) -> Text {

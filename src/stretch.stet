@@ -52,6 +52,27 @@ pub spec fn Stretch.is_filled_by(self, pieces: [Stretch]) -> Bool {
     and every i in 1..pieces.size { pieces[i - 1].end == pieces[i].start }
 }
 
+// Pieces that fill a stretch have no gap and no overlap.
+pub proof fn Stretch.one_piece_for_each_moment(self, pieces: [Stretch], moment: Fraction) {
+  require @is_filled_by(pieces)
+
+  claim @covers(moment) == any piece in pieces { piece.covers(moment) }
+  claim every j in 0..pieces.size {
+    every i in 0..j { not (pieces[i].covers(moment) and pieces[j].covers(moment)) }
+  }
+
+  all_in_order(self, pieces)
+  prove every i, piece in pieces {
+    not less(piece.start, @start) and not less(@end, piece.end)
+  } by {
+    prove i == 0 or not less(piece.start, pieces[0].end)
+    prove i == pieces.size - 1 or not less(pieces[pieces.size - 1].start, piece.end)
+  }
+
+  spec at = pieces.find_where(piece => less(moment, piece.end)) else 0
+  prove if @covers(moment) { pieces[at].covers(moment) }
+}
+
 // The pieces fill this stretch, and each is exactly its share of it.
 pub spec fn Stretch.divides_into(self, pieces: [Stretch], shares: [Fraction]) -> Bool {
   @is_filled_by(pieces)
@@ -67,6 +88,8 @@ pub spec fn Stretch.has_part(self, piece: Stretch, share: Ratio) -> Bool {
 // Returns the part that's inside `other`, which this has to overlap.
 pub fn Stretch.clipped_to(self, other: Stretch) -> Stretch {
   claim @covers(result.start) and other.covers(result.start)
+  claim result.start == if less(@start, other.start) { other.start } else { @start }
+  claim result.end == if less(other.end, @end) { other.end } else { @end }
 
   start = if @start.is_below(other.start) { other.start } else { @start }
   end = if other.end.is_below(@end) { other.end } else { @end }

@@ -21,6 +21,18 @@ pub fn Title.tenancy_on(self, date: Date) -> Tenancy? {
   if date.is_after(tenancy.last_day) { none } else { tenancy }
 }
 
+// Leaves out a lease that has lapsed.
+pub fn Title.as_of(self, date: Date) -> Title {
+  claim result.ownership == @ownership
+  claim if @latest_tenancy is some(lease) and date.day_number() <= lease.last_day.day_number() {
+    result.latest_tenancy == lease
+  } else {
+    result.latest_tenancy is none
+  }
+
+  Title { ownership: @ownership, latest_tenancy: @tenancy_on(date) }
+}
+
 // Returns who gets the water.
 pub fn Title.holder_on(self, date: Date) -> Name {
   // The tenant has the water through the lease's last day, and then it returns to its owner.

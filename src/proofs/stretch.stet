@@ -1,5 +1,24 @@
 part of stretch
 
+proof fn all_in_order(whole: Stretch, pieces: [Stretch]) {
+  require whole.is_filled_by(pieces)
+
+  claim every j in 0..pieces.size {
+    every i in 0..j { not less(pieces[j].start, pieces[i].end) }
+  } by {
+    in_order(whole, pieces, i, j)
+  }
+}
+
+proof fn in_order(whole: Stretch, pieces: [Stretch], i: Int, j: Int) {
+  require whole.is_filled_by(pieces), 0 <= i < j < pieces.size
+  decreases j
+
+  claim not less(pieces[j].start, pieces[i].end)
+
+  if i < j - 1 { in_order(whole, pieces, i, j - 1) }
+}
+
 // The moment comes once this share of the stretch has passed.
 spec fn Stretch.reaches(self, moment: Fraction, share: Ratio) -> Bool {
   opaque
