@@ -2,6 +2,7 @@
 // be applied in the order of their dates.
 import time { Date }
 import ./entry { Entry, Inheritance, Lease, Sale }
+import ./estate { is_holding, is_shared_out, owns, owns_any }
 import ./fraction { Fraction, less }
 import ./name { Name }
 import ./parcels { Parcels }
@@ -121,19 +122,59 @@ fn Ledger.check_holds(self, person: Name, stretch: Stretch, date: Date) {
 
 // Each unbroken stretch of the estate is divided by itself, so every heir gets a part of each.
 fn Ledger.inherit(edit self, inheritance: Inheritance, number: EntryNumber) {
+  // An inheritance goes through exactly when there's some water to leave.
+  claim succeeds == owns_any(old @parcels, inheritance.deceased)
+
+  // Each heir gets exactly their share of each stretch.
+  claim every stretch: Stretch {
+    if is_holding(old @parcels, inheritance.deceased, stretch) {
+      is_shared_out(@parcels, stretch, inheritance.heirs, number)
+    }
+  }
+
+  // The deceased keeps nothing, and none of it goes to a stranger.
+  claim not owns_any(@parcels, inheritance.deceased)
+  claim every moment: Fraction {
+    if owns(old @parcels, inheritance.deceased, moment) {
+      any heir in inheritance.heirs { owns(@parcels, heir.name, moment) }
+    }
+  }
+
+  // Nobody else's water changes.
+  claim every moment: Fraction {
+    if less(moment, rotation_end) and not owns(old @parcels, inheritance.deceased, moment) {
+      @parcels.title_at(moment) == (old @parcels).title_at(moment)
+    }
+  }
+
   // No tenant is turned out by an owner's death, and no lease is prolonged.
   claim has_same_leases(old @parcels, @parcels)
 
-  estate = @stretches_owned_by(inheritance.deceased)
-  if estate.is_empty() { fail Obstacle.owns_nothing(inheritance.deceased) }
+  holdings = estate.holdings(@parcels, inheritance.deceased)
+  if holdings.is_empty() { fail Obstacle.owns_nothing(inheritance.deceased) }
 
-  shares = inheritance.heirs.map(heir => heir.amount)
-  for stretch in estate {
-    for at, piece in stretch.divided(shares) {
-      @parcels.grant(piece, :ownership(Ownership {
-        owner: inheritance.heirs[at].name,
-        entry: number,
-      }))
+  prove holdings[0].covers(holdings[0].start)
+  for at, holding in holdings {
+    invariant has_same_leases(old @parcels, @parcels)
+    invariant every i in 0..at {
+      is_shared_out(@parcels, holdings[i], inheritance.heirs, number)
+    }
+
+    invariant every moment: Fraction {
+      if any done in holdings[..at] { done.covers(moment) } {
+        any heir in inheritance.heirs { owns(@parcels, heir.name, moment) }
+      } else if less(moment, rotation_end) {
+        @parcels.title_at(moment) == (old @parcels).title_at(moment)
+      }
+    }
+
+    spec before = @parcels
+    estate.divide(edit @parcels, holding, inheritance.heirs, number)
+    prove every i in 0..at {
+      is_shared_out(@parcels, holdings[i], inheritance.heirs, number)
+    } by {
+      prove not less(holding.start, holdings[i].end)
+      estate.stays_shared_out(before, @parcels, holdings[i], inheritance.heirs, number)
     }
   }
 
@@ -146,13 +187,4 @@ spec fn has_same_leases(before: Parcels, after: Parcels) -> Bool {
       after.title_at(moment).latest_tenancy == before.title_at(moment).latest_tenancy
     }
   }
-}
-
-fn Ledger.stretches_owned_by(self, person: Name) -> List<Stretch> {
-  var stretches = List<Stretch>()
-  for run in @parcels.list.chunks_by(parcel => parcel.title.owner() == person) {
-    if run[0].title.owner() == person { stretches.push(parcels.span(run)) }
-  }
-
-  stretches
 }

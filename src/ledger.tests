@@ -96,5 +96,6 @@ test "a share is still exact after sixty generations of sevenths" {
   }
 
   end = Fraction.whole(100)
-  expect after(entries).stretches_owned_by(named("Heir60")) == [Stretch(end.minus(share), end)]
+  expect estate.holdings(after(entries).parcels, named("Heir60"))
+    == [Stretch(end.minus(share), end)]
 }

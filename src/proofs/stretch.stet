@@ -1,6 +1,6 @@
 part of stretch
 
-proof fn all_in_order(whole: Stretch, pieces: [Stretch]) {
+pub proof fn all_in_order(whole: Stretch, pieces: [Stretch]) {
   require whole.is_filled_by(pieces)
 
   claim every j in 0..pieces.size {

@@ -1,0 +1,153 @@
+// What someone owns, and how it's divided among the heirs.
+part proofs/estate
+
+import ./fraction { Fraction, less }
+import ./name { Name }
+import ./parcels { Parcels }
+import ./share { Share }
+import ./stretch { Stretch, rotation_end }
+import ./title { EntryNumber, Ownership }
+
+pub spec fn owns(parcels: Parcels, person: Name, moment: Fraction) -> Bool {
+  less(moment, rotation_end) and parcels.title_at(moment).ownership.owner == person
+}
+
+pub spec fn owns_any(parcels: Parcels, person: Name) -> Bool {
+  any moment: Fraction { owns(parcels, person, moment) }
+}
+
+pub spec fn owns_all(parcels: Parcels, person: Name, stretch: Stretch) -> Bool {
+  every moment: Fraction {
+    if stretch.covers(moment) { owns(parcels, person, moment) }
+  }
+}
+
+// The person owns all of this stretch, and of no longer one around it.
+pub spec fn is_holding(parcels: Parcels, person: Name, stretch: Stretch) -> Bool {
+  opaque
+  owns_all(parcels, person, stretch) and every other: Stretch {
+    if owns_all(parcels, person, other) and other.overlaps(stretch) {
+      not less(other.start, stretch.start) and not less(stretch.end, other.end)
+    }
+  }
+}
+
+// The stretch is cut into a piece for each heir, in order, which is exactly their share of it.
+pub spec fn is_shared_out(
+  parcels: Parcels,
+  stretch: Stretch,
+  heirs: [Share],
+  entry: EntryNumber,
+) -> Bool {
+  opaque
+  any pieces: List<Stretch> {
+    stretch.divides_into(pieces, heirs.map(heir => heir.amount))
+      and have_pieces(parcels, pieces, heirs, entry)
+  }
+}
+
+spec fn have_pieces(
+  parcels: Parcels,
+  pieces: [Stretch],
+  heirs: [Share],
+  entry: EntryNumber,
+) -> Bool {
+  pieces.size <= heirs.size and every at, piece in pieces {
+    every moment: Fraction {
+      if piece.covers(moment) {
+        parcels.title_at(moment).ownership == Ownership { owner: heirs[at].name, entry }
+      }
+    }
+  }
+}
+
+// Returns each unbroken stretch that the person owns.
+pub fn holdings(parcels: Parcels, person: Name) -> List<Stretch> {
+  claim every stretch: Stretch { result.has(stretch) == is_holding(parcels, person, stretch) }
+  claim every moment: Fraction {
+    owns(parcels, person, moment) == any holding in result { holding.covers(moment) }
+  }
+
+  claim every j in 0..result.size {
+    every i in 0..j { not less(result[j].start, result[i].end) }
+  }
+
+  rotation = Stretch(Fraction.whole(0), rotation_end)
+  runs = parcels.runs(rotation, parcel => parcel.title.owner() == person)
+  spec pieces = runs.map(run => run.stretch)
+  proof stretch.all_in_order(rotation, pieces)
+  prove every at, run in runs {
+    if run.seen { is_holding(parcels, person, run.stretch) }
+  } by {
+    prove owns_all(parcels, person, run.stretch)
+    prove at == 0 or pieces[at - 1].end == pieces[at].start
+    prove at == runs.size - 1 or pieces[at].end == pieces[at + 1].start
+    prove at == runs.size - 1 or not owns(parcels, person, runs[at + 1].stretch.start)
+    lies_between_others(
+      parcels,
+      person,
+      run.stretch,
+      if at == 0 { none } else { runs[at - 1].stretch },
+    )
+  }
+
+  prove every moment: Fraction {
+    if owns(parcels, person, moment) {
+      any run in runs { run.seen and run.stretch.covers(moment) }
+    }
+  } by {
+    prove rotation.covers(moment)
+    rotation.one_piece_for_each_moment(pieces, moment)
+  }
+
+  owned = runs.filter(run => run.seen).map(run => run.stretch)
+  proof has_every_holding(parcels, person, owned)
+  owned
+}
+
+// Gives one holding to the heirs.
+pub fn divide(edit parcels: Parcels, holding: Stretch, heirs: [Share], entry: EntryNumber) {
+  claim is_shared_out(parcels, holding, heirs, entry)
+  claim every moment: Fraction {
+    if less(moment, rotation_end) {
+      now = parcels.title_at(moment)
+      was = (old parcels).title_at(moment)
+      if holding.covers(moment) {
+        now.latest_tenancy == was.latest_tenancy
+          and any heir in heirs { now.ownership.owner == heir.name }
+      } else {
+        now == was
+      }
+    }
+  }
+
+  pieces = holding.divided(heirs.map(heir => heir.amount))
+  proof stretch.all_in_order(holding, pieces)
+  for at, piece in pieces {
+    invariant have_pieces(parcels, pieces[..at], heirs, entry)
+    invariant every moment: Fraction {
+      if less(moment, rotation_end) {
+        now = parcels.title_at(moment)
+        was = (old parcels).title_at(moment)
+        now.latest_tenancy == was.latest_tenancy and (holding.covers(moment) or now == was)
+      }
+    }
+
+    prove every moment: Fraction {
+      if piece.covers(moment) { holding.covers(moment) }
+    } by {
+      holding.one_piece_for_each_moment(pieces, moment)
+    }
+
+    parcels.grant(piece, :ownership(Ownership { owner: heirs[at].name, entry }))
+  }
+
+  prove have_pieces(parcels, pieces, heirs, entry)
+  prove every moment: Fraction {
+    if holding.covers(moment) {
+      any heir in heirs { parcels.title_at(moment).ownership.owner == heir.name }
+    }
+  } by {
+    holding.one_piece_for_each_moment(pieces, moment)
+  }
+}
