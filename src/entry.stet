@@ -44,7 +44,18 @@ pub fn Entry.date(self) -> Date {
   }
 }
 
+pub spec fn Entry.names(self, person: Name) -> Bool {
+  match self {
+    :sale(sale) => person == sale.seller or person == sale.buyer
+    :lease(lease) => person == lease.owner or person == lease.tenant
+    :inheritance(inheritance) => person == inheritance.deceased
+      or any heir in inheritance.heirs { person == heir.name }
+  }
+}
+
 pub fn Entry.people(self) -> List<Name> {
+  claim every person: Name { result.has(person) == @names(person) }
+
   match self {
     :sale(sale) => [sale.seller, sale.buyer]
     :lease(lease) => [lease.owner, lease.tenant]

@@ -1,5 +1,7 @@
 // The rules for each kind of entry. A Ledger is how things stand after some entries, which have to
 // be applied in the order of their dates.
+part ledger_terms
+
 import time { Date }
 import ./entry { Entry, Inheritance, Lease, Sale }
 import ./estate { is_holding, is_shared_out, owns, owns_any }
@@ -21,10 +23,20 @@ pub type Obstacle =
 
 // Returns none unless the founders' shares fill the rotation exactly.
 pub fn Ledger.founded(founders: [Share]) -> Ledger? {
+  claim if result is some(ledger) {
+    ledger.parcels == Parcels.founded(founders) and ledger.deaths.is_empty()
+  }
+
   Ledger { parcels: try Parcels.founded(founders) }
 }
 
 pub fn Ledger.apply(edit self, entry: Entry, number: EntryNumber) {
+  claim succeeds == (old self).allows(entry)
+  claim if succeeds { @follows(old self, entry, number) }
+  claim if fails obstacle {
+    identical(self, old self) and (old self).is_stopped_by(entry, obstacle)
+  }
+
   for person in entry.people() {
     if @deaths.get(person) is some(inheritance) { fail Obstacle.has_died(person, inheritance) }
   }
@@ -36,23 +48,12 @@ pub fn Ledger.apply(edit self, entry: Entry, number: EntryNumber) {
   }
 }
 
-// The person is the owner, and any lease ended before this date.
-spec fn is_free_for(title: Title, person: Name, date: Date) -> Bool {
-  title.ownership.owner == person
-    and if title.latest_tenancy is some(lease) {
-      lease.last_day.day_number() < date.day_number()
-    } else {
-      true
-    }
-}
-
-spec fn Ledger.holds(self, person: Name, stretch: Stretch, date: Date) -> Bool {
-  every moment: Fraction {
-    if stretch.covers(moment) { is_free_for(@parcels.title_at(moment), person, date) }
-  }
-}
-
 fn Ledger.sell(edit self, sale: Sale, number: EntryNumber) {
+  claim if succeeds { is_sold(old @parcels, @parcels, sale, number) }
+  claim if fails obstacle {
+    identical(self, old self) and @is_in_the_way(obstacle, sale.seller, sale.stretch, sale.date)
+  }
+
   // A sale goes through exactly when the seller holds all of the time.
   claim succeeds == (old self).holds(sale.seller, sale.stretch, sale.date)
 
@@ -73,6 +74,11 @@ fn Ledger.sell(edit self, sale: Sale, number: EntryNumber) {
 }
 
 fn Ledger.lease(edit self, lease: Lease, number: EntryNumber) {
+  claim if succeeds { is_leased(old @parcels, @parcels, lease, number) }
+  claim if fails obstacle {
+    identical(self, old self) and @is_in_the_way(obstacle, lease.owner, lease.stretch, lease.date)
+  }
+
   // A lease goes through exactly when the owner holds all of the time.
   claim succeeds == (old self).holds(lease.owner, lease.stretch, lease.date)
 
@@ -97,21 +103,18 @@ fn Ledger.lease(edit self, lease: Lease, number: EntryNumber) {
   @parcels.grant(lease.stretch, :tenancy(granted))
 }
 
-// Whatever someone else owned, or a tenant still had on this date, is as it was.
-spec fn spares_others(before: Ledger, after: Ledger, giver: Name, date: Date) -> Bool {
-  every moment: Fraction {
-    if less(moment, rotation_end)
-        and not is_free_for(before.parcels.title_at(moment), giver, date) {
-      after.parcels.title_at(moment) == before.parcels.title_at(moment)
-    }
-  }
-}
-
 fn Ledger.check_holds(self, person: Name, stretch: Stretch, date: Date) {
   claim succeeds == @holds(person, stretch, date)
+  claim if fails obstacle { @is_in_the_way(obstacle, person, stretch, date) }
 
   for parcel in @parcels.overlapping(stretch) {
     part = parcel.stretch.clipped_to(stretch)
+    prove every moment: Fraction {
+      if part.covers(moment) {
+        stretch.covers(moment) and @parcels.title_at(moment) == parcel.title
+      }
+    }
+
     if parcel.title.owner() != person {
       fail Obstacle.not_owner(person, part, parcel.title.ownership)
     }
@@ -125,26 +128,18 @@ fn Ledger.inherit(edit self, inheritance: Inheritance, number: EntryNumber) {
   // An inheritance goes through exactly when there's some water to leave.
   claim succeeds == owns_any(old @parcels, inheritance.deceased)
 
-  // Each heir gets exactly their share of each stretch.
-  claim every stretch: Stretch {
-    if is_holding(old @parcels, inheritance.deceased, stretch) {
-      is_shared_out(@parcels, stretch, inheritance.heirs, number)
-    }
+  claim if succeeds { is_inherited(old @parcels, @parcels, inheritance, number) }
+  claim every person: Name {
+    @deaths.get(person)
+      == if succeeds and person == inheritance.deceased {
+        some(number)
+      } else {
+        (old @deaths).get(person)
+      }
   }
 
-  // The deceased keeps nothing, and none of it goes to a stranger.
-  claim not owns_any(@parcels, inheritance.deceased)
-  claim every moment: Fraction {
-    if owns(old @parcels, inheritance.deceased, moment) {
-      any heir in inheritance.heirs { owns(@parcels, heir.name, moment) }
-    }
-  }
-
-  // Nobody else's water changes.
-  claim every moment: Fraction {
-    if less(moment, rotation_end) and not owns(old @parcels, inheritance.deceased, moment) {
-      @parcels.title_at(moment) == (old @parcels).title_at(moment)
-    }
+  claim if fails obstacle {
+    identical(self, old self) and obstacle == :owns_nothing(inheritance.deceased)
   }
 
   // No tenant is turned out by an owner's death, and no lease is prolonged.
@@ -179,12 +174,4 @@ fn Ledger.inherit(edit self, inheritance: Inheritance, number: EntryNumber) {
   }
 
   @deaths[inheritance.deceased] = number
-}
-
-spec fn has_same_leases(before: Parcels, after: Parcels) -> Bool {
-  every moment: Fraction {
-    if less(moment, rotation_end) {
-      after.title_at(moment).latest_tenancy == before.title_at(moment).latest_tenancy
-    }
-  }
 }

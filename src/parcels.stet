@@ -2,6 +2,7 @@
 part proofs/parcels
 
 import ./fraction { Fraction, less }
+import ./ratio
 import ./share { Share }
 import ./stretch { Stretch, rotation_end }
 import ./title { Grant, Ownership, Title }
@@ -56,10 +57,24 @@ pub proof fn one_parcel_for_each_moment(parcels: Parcels, moment: Fraction) {
   locate(list, moment)
 }
 
+spec fn Parcel.is_founded_by(self, founder: Share) -> Bool {
+  opaque
+  @stretch.length().equals(founder.amount.value())
+    and @title == Title { ownership: Ownership { owner: founder.name, entry: none } }
+    and @past_owners.is_empty()
+}
+
 // Lays the founders' shares end to end. Returns none unless they fill the rotation exactly.
 pub fn Parcels.founded(founders: [Share]) -> Parcels? {
+  claim if result is some(parcels) {
+    parcels.list.size == founders.size
+      and every at, parcel in parcels.list { parcel.is_founded_by(founders[at]) }
+  }
+
   var list = List<Parcel>(), start = Fraction.whole(0)
-  for founder in founders {
+  for done, founder in founders {
+    invariant list.size == done and every at, parcel in list { parcel.is_founded_by(founders[at]) }
+
     invariant if list.is_empty() {
       start.is_zero()
     } else {
@@ -69,6 +84,7 @@ pub fn Parcels.founded(founders: [Share]) -> Parcels? {
     invariant every i in 1..list.size { list[i - 1].stretch.end == list[i].stretch.start }
 
     stretch = try Stretch.of(start, start.plus(founder.amount))
+    proof ratio.minus_undoes_plus(stretch.end.value(), start.value(), founder.amount.value())
     start = stretch.end
     ownership = Ownership { owner: founder.name, entry: none }
     list.push(Parcel { stretch, title: Title { ownership } })

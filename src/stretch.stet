@@ -88,8 +88,9 @@ pub spec fn Stretch.has_part(self, piece: Stretch, share: Ratio) -> Bool {
 // Returns the part that's inside `other`, which this has to overlap.
 pub fn Stretch.clipped_to(self, other: Stretch) -> Stretch {
   claim @covers(result.start) and other.covers(result.start)
-  claim result.start == if less(@start, other.start) { other.start } else { @start }
-  claim result.end == if less(other.end, @end) { other.end } else { @end }
+  claim every moment: Fraction {
+    result.covers(moment) == (@covers(moment) and other.covers(moment))
+  }
 
   start = if @start.is_below(other.start) { other.start } else { @start }
   end = if other.end.is_below(@end) { other.end } else { @end }
