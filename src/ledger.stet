@@ -48,6 +48,13 @@ pub fn Ledger.apply(edit self, entry: Entry, number: EntryNumber) {
   }
 }
 
+// What `apply` makes of a copy, which is how a claim can call it.
+pub fn Ledger.after(self, entry: Entry, number: EntryNumber) -> Ledger? {
+  var next = copy self
+  next.apply(entry, number) catch _ { return none }
+  next
+}
+
 fn Ledger.sell(edit self, sale: Sale, number: EntryNumber) {
   claim if succeeds { is_sold(old @parcels, @parcels, sale, number) }
   claim if fails obstacle {

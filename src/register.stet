@@ -1,4 +1,6 @@
 // The whole history. No balance is ever stored: who holds what is found by replaying the entries.
+part register_terms, proofs/register
+
 import cli
 import json { Json }
 import time { Date }
@@ -60,16 +62,26 @@ pub fn Register.record(edit self, entry: Entry) -> EntryNumber {
 
 // Replays the whole history, and fails at the first entry that doesn't hold.
 pub fn Register.verify(self) {
+  claim if succeeds { @holds() }
+  claim if fails refusal { @deserves(refusal) }
+
   @check_spellings()
   var replay = Replay(self)
-  if @entries.max_by(each => each.date()) is some(latest) { replay.advance_to(latest.date()) }
+  if @entries.max_by(each => each.date().day_number()) is some(latest) {
+    replay.advance_to(latest.date())
+  }
 }
 
 // "salim" beside "Salim" is far likelier to be a slip than a second person.
 fn Register.check_spellings(self) {
+  claim if fails refusal { refusal is :respelled(_, _) and @deserves(refusal) }
+  claim if fails :respelled(given, known) { given.key() == known.key() }
+
   var spellings = Map<Text, Name>()
   for person in @opening.founders.map(founder => founder.name)
       + @entries.flat_map(each => each.people()) {
+    invariant every key, name in spellings { name.key() == key and @names(name) }
+
     known = spellings.get_or_insert(person.key(), person)
     if known != person { fail Refusal.respelled(person, known) }
   }
@@ -77,40 +89,100 @@ fn Register.check_spellings(self) {
 
 // Lists the entries in the order that they take effect: by date, and then as they were recorded.
 pub fn Register.numbers_by_date(self) -> List<EntryNumber> {
-  var numbers = List<EntryNumber>()
-  for number in 1..=@entries.size { numbers.push(number) }
-  numbers.sort_by_int(number => @entry(number).date().day_number())
-  numbers
+  claim @is_in_order(result)
+
+  var dated = List<(Int, EntryNumber)>()
+  for at, each in @entries {
+    invariant dated.size == at
+      and every i, pair in dated { pair.0 == @day_of(i + 1) and pair.1 == i + 1 }
+
+    dated.push((each.date().day_number(), at + 1))
+  }
+
+  spec recorded = dated
+  dated.sort_by_int(pair => pair.0)
+  prove every pair in dated { pair.0 == @day_of(pair.1) and pair.1 <= @entries.size }
+  prove every j in 0..dated.size {
+    every i in 0..j { @precedes(dated[i].1, dated[j].1) }
+  }
+
+  prove every number in 1..=@entries.size {
+    any pair in dated { pair.1 == number }
+  } by {
+    prove dated.has(recorded[number - 1])
+  }
+
+  dated.map(pair => pair.1)
 }
 
 pub fn Register.entry(self, number: EntryNumber) -> read Entry { @entries[number - 1] }
 
 pub fn Register.parcels_on(self, date: Date) -> Parcels {
+  claim if succeeds { @stands_as(result, date) }
+
   var replay = Replay(self)
   replay.advance_to(date)
   replay.ledger.parcels
 }
 
 // Walks forward through a register's history.
-pub type Replay { register: read Register, pending: List<EntryNumber>, pub readonly ledger: Ledger }
+pub type Replay {
+  pub readonly register: read Register,
+  order: List<EntryNumber>,
+  applied: Size,
+  pub readonly ledger: Ledger,
+}
+  claim @order == @register.numbers_by_date() and @register.is_in_order(@order)
+  claim @applied <= @order.size
+  claim every at in 0..@applied { @register.holds_at(@order, at) }
+  claim @register.ledger_after(@order[..@applied]) is some(replayed)
+    and identical(replayed, @ledger)
+
+pub spec fn Replay.has_passed(self, date: Date) -> Bool {
+  any number in @order[..@applied] { @register.day_of(number) > date.day_number() }
+}
 
 pub fn Replay.new(register: Register) -> Replay {
+  claim result.register == register and result.applied == 0
+
   ledger = Ledger.founded(register.opening.founders) else panic("an Opening fills the rotation")
-  Replay { register, pending: register.numbers_by_date().reversed(), ledger }
+  Replay { register, order: register.numbers_by_date(), applied: 0, ledger }
 }
 
 // Applies the remaining entries that are dated on or before this day.
 pub fn Replay.advance_to(edit self, date: Date) {
+  proved require not @has_passed(date)
+
+  claim @register == old @register
+  claim if succeeds {
+    every at, number in @order {
+      (at < @applied) == (@register.day_of(number) <= date.day_number())
+    }
+  }
+
+  claim if succeeds { @register.stands_as(@ledger.parcels, date) }
+  claim if fails refusal {
+    @register.deserves(refusal)
+      or (refusal == :before_opening(@register.opening.first_day)
+        and date.is_before(@register.opening.first_day))
+  }
+
   @register.opening.check_reaches(date)
-  while @pending.last() is some(next) and not @register.entry(next).date().is_after(date) {
+  while @order.get(@applied) is some(next) and not @register.entry(next).date().is_after(date) {
     due = @register.entry(next)
     @register.opening.check_reaches(due.date())
     @ledger.apply(due, next) catch obstacle {
       fail Refusal.conflict(Conflict { number: next, entry: due, obstacle })
     }
 
-    _ = @pending.pop()
+    @applied += 1
   }
+
+  prove every at, number in @order {
+    (at < @applied) == (@register.day_of(number) <= date.day_number())
+  }
+
+  proof due_are_first(@register, @order, @applied, date.day_number())
 }
 
 fn Opening.check_reaches(self, date: Date) {
