@@ -37,6 +37,10 @@ pub data Conflict {
 }
 
 pub fn Register.open(take opening: Opening) -> Register {
+  claim if succeeds {
+    result.opening == opening and result.entries.is_empty() and result.holds()
+  }
+
   register = Register { opening, entries: [] }
   register.verify()
   register
@@ -49,10 +53,25 @@ pub fn Register.record(edit self, entry: Entry) -> EntryNumber {
   }
 
   claim if succeeds { @verify() succeeds }
+  claim if succeeds { @opening == old @opening and @holds() }
   claim if fails { self == old self }
 
-  proposed = Register { opening: @opening, entries: @entries + [entry] }
+  // A refusal tells the truth about the history as it would have been.
+  claim if fails refusal { @extended(entry).deserves(refusal) }
+
+  // It blames the new entry or one of a later date, and never one that held before it.
+  claim if fails :conflict(conflict) {
+    conflict.proposed == @entries.size + 1
+      and if @holds() {
+        conflict.number == @entries.size + 1 or conflict.entry.date().is_after(entry.date())
+      } else {
+        true
+      }
+  }
+
+  proposed = @extended(entry)
   proposed.verify() catch :conflict(conflict) {
+    proof if @holds() { blames_no_earlier_entry(self, proposed, entry, conflict) }
     fail Refusal.conflict(Conflict { ..conflict, proposed: proposed.entries.size })
   }
 
@@ -60,10 +79,17 @@ pub fn Register.record(edit self, entry: Entry) -> EntryNumber {
   @entries.size
 }
 
+fn Register.extended(self, entry: Entry) -> Register {
+  claim result.opening == @opening and result.entries == @entries + [entry]
+
+  Register { opening: @opening, entries: @entries + [entry] }
+}
+
 // Replays the whole history, and fails at the first entry that doesn't hold.
 pub fn Register.verify(self) {
   claim if succeeds { @holds() }
   claim if fails refusal { @deserves(refusal) }
+  claim if fails :respelled(given, known) { given.key() == known.key() }
 
   @check_spellings()
   var replay = Replay(self)

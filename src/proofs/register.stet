@@ -11,3 +11,62 @@ proof fn due_are_first(register: Register, order: [EntryNumber], count: Int, day
     due_are_first(register, order[..order.size - 1], min(count, order.size - 1), day)
   }
 }
+
+// Up to the new entry's place, both histories are replayed alike, so the first break is no earlier.
+proof fn blames_no_earlier_entry(was: Register, now: Register, entry: Entry, conflict: Conflict) {
+  require now.opening == was.opening, now.entries == was.entries + [entry]
+  require was.is_in_order(was.numbers_by_date()), now.is_in_order(now.numbers_by_date())
+  require was.holds(), now.first_breaks_at(conflict)
+
+  claim conflict.number == now.entries.size or conflict.entry.date().is_after(entry.date())
+
+  old_order = was.numbers_by_date()
+  order = now.numbers_by_date()
+  prove every at, number in order {
+    if now.precedes(number, now.entries.size) {
+      now.ledger_after(order[..at]) is some(before) and before.allows(now.entries[number - 1])
+    }
+  } by {
+    same_start(was, now, entry, old_order, order, at + 1)
+    prove order[..at] == old_order[..at] and old_order[at] == number
+    same_ledger(was, now, entry, old_order[..at])
+    prove was.holds_at(old_order, at)
+  }
+}
+
+proof fn same_start(
+  was: Register,
+  now: Register,
+  entry: Entry,
+  old_order: [EntryNumber],
+  order: [EntryNumber],
+  count: Int,
+) {
+  require now.entries == was.entries + [entry], was.is_in_order(old_order), now.is_in_order(order)
+  require 0 <= count <= order.size, every i in 0..count { order[i] != now.entries.size }
+  decreases count
+
+  claim count <= old_order.size and every i in 0..count { order[i] == old_order[i] }
+
+  if count > 0 {
+    at = count - 1
+    same_start(was, now, entry, old_order, order, at)
+    prove every number in 1..=was.entries.size { was.day_of(number) == now.day_of(number) }
+    prove any listed in old_order { listed == order[at] }
+    there = old_order.find(order[at]) else 0
+    prove at <= there < old_order.size and old_order[there] == order[at]
+    prove any listed in order { listed == old_order[at] }
+    here = order.find(old_order[at]) else 0
+    prove at <= here and order[here] == old_order[at]
+  }
+}
+
+proof fn same_ledger(was: Register, now: Register, entry: Entry, numbers: [EntryNumber]) {
+  require now.opening == was.opening, now.entries == was.entries + [entry]
+  require every number in numbers { number <= was.entries.size }
+  decreases numbers.size
+
+  claim identical(now.ledger_after(numbers), was.ledger_after(numbers))
+
+  if numbers.size > 0 { same_ledger(was, now, entry, numbers[..numbers.size - 1]) }
+}
