@@ -85,6 +85,9 @@ fn print_history(history: Register) {
 }
 
 fn print_turns(history: Register, period: Period) {
+  // Each day's turns come from the parcels as they stand on that day.
+  claim before schedule.turns(standing, day) { history.stands_as(standing, day.date) }
+
   var replay = Replay(history), date = period.on else water_clock.now().date
   for _ in 0..period.days {
     replay.advance_to(date)
@@ -103,6 +106,12 @@ fn When.water_time(self) -> WaterTime {
 }
 
 fn print_holder(history: Register, when: WaterTime) {
+  claim before schedule.turn_at(standing, day, athars) {
+    history.stands_as(standing, when.date)
+      and day.date == when.date
+      and athars == when.athars_since_dawn
+  }
+
   standing = history.parcels_on(when.date)
   day = rotations.water_day(history.opening.first_day, when.date)
   turn = schedule.turn_at(standing, day, when.athars_since_dawn)

@@ -10,7 +10,11 @@ pub data Damaged { reason: Text }
 
 pub fn create(path: Path, opening: Opening) { io.save_new(path, encode(Register.open(opening))) }
 
-pub fn load(path: Path) -> Register { decode(io.read(path)) }
+pub fn load(path: Path) -> Register {
+  claim if succeeds { result.holds() }
+
+  decode(io.read(path))
+}
 
 // Runs take turns here, so each entry is checked against all that were recorded before it.
 pub fn record(path: Path, entry: Entry) -> EntryNumber {
@@ -24,10 +28,17 @@ pub fn record(path: Path, entry: Entry) -> EntryNumber {
   number else panic("an update that succeeds has called its closure")
 }
 
-fn encode(history: Register) -> List<u8> { concat([json.pretty(json.encode(history)), "\n"]) }
+fn encode(history: Register) -> List<u8> {
+  // Only a history that holds is ever saved.
+  proved require history.holds()
+
+  concat([json.pretty(json.encode(history)), "\n"])
+}
 
 // The file may have been edited by hand, so its history is replayed before it's trusted.
 fn decode(contents: [u8]) -> Register {
+  claim if succeeds { result.holds() }
+
   history = json.decode_saved<Register>(contents) catch e { fail Damaged { reason: "{e}" } }
   history.verify() catch refusal { fail Damaged { reason: wording.explain(refusal) } }
   history

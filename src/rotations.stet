@@ -19,6 +19,8 @@ pub data WaterDay { date: Date, rotation: Int, index: DayIndex }
 pub data NoRotation { date: Date, reason: Text }
 
 pub fn water_day(first_day: Date, date: Date) -> WaterDay {
+  claim if succeeds { result.date == date }
+
   if first_day.year == 0 or date.year == 0 { fail NoRotation { date, reason: "it has no year 0" } }
   rotation = OldCalendar.rotation_on(first_day, date) catch e {
     fail NoRotation { date, reason: e.message }
