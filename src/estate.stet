@@ -121,6 +121,12 @@ pub fn divide(edit parcels: Parcels, holding: Stretch, heirs: [Share], entry: En
     }
   }
 
+  claim every moment: Fraction {
+    if less(moment, rotation_end) {
+      parcels.remembers(old parcels, moment, holding.covers(moment))
+    }
+  }
+
   pieces = holding.divided(heirs.map(heir => heir.amount))
   proof stretch.all_in_order(holding, pieces)
   for at, piece in pieces {
@@ -130,6 +136,14 @@ pub fn divide(edit parcels: Parcels, holding: Stretch, heirs: [Share], entry: En
         now = parcels.title_at(moment)
         was = (old parcels).title_at(moment)
         now.latest_tenancy == was.latest_tenancy and (holding.covers(moment) or now == was)
+      }
+    }
+
+    invariant every moment: Fraction {
+      is_granted = any done in pieces[..at] { done.covers(moment) }
+      if less(moment, rotation_end) {
+        parcels.remembers(old parcels, moment, is_granted)
+          and (is_granted or parcels.title_at(moment) == (old parcels).title_at(moment))
       }
     }
 
@@ -143,6 +157,12 @@ pub fn divide(edit parcels: Parcels, holding: Stretch, heirs: [Share], entry: En
   }
 
   prove have_pieces(parcels, pieces, heirs, entry)
+  prove every moment: Fraction {
+    holding.covers(moment) == any piece in pieces { piece.covers(moment) }
+  } by {
+    holding.one_piece_for_each_moment(pieces, moment)
+  }
+
   prove every moment: Fraction {
     if holding.covers(moment) {
       any heir in heirs { parcels.title_at(moment).ownership.owner == heir.name }

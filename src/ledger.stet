@@ -57,6 +57,7 @@ pub fn Ledger.after(self, entry: Entry, number: EntryNumber) -> Ledger? {
 
 fn Ledger.sell(edit self, sale: Sale, number: EntryNumber) {
   claim if succeeds { is_sold(old @parcels, @parcels, sale, number) }
+  claim keeps_lineage(old @parcels, @parcels)
   claim if fails obstacle {
     identical(self, old self) and @is_in_the_way(obstacle, sale.seller, sale.stretch, sale.date)
   }
@@ -82,6 +83,7 @@ fn Ledger.sell(edit self, sale: Sale, number: EntryNumber) {
 
 fn Ledger.lease(edit self, lease: Lease, number: EntryNumber) {
   claim if succeeds { is_leased(old @parcels, @parcels, lease, number) }
+  claim keeps_lineage(old @parcels, @parcels)
   claim if fails obstacle {
     identical(self, old self) and @is_in_the_way(obstacle, lease.owner, lease.stretch, lease.date)
   }
@@ -136,6 +138,7 @@ fn Ledger.inherit(edit self, inheritance: Inheritance, number: EntryNumber) {
   claim succeeds == owns_any(old @parcels, inheritance.deceased)
 
   claim if succeeds { is_inherited(old @parcels, @parcels, inheritance, number) }
+  claim keeps_lineage(old @parcels, @parcels)
   claim every person: Name {
     @deaths.get(person)
       == if succeeds and person == inheritance.deceased {
@@ -167,6 +170,15 @@ fn Ledger.inherit(edit self, inheritance: Inheritance, number: EntryNumber) {
         any heir in inheritance.heirs { owns(@parcels, heir.name, moment) }
       } else if less(moment, rotation_end) {
         @parcels.title_at(moment) == (old @parcels).title_at(moment)
+      }
+    }
+
+    invariant keeps_lineage(old @parcels, @parcels)
+
+    prove every moment: Fraction {
+      if holding.covers(moment) {
+        owns(old @parcels, inheritance.deceased, moment)
+          and @parcels.title_at(moment) == (old @parcels).title_at(moment)
       }
     }
 

@@ -25,6 +25,7 @@ pub spec fn Ledger.follows(self, before: Ledger, entry: Entry, number: EntryNumb
         before.deaths.get(person)
       }
   })
+    and keeps_lineage(before.parcels, @parcels)
     and match entry {
       :sale(sale) => is_sold(before.parcels, @parcels, sale, number)
       :lease(lease) => is_leased(before.parcels, @parcels, lease, number)
@@ -157,5 +158,13 @@ spec fn has_same_leases(before: Parcels, after: Parcels) -> Bool {
     if less(moment, rotation_end) {
       after.title_at(moment).latest_tenancy == before.title_at(moment).latest_tenancy
     }
+  }
+}
+
+// Wherever the water has a new owner, the previous one joins its past. No other past changes.
+spec fn keeps_lineage(before: Parcels, after: Parcels) -> Bool {
+  every moment: Fraction {
+    has_changed_hands = after.title_at(moment).ownership != before.title_at(moment).ownership
+    if less(moment, rotation_end) { after.remembers(before, moment, has_changed_hands) }
   }
 }

@@ -1,31 +1,54 @@
 // Traces water back through its owners.
 import time { Date }
 import unicode
-import ./parcels { Parcel }
+import ./fraction { Fraction }
+import ./parcels { Parcels, Run }
 import ./register { Register }
 import ./stretch { Stretch }
+import ./title { Ownership, Title }
 import ./wording
+
+// `past_owners` begins with the founder.
+data Lineage { title: Title, past_owners: List<Ownership> }
 
 // Gives a paragraph for each part of the stretch that has a past of its own.
 pub fn report(history: Register, stretch: Stretch, date: Date) -> Text {
-  standing = history.parcels_on(date)
-  runs = standing.overlapping(stretch).chunks_by(
-    parcel => (parcel.title.ownership, parcel.title.tenancy_on(date), parcel.past_owners)
-  )
-  runs
-    .map(run => paragraph(history, parcels.span(run).clipped_to(stretch), run[0], date))
+  claim before traced(standing, subject, day) {
+    history.stands_as(standing, date) and subject == stretch and day == date
+  }
+
+  traced(history.parcels_on(date), stretch, date)
+    .map(run => paragraph(history, run.stretch, run.seen, date))
     .join("\n")
 }
 
-fn paragraph(history: Register, part: Stretch, parcel: Parcel, date: Date) -> Text {
-  var rows = List<List<Text>>()
-  if parcel.title.tenancy_on(date) is some(tenancy) {
-    rows.push(["  {tenancy.tenant}", wording.lease_terms(tenancy, parcel.title.owner())])
+fn traced(standing: Parcels, stretch: Stretch, date: Date) -> List<Run<Lineage>> {
+  claim stretch.is_filled_by(result.map(run => run.stretch))
+  claim every run in result {
+    every moment: Fraction {
+      if run.stretch.covers(moment) {
+        run.seen.title == standing.title_at(moment).as_of(date)
+          and run.seen.past_owners == standing.past_at(moment)
+      }
+    }
   }
 
-  for ownership in [parcel.title.ownership] + parcel.past_owners.reversed() {
+  standing.runs(stretch, parcel => Lineage {
+    title: parcel.title.as_of(date),
+    past_owners: parcel.past_owners,
+  })
+}
+
+fn paragraph(history: Register, part: Stretch, lineage: Lineage, date: Date) -> Text {
+  title = lineage.title
+  var rows = List<List<Text>>()
+  if title.tenancy_on(date) is some(tenancy) {
+    rows.push(["  {tenancy.tenant}", wording.lease_terms(tenancy, title.owner())])
+  }
+
+  for ownership in [title.ownership] + lineage.past_owners.reversed() {
     rows.push(["  {ownership.owner}", wording.how_acquired(history, ownership)])
   }
 
-  "Athars {part}, held by {parcel.title.holder_on(date)} on {date}:\n{unicode.format_table(rows, [])}"
+  "Athars {part}, held by {title.holder_on(date)} on {date}:\n{unicode.format_table(rows, [])}"
 }

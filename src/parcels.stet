@@ -10,13 +10,6 @@ import ./title { Grant, Ownership, Title }
 // `past_owners` begins with the founder.
 pub data Parcel { stretch: Stretch, title: Title, past_owners: List<Ownership> = [] }
 
-// Returns the stretch that some neighboring parcels fill.
-pub fn span(run: [Parcel]) -> Stretch {
-  require not run.is_empty()
-
-  Stretch(run[0].stretch.start, run[run.size - 1].stretch.end)
-}
-
 pub type Parcels { pub readonly list: List<Parcel> }
   claim fill_rotation(@list)
 
@@ -32,6 +25,23 @@ spec fn fill_rotation(list: [Parcel]) -> Bool {
 pub spec fn Parcels.parcel_at(self, moment: Fraction) -> Parcel { @list[index_at(@list, moment)] }
 
 pub spec fn Parcels.title_at(self, moment: Fraction) -> Title { @parcel_at(moment).title }
+
+// Who owned a moment before its present owner, beginning with the founder.
+pub spec fn Parcels.past_at(self, moment: Fraction) -> [Ownership] {
+  @parcel_at(moment).past_owners
+}
+
+// The moment's past is as it was, followed by its previous owner if it has changed hands.
+pub spec fn Parcels.remembers(
+  self,
+  before: Parcels,
+  moment: Fraction,
+  has_changed_hands: Bool,
+) -> Bool {
+  previous = before.title_at(moment).ownership
+  @past_at(moment)
+    == if has_changed_hands { before.past_at(moment) + [previous] } else { before.past_at(moment) }
+}
 
 spec fn index_at(list: [Parcel], moment: Fraction) -> Int {
   claim list.is_empty() or 0 <= result < list.size
@@ -215,6 +225,12 @@ pub fn Parcels.grant(edit self, stretch: Stretch, grant: Grant) {
     }
   }
 
+  claim every moment: Fraction {
+    if less(moment, rotation_end) {
+      @remembers(old self, moment, stretch.covers(moment) and grant is :ownership(_))
+    }
+  }
+
   @cut_at(stretch.start)
   @cut_at(stretch.end)
   (first, end) = @overlap(stretch)
@@ -222,9 +238,7 @@ pub fn Parcels.grant(edit self, stretch: Stretch, grant: Grant) {
   for at in first..end {
     // No boundary moves, and only the parcels that the loop has passed have a new title.
     invariant @list.size == before.size and every i, parcel in @list {
-      parcel.stretch == before[i].stretch
-        and parcel.title
-          == if first <= i < at { before[i].title.after(grant) } else { before[i].title }
+      if first <= i < at { parcel.has_accepted(before[i], grant) } else { parcel == before[i] }
     }
 
     @list[at].accept(grant)
@@ -232,8 +246,9 @@ pub fn Parcels.grant(edit self, stretch: Stretch, grant: Grant) {
 
   prove every moment: Fraction {
     if less(moment, rotation_end) {
-      was = before[index_at(before, moment)].title
-      @title_at(moment) == if stretch.covers(moment) { was.after(grant) } else { was }
+      was = before[index_at(before, moment)]
+      now = @parcel_at(moment)
+      if stretch.covers(moment) { now.has_accepted(was, grant) } else { now == was }
     }
   } by {
     locate(before, moment)
@@ -244,8 +259,15 @@ pub fn Parcels.grant(edit self, stretch: Stretch, grant: Grant) {
   }
 }
 
+spec fn Parcel.has_accepted(self, before: Parcel, grant: Grant) -> Bool {
+  passed_on = before.past_owners + [before.title.ownership]
+  @stretch == before.stretch
+    and @title == before.title.after(grant)
+    and @past_owners == if grant is :ownership(_) { passed_on } else { before.past_owners }
+}
+
 fn Parcel.accept(edit self, grant: Grant) {
-  claim @stretch == old @stretch and @title == (old @title).after(grant)
+  claim @has_accepted(old self, grant)
 
   if grant is :ownership(_) { @past_owners.push(@title.ownership) }
   @title = @title.after(grant)
@@ -255,7 +277,7 @@ spec fn Parcels.is_cut_at(self, moment: Fraction) -> Bool {
   every parcel in @list { not parcel.stretch.straddles(moment) }
 }
 
-// Splits the parcel that `cut` is inside, if there is one. No moment's title changes.
+// Splits the parcel that `cut` is inside, if there is one. No moment's title or past changes.
 fn Parcels.cut_at(edit self, cut: Fraction) {
   claim @is_cut_at(cut)
   claim every moment: Fraction {
@@ -263,7 +285,10 @@ fn Parcels.cut_at(edit self, cut: Fraction) {
   }
 
   claim every moment: Fraction {
-    if less(moment, rotation_end) { @title_at(moment) == (old self).title_at(moment) }
+    if less(moment, rotation_end) {
+      @title_at(moment) == (old self).title_at(moment)
+        and @past_at(moment) == (old self).past_at(moment)
+    }
   }
 
   at = @count_ended_by(cut)
@@ -281,7 +306,10 @@ fn Parcels.cut_at(edit self, cut: Fraction) {
 
   prove fill_rotation(@list)
   prove every moment: Fraction {
-    if less(moment, rotation_end) { @title_at(moment) == (old self).title_at(moment) }
+    if less(moment, rotation_end) {
+      @title_at(moment) == (old self).title_at(moment)
+        and @past_at(moment) == (old self).past_at(moment)
+    }
   } by {
     locate(old @list, moment)
     locate(@list, moment)
