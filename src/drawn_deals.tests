@@ -1,0 +1,220 @@
+// Draws histories, and compares all that the commands say of them with the box of deeds.
+import random { Rng }
+import time { Date }
+import server/scenarios { CommandResult, read_file, run_command }
+import ./deed_box { Broken, DeedBox, Span }
+import ./entry { Entry }
+import ./fraction { Fraction }
+import ./helpers { day, died, leased, shares_of, sold }
+import ./main
+import ./register { Opening, Register }
+import ./wording
+
+const founders = "P0=20+1/3 P1=27+2/3 P2=48 P0=100/7 P3=273+5/7"
+
+// There are few people and days, so that deals often collide.
+const people = 14
+const deal_days = 10
+
+fn nth_day(offset: Int) -> Date { day("2027-01-01").plus_days(offset) else panic("not a date") }
+
+fn box_on(entries: [Entry], offset: Int) -> DeedBox {
+  deed_box.replayed(shares_of(founders), entries, nth_day(0).through(nth_day(offset)))
+}
+
+// It's often all of an earlier deed, and otherwise each end is at a boundary half the time.
+fn draw_span(edit rng: Rng, box: DeedBox) -> Span {
+  if rng.chance(0.3) { return box.deeds[box.deeds.size - 1 - rng.below(2)].span }
+  cells = box.cells(deed_box.rotation())
+  at = rng.below(cells.size)
+  first = cells[at]
+  last = cells[min(at + rng.below(5) / 3, cells.size - 1)]
+  Span {
+    start: first.start.plus(draw_margin(edit rng, first)),
+    end: last.end.minus(draw_margin(edit rng, last)),
+  }
+}
+
+fn draw_margin(edit rng: Rng, cell: Span) -> Fraction {
+  cell.end.minus(cell.start).times(Fraction(rng.below(2), rng.between(3, 5000)))
+}
+
+// There are up to five heirs, with any shares.
+fn draw_heirs(edit rng: Rng, deceased: Str) -> Text {
+  living = List.filled_by(people, at => "P{at}").filter(name => name != deceased)
+  count = rng.between(1, 5)
+  heirs = rng.sample(living, count).map(name => (name, rng.between(1, 1000)))
+  total = heirs.sum(heir => heir.1)
+  heirs.map(((name, weight)) => "{name}={weight}/{total}").join(" ")
+}
+
+// Returns an entry, and the command that records it. The giver usually owns where it begins.
+fn draw_deal(edit rng: Rng, entries: [Entry]) -> (Entry, Text) {
+  offset = rng.below(deal_days)
+  date = "{nth_day(offset)}"
+  box = box_on(entries, offset)
+  span = draw_span(edit rng, box)
+  giver = if rng.chance(0.15) { "P{rng.below(people)}" } else { "{box.owner(span.start).holder}" }
+  drawn = "P{rng.below(people)}"
+  receiver = if drawn == giver { "Newcomer" } else { drawn }
+  terms = "{span.text()} --from {giver} --to {receiver} --on {date}"
+  match rng.below(5) {
+    0 | 1 => (sold(span.text(), giver, receiver, date), "sell {terms}")
+    2 | 3 => {
+      last_day = "{nth_day(offset + rng.below(deal_days))}"
+      (leased(span.text(), giver, receiver, date, last_day), "lease {terms} --through {last_day}")
+    }
+    else => {
+      heirs = draw_heirs(edit rng, giver)
+      (died(giver, heirs, date), "inherit --from {giver} {heirs} --on {date}")
+    }
+  }
+}
+
+// Says why the last of these entries has to be refused, if it does.
+fn refusal(entries: [Entry]) -> Text? {
+  _ = box_on(entries, deal_days) catch Broken(broken) {
+    blamed = entries[broken.number - 1]
+    reason = "on {blamed.date()} {broken.reason}."
+    if broken.number == entries.size { return reason }
+    line = wording.entry_line(broken.number, blamed)
+    return "it would undermine a later entry.\n  {line}\n  But with the new entry, {reason}"
+  }
+
+  none
+}
+
+// Returns the lines that a command prints, with one space between words and no blank lines.
+fn printed(arguments: Str) -> List<Text> {
+  result = run_command(arguments)
+  expect result.stderr == "" and result.exit_code == 0
+  result.stdout.lines()
+    .filter(line => not line.is_blank())
+    .map(line => line.words().list().join(" "))
+}
+
+fn dawn(offset: Int) -> Fraction { Fraction.whole(offset % 8 * 48) }
+
+fn turns_on(box: DeedBox, offset: Int) -> List<Span> {
+  whole_day = Span { start: dawn(offset), end: dawn(offset).plus(Fraction.whole(48)) }
+  box.joined(whole_day, moment => {
+    owner = box.owner(moment)
+    (owner.holder, owner.number, box.lease(moment, nth_day(offset))?.number)
+  })
+}
+
+fn seconds_since_dawn(offset: Int, moment: Fraction) -> Int {
+  moment.minus(dawn(offset)).times(Fraction.whole(1800)).rounded_up() else panic("too late")
+}
+
+fn clock(seconds: Int) -> Text {
+  parts = [(6 + seconds / 3600) % 24, seconds / 60 % 60, seconds % 60]
+  parts.map(part => part.zero_pad(2)).join(":")
+}
+
+fn timetable(box: DeedBox, offset: Int, turns: [Span]) -> List<Text> {
+  rows = turns.map(turn => {
+    times = [turn.start, turn.end].map(moment => {
+      seconds = seconds_since_dawn(offset, moment)
+      clock(seconds).trim_suffix(":00") + if seconds >= 18 * 3600 { "+1" } else { "" }
+    })
+
+    "{times.join(" ")} {turn.text()} {box.story(turn.start, nth_day(offset))[0]}"
+  })
+
+  heading = "{nth_day(offset)}: rotation {offset / 8 + 1}, day {offset % 8 + 1}"
+  [heading, "From Until Athars Holder Why"] + rows
+}
+
+fn lineage(box: DeedBox, offset: Int, span: Span) -> List<Text> {
+  date = nth_day(offset)
+  box.joined(span, moment => box.story(moment, date)).flat_map(part => {
+    holder = box.lease(part.start, date)?.holder else box.owner(part.start).holder
+    ["Athars {part.text()}, held by {holder} on {date}:"] + box.story(part.start, date)
+  })
+}
+
+fn check_who(box: DeedBox, offset: Int, seconds: Int) {
+  moment = dawn(offset).plus(Fraction(seconds, 1800))
+  turns = turns_on(box, offset).filter(turn => turn.has(moment))
+  date = nth_day(if seconds < 18 * 3600 { offset } else { offset + 1 })
+  expect printed("who --on {date} --at {clock(seconds)}")
+    == timetable(box, offset, turns) + lineage(box, offset, turns[0])
+}
+
+// Returns the entries that were accepted.
+fn record_deals(edit rng: Rng, count: Int) -> List<Entry> {
+  _ = printed("open --on {nth_day(0)} {founders}")
+  var entries = List<Entry>()
+  for _ in 0..count {
+    (deal, command) = draw_deal(edit rng, entries)
+    before = read_file("falaj.json")
+    if refusal(entries + [deal]) is some(why) {
+      expect run_command(command)
+        == CommandResult { exit_code: 1, stderr: "falaj: refused: {why}\n" }
+      expect read_file("falaj.json") == before
+    } else {
+      entries.push(deal)
+      expect printed(command) == [wording.entry_line(entries.size, deal)]
+    }
+  }
+
+  entries
+}
+
+test "every refusal, turn and trace is the one that the deeds give" (seed: u64) with scenarios {
+  set_time_limit(120s)
+  scenarios.run(main.main, autostart: false, () => {
+    var rng = random.new(seed)
+    entries = record_deals(edit rng, 24)
+
+    // By the last rotation of these, every lease has ended.
+    boxes = List.filled_by(2 * deal_days + 8, offset => box_on(entries, offset))
+    var expected = List<Text>()
+    for offset, box in boxes {
+      expected.append(timetable(box, offset, turns_on(box, offset)))
+    }
+
+    expect printed("turns --on {nth_day(0)} --days {boxes.size}") == expected
+
+    for _ in 0..3 {
+      offset = rng.below(2 * deal_days)
+      box = boxes[offset]
+      for span in [deed_box.rotation(), draw_span(edit rng, box)] {
+        expect printed("trace {span.text()} --on {nth_day(offset)}") == lineage(box, offset, span)
+      }
+
+      // The seconds on either side of a change of turns are the likeliest to go wrong.
+      turn = rng.choice(turns_on(box, offset)) else panic("a day has a turn")
+      change = seconds_since_dawn(offset, turn.end)
+      check_who(box, offset, change - 1)
+      check_who(box, offset, change % (24 * 3600))
+    }
+  })
+}
+
+// This leaves out the commands, so it can try enough histories to meet the rare refusals.
+test "every kind of refusal is drawn, and is explained as the deeds explain it" {
+  set_time_limit(120s)
+  var reasons = List<Text>()
+  for seed in 0..150 {
+    var rng = random.new(u64(seed))
+    var history = Register.open(Opening { founders: shares_of(founders), first_day: nth_day(0) })
+    for _ in 0..16 {
+      (deal, _) = draw_deal(edit rng, history.entries)
+      expected = refusal(history.entries + [deal])
+      _ = history.record(deal) catch refused {
+        expect expected == wording.explain(refused)
+        reasons.push(wording.explain(refused))
+        continue
+      }
+
+      expect expected is none
+    }
+  }
+
+  for obstacle in ["belong to", "are leased to", "has already died", "owns no water"] {
+    expect reasons.any(why => why.contains(obstacle) and why.starts_with("on "))
+    expect reasons.any(why => why.contains(obstacle) and why.starts_with("it would undermine"))
+  }
+}
