@@ -29,7 +29,8 @@
 - A late entry that changes an estate moves its heirs' boundaries. It's accepted if every later entry
   still holds.
 - Nobody can give or receive water after their own inheritance, so a namesake needs a fuller name.
-- A name that differs from a known one only in capitals or spacing is refused as a slip.
+- A name that differs from a known one only in capitals or spacing is refused as a slip. A file
+  that already has two names differing only by a no-break or other non-ASCII space can still be used.
 - "Now" and "today" go by Oman's clock (UTC+4), whatever the computer's time zone.
 - Printed clock times are rounded up to the second. The athars beside them are exact.
 - A file that can't be read, or whose history doesn't hold, is reported and never overwritten.

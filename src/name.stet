@@ -4,7 +4,11 @@ import unicode
 pub type Name { spelling: Text }
 
 // Two names have the same key if they differ only in their capitals or spacing.
-pub fn Name.key(self) -> Text { unicode.name_key(@spelling.words().list().join(" ")) }
+pub fn Name.key(self) -> Text { unicode.name_key(unicode.words(@spelling).join(" ")) }
+
+// The first version's key, which only knew ASCII's spaces. A saved history is held to this one, so
+// that an entry which was accepted then can still be read.
+pub fn Name.saved_key(self) -> Text { unicode.name_key(@spelling.words().list().join(" ")) }
 
 pub Name is Shown {
   fn text(self) -> Text { @spelling }

@@ -42,6 +42,7 @@ pub fn Register.open(take opening: Opening) -> Register {
   }
 
   register = Register { opening, entries: [] }
+  register.check_spellings(person => person.key())
   register.verify()
   register
 }
@@ -70,6 +71,7 @@ pub fn Register.record(edit self, entry: Entry) -> EntryNumber {
   }
 
   proposed = @extended(entry)
+  proposed.check_spellings(person => person.key(), settled: Set.of(@people()))
   proposed.verify() catch :conflict(conflict) {
     proof if @holds() { blames_no_earlier_entry(self, proposed, entry, conflict) }
     fail Refusal.conflict(Conflict { ..conflict, proposed: proposed.entries.size })
@@ -89,28 +91,34 @@ fn Register.extended(self, entry: Entry) -> Register {
 pub fn Register.verify(self) {
   claim if succeeds { @holds() }
   claim if fails refusal { @deserves(refusal) }
-  claim if fails :respelled(given, known) { given.key() == known.key() }
+  claim if fails :respelled(given, known) { given.saved_key() == known.saved_key() }
 
-  @check_spellings()
+  @check_spellings(person => person.saved_key())
   var replay = Replay(self)
   if @entries.max_by(each => each.date().day_number()) is some(latest) {
     replay.advance_to(latest.date())
   }
 }
 
-// "salim" beside "Salim" is far likelier to be a slip than a second person.
-fn Register.check_spellings(self) {
+// "salim" beside "Salim" is far likelier to be a slip than a second person. It's too late to refuse
+// the names that are `settled`.
+fn Register.check_spellings(self, key_of: fn(Name) -> Text, settled: Set<Name> = Set()) {
   claim if fails refusal { refusal is :respelled(_, _) and @deserves(refusal) }
-  claim if fails :respelled(given, known) { given.key() == known.key() }
+  claim if fails :respelled(given, known) { key_of(given) == key_of(known) }
 
   var spellings = Map<Text, Name>()
-  for person in @opening.founders.map(founder => founder.name)
-      + @entries.flat_map(each => each.people()) {
-    invariant every key, name in spellings { name.key() == key and @names(name) }
+  for person in @people() {
+    invariant every key, name in spellings { key_of(name) == key and @names(name) }
 
-    known = spellings.get_or_insert(person.key(), person)
-    if known != person { fail Refusal.respelled(person, known) }
+    known = spellings.get_or_insert(key_of(person), person)
+    if known != person and not settled.has(person) { fail Refusal.respelled(person, known) }
   }
+}
+
+fn Register.people(self) -> List<Name> {
+  claim every person in result { @names(person) }
+
+  @opening.founders.map(founder => founder.name) + @entries.flat_map(each => each.people())
 }
 
 // Lists the entries in the order that they take effect: by date, and then as they were recorded.

@@ -1,4 +1,5 @@
-import ./helpers { died, leased, register_with, sold }
+import ./fraction { Fraction }
+import ./helpers { day, died, leased, named, register_with, sold }
 import ./wording
 
 // Records the entries in this order, and says why the last one is refused.
@@ -61,4 +62,16 @@ test "an entry may be dated far ahead, but not before the opening" {
 test "a name keeps its spelling" {
   expect outcome([sold("0..4", "Salim", "aisha", "2027-01-01")])
     == `"aisha" is already written as "Aisha".`
+}
+
+test "a no-break or a wide space doesn't make a second person" {
+  respelled = each("Abu\u{a0}Ali", "Abu \u{2003}Ali", "abu  ali")
+  expect outcome([
+    sold("0..4", "Salim", "Abu Ali", "2027-01-01"),
+    sold("4..8", "Salim", respelled, "2027-01-01"),
+  ]) == "\"{respelled}\" is already written as \"Abu Ali\"."
+
+  founders =
+    ["Abu Ali", respelled].map(name => Share { name: named(name), amount: Fraction.whole(192) })
+  expect Register.open(Opening { founders, first_day: day("2027-01-01") }) fails :respelled(_, _)
 }

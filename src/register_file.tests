@@ -30,6 +30,12 @@ test "a file from the first version is read as it was written" {
   ]
 }
 
+test "two names that the first version let differ by a no-break space can still be used" {
+  var history = decode(first_format.replace("Hamad", "Abu Ali").replace("Nasser", "Abu\u{a0}Ali"))
+  expect history.record(sold("0..1", "Abu Ali", "Abu\u{a0}Ali", "2027-06-02")) == 4
+  expect decode(first_format.replace("Nasser", "hamad")) fails Damaged { .. }
+}
+
 test "any name and any fraction are read back as they were saved" (
   spelling: Text,
   above: u64,
