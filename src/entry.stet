@@ -37,6 +37,11 @@ pub Inheritance is cli.Cli {
 }
 
 pub fn Entry.date(self) -> Date {
+  // The replay's claims go by this date too, so it's pinned down here.
+  claim if self is :sale(sale) { result == sale.date }
+  claim if self is :lease(lease) { result == lease.date }
+  claim if self is :inheritance(inheritance) { result == inheritance.date }
+
   match self {
     :sale(sale) => sale.date
     :lease(lease) => lease.date

@@ -193,6 +193,20 @@ test "the coming turns are a rotation's, from the water day that's under way in 
   })
 }
 
+test "who and trace go by Oman's clock when they're given no date" with scenarios {
+  with_register(() => {
+    _ = falaj("sell 0..4 --from Salim --to Hamad --on 2028-01-04")
+    wait_until("2028-01-04T05:59:00+04:00")
+    expect falaj("who").contains("Athars 336..384, held by Aisha on 2028-01-03")
+    expect falaj("trace 0..4").starts_with("Athars 0..4, held by Salim on 2028-01-03")
+    wait_until("2028-01-04T07:59:00+04:00")
+    expect falaj("who").contains("Athars 0..4, held by Hamad on 2028-01-04")
+    expect falaj("trace 0..4").starts_with("Athars 0..4, held by Hamad on 2028-01-04")
+    wait_until("2028-01-04T08:00:00+04:00")
+    expect falaj("who").contains("Athars 4..40, held by Salim on 2028-01-04")
+  })
+}
+
 table Concurrent | arguments: Str {
   sale           | "sell 0..4 --from Salim --to Hamad --on 2027-06-01"
   rival_lease    | "lease 2..6 --from Salim --to Zahra --on 2027-05-01 --through 2027-07-01"
