@@ -50,19 +50,40 @@ village and on generated deals, and show where the old one rounds.
 
 ## What's proved
 
-- The rotation is always cut into parcels with no gap or overlap, so each moment has exactly one
-  holder, however fine the fractions get.
-- A sale or a lease among the living goes through exactly when the giver owns all of that time and
-  none of it is leased out. It changes just that time, and takes nothing from anyone else.
-- A lease leaves the owner as it was, and an inheritance leaves every lease as it was. After a
+- **Fractions** are added, subtracted, multiplied and compared exactly, at any size. They're always
+  in lowest terms, so two are equal just when their values are.
+- **One holder.** The rotation is always cut into parcels with no gap or overlap, however fine the
+  fractions get. At the opening, each founder has exactly their athars, in order.
+- **A sale or a lease** goes through exactly when both people are alive, the giver owns all of that
+  time, and none of it is leased out. It changes just that time, and takes nothing from anyone else.
+- **A lease** leaves the owner as it was, and an inheritance leaves every lease as it was. After a
   lease's last day, its water's holder is the owner, until it's leased again.
+- **An inheritance** goes through exactly when the deceased owns some water, and nobody that it names
+  has already died. Each heir gets exactly their share of each unbroken stretch, in order. The
+  deceased keeps nothing, and nobody else's water changes.
+- **The replay** takes every entry once, by date and then as recorded. A history only passes if each
+  entry met those rules on its day, and none is dated before the opening. Recording adds just the new
+  entry, and a refusal leaves the history as it was.
+- **A conflict** names the first entry that doesn't hold. That's the new entry or one of a later
+  date. Its reason is true on that day: who owns or has leased which athars, who has died, or who
+  owns nothing. Any other refusal is for a date that's before the opening, or a respelled name.
+- **The turns** fill each day with no gap or overlap. Each has the true holder and title for all of
+  its time, after just the entries that are dated up to that day. `who` picks the one that covers its
+  moment.
+- **A trace** covers all of the stretch, and gives each part its true title and past owners. An owner
+  joins that past exactly when the water changes hands.
 
-Those are proved of the rule for each kind of entry. That the replay hands every entry to its rule,
-in order of date, is only tested.
+The proofs stop at those values, before they're put into words or saved. They cover the calls that
+return, so they don't rule out a panic, and they rely on the claims of Stet's own libraries. The
+terms that they use are in src/ledger_terms.stet, src/register_terms.stet and src/estate.stet, and
+their lemmas are in src/proofs/.
 
 **Checked on every run:** the whole history is replayed when it's read, and again with any new entry
 before that's saved. Each rotation from Python has to have 8 dates, including the one asked for.
 
-**Only tested:** the arithmetic of fractions, which time each heir gets, the chain of past owners,
-the calendar, the printed turns and explanations, and that the file survives a crash, a power cut or
-two commands at once.
+**Only tested:**
+- The printed text, the clock times, and which days are printed. On drawn histories, each refusal and
+  all that `turns`, `who` and `trace` print are compared with a plain model (src/deed_box.tests).
+- The calendar, reading and writing fractions, and noticing a respelled name.
+- That the file is read back as it was saved, and survives a crash, a power cut or two commands at
+  once.
