@@ -34,6 +34,7 @@ fn greatest_common_small(first: u64, second: u64) -> u64 {
 
   var a = first, b = second
   while b != 0 {
+    // Each step keeps the common divisors.
     invariant gcd(a, b) == gcd(first, second)
     decreases b
 
@@ -51,8 +52,5 @@ pub proof fn gcd_scales(a: Int, b: Int, factor: Int) {
 
   claim gcd(a * factor, b * factor) == gcd(a, b) * factor
 
-  if b > 0 {
-    division_is_unique(a * factor, b * factor, a / b, a % b * factor)
-    gcd_scales(b, a % b, factor)
-  }
+  if b > 0 { gcd_scales(b, a % b, factor) }
 }

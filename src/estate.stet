@@ -79,9 +79,6 @@ pub fn holdings(parcels: Parcels, person: Name) -> List<Stretch> {
   prove every at, run in runs {
     if run.seen { is_holding(parcels, person, run.stretch) }
   } by {
-    prove owns_all(parcels, person, run.stretch)
-    prove at == 0 or pieces[at - 1].end == pieces[at].start
-    prove at == runs.size - 1 or pieces[at].end == pieces[at + 1].start
     prove at == runs.size - 1 or not owns(parcels, person, runs[at + 1].stretch.start)
     lies_between_others(
       parcels,
@@ -96,7 +93,6 @@ pub fn holdings(parcels: Parcels, person: Name) -> List<Stretch> {
       any run in runs { run.seen and run.stretch.covers(moment) }
     }
   } by {
-    prove rotation.covers(moment)
     rotation.one_piece_for_each_moment(pieces, moment)
   }
 

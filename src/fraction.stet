@@ -125,6 +125,7 @@ pub fn sum(fractions: [Fraction]) -> Fraction {
 
   var total = Fraction.whole(0)
   for at, each in fractions {
+    // The total so far is exact.
     invariant total.value().equals(exact_sum(fractions[..at]))
 
     spec added = total.value().plus(each.value())

@@ -111,7 +111,6 @@ pub fn Parcels.overlapping(self, stretch: Stretch) -> [Parcel] {
     }
   } by {
     prove @list[index_at(@list, moment)].stretch.covers(moment)
-    prove result[index_at(@list, moment) - @overlap(stretch).0].title == @title_at(moment)
   }
 
   claim every moment: Fraction {
@@ -159,6 +158,7 @@ pub fn Parcels.runs<View: Equal + Copy>(
         }
     }
 
+    // The runs so far lie end to end, and neighbors differ.
     invariant every i in 1..runs.size {
       runs[i - 1].stretch.end == runs[i].stretch.start and runs[i - 1].seen != runs[i].seen
     }
@@ -252,10 +252,8 @@ pub fn Parcels.grant(edit self, stretch: Stretch, grant: Grant) {
     }
   } by {
     locate(before, moment)
-    locate(@list, moment)
     index = index_at(before, moment)
     inside_or_outside(before[index].stretch, stretch, moment)
-    prove @list[index].stretch.covers(moment)
   }
 }
 

@@ -32,12 +32,6 @@ pub proof fn equal_sums(a: Ratio, b: Ratio, c: Ratio, d: Ratio) {
   claim a.plus(b).equals(c.plus(d))
 }
 
-pub proof fn equal_products(a: Ratio, b: Ratio, c: Ratio, d: Ratio) {
-  require a.equals(c), b.equals(d)
-
-  claim a.times(b).equals(c.times(d))
-}
-
 pub proof fn minus_undoes_plus(sum: Ratio, a: Ratio, b: Ratio) {
   claim sum.equals(a.plus(b)) == sum.minus(a).equals(b)
 }

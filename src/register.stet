@@ -133,17 +133,10 @@ pub fn Register.numbers_by_date(self) -> List<EntryNumber> {
     dated.push((each.date().day_number(), at + 1))
   }
 
-  spec recorded = dated
   dated.sort_by_int(pair => pair.0)
-  prove every pair in dated { pair.0 == @day_of(pair.1) and pair.1 <= @entries.size }
-  prove every j in 0..dated.size {
-    every i in 0..j { @precedes(dated[i].1, dated[j].1) }
-  }
 
   prove every number in 1..=@entries.size {
     any pair in dated { pair.1 == number }
-  } by {
-    prove dated.has(recorded[number - 1])
   }
 
   dated.map(pair => pair.1)

@@ -113,6 +113,8 @@ pub fn Stretch.divided(self, shares: [Fraction]) -> List<Stretch> {
     }
 
     invariant every i in 1..at { pieces[i - 1].end == pieces[i].start }
+
+    // Each piece so far is exactly its share.
     invariant every i, piece in pieces { @has_part(piece, shares[i].value()) }
 
     piece = @part_from(start, share)
@@ -121,11 +123,6 @@ pub fn Stretch.divided(self, shares: [Fraction]) -> List<Stretch> {
     pieces.push(piece)
   }
 
-  proof ratio.equals_is_transitive(
-    fraction.exact_sum(shares),
-    fraction.sum(shares).value(),
-    ratio.whole(1),
-  )
   proof all_reaches_end(self, start, fraction.exact_sum(shares))
   pieces
 }
@@ -138,13 +135,11 @@ fn Stretch.part_from(self, start: Fraction, share: Fraction) -> Stretch {
   piece = Stretch(start, start.plus(part))
   prove @has_part(piece, share.value()) by {
     ratio.minus_undoes_plus(piece.end.value(), start.value(), part.value())
-    ratio.equal_products(whole.value(), share.value(), @length(), share.value())
     ratio.equals_is_transitive(
       part.value(),
       whole.value().times(share.value()),
       @length().times(share.value()),
     )
-    ratio.equals_is_transitive(piece.length(), part.value(), @length().times(share.value()))
   }
 
   piece

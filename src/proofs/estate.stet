@@ -18,11 +18,8 @@ proof fn lies_between_others(parcels: Parcels, person: Name, stretch: Stretch, b
       not less(other.start, stretch.start) and not less(stretch.end, other.end)
     }
   } by {
-    prove not other.covers(stretch.end)
     if before is some(earlier) {
-      prove not other.covers(earlier.start) and not earlier.covers(other.start) by {
-        prove other.covers(other.start) and earlier.covers(earlier.start)
-      }
+      prove not other.covers(earlier.start) and not earlier.covers(other.start)
     }
   }
 }
@@ -38,9 +35,7 @@ proof fn has_every_holding(parcels: Parcels, person: Name, owned: [Stretch]) {
   claim every stretch: Stretch {
     if is_holding(parcels, person, stretch) { owned.has(stretch) }
   } by {
-    prove stretch.covers(stretch.start) and owns(parcels, person, stretch.start)
     at = owned.find_where(holding => holding.covers(stretch.start)) else 0
-    prove owned[at].covers(stretch.start)
     holdings_are_apart(parcels, person, owned[at], stretch)
   }
 }

@@ -37,13 +37,10 @@ proof fn overlap_has_both_ends(parcels: Parcels, stretch: Stretch, first: Int, e
   claim not less(stretch.start, parcels.list[first].stretch.start)
   claim not less(parcels.list[end - 1].stretch.end, stretch.end)
 
-  locate(parcels.list, stretch.start)
   prove parcels.list[index_at(parcels.list, stretch.start)].stretch.overlaps(stretch)
-  prove first == 0 or not parcels.list[first - 1].stretch.overlaps(stretch)
+
   if end < parcels.list.size {
-    last = parcels.list[end - 1].stretch
     next = parcels.list[end].stretch
-    prove last.overlaps(stretch) and not next.overlaps(stretch) and last.end == next.start
     prove less(stretch.start, next.end)
   }
 }

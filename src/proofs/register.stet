@@ -28,9 +28,7 @@ proof fn blames_no_earlier_entry(was: Register, now: Register, entry: Entry, con
     }
   } by {
     same_start(was, now, entry, old_order, order, at + 1)
-    prove order[..at] == old_order[..at] and old_order[at] == number
     same_ledger(was, now, entry, old_order[..at])
-    prove was.holds_at(old_order, at)
   }
 }
 
@@ -51,13 +49,8 @@ proof fn same_start(
   if count > 0 {
     at = count - 1
     same_start(was, now, entry, old_order, order, at)
-    prove every number in 1..=was.entries.size { was.day_of(number) == now.day_of(number) }
     prove any listed in old_order { listed == order[at] }
-    there = old_order.find(order[at]) else 0
-    prove at <= there < old_order.size and old_order[there] == order[at]
     prove any listed in order { listed == old_order[at] }
-    here = order.find(old_order[at]) else 0
-    prove at <= here and order[here] == old_order[at]
   }
 }
 

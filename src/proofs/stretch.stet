@@ -42,7 +42,6 @@ proof fn reaches_further(whole: Stretch, piece: Stretch, passed: Ratio, share: R
   )
   ratio.equals_is_transitive(to_end, to_start.plus(piece.length()), parts)
   ratio.times_distributes(whole.length(), passed, share)
-  ratio.equals_is_transitive(to_end, parts, whole.length().times(passed.plus(share)))
 }
 
 proof fn all_reaches_end(whole: Stretch, moment: Fraction, share: Ratio) {
@@ -50,7 +49,6 @@ proof fn all_reaches_end(whole: Stretch, moment: Fraction, share: Ratio) {
 
   claim moment == whole.end
 
-  ratio.equal_products(whole.length(), share, whole.length(), ratio.whole(1))
   ratio.equals_is_transitive(
     moment.value().minus(whole.start.value()),
     whole.length().times(share),
