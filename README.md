@@ -84,6 +84,6 @@ before that's saved. Each rotation from Python has to have 8 dates, including th
 **Only tested:**
 - The printed text, the clock times, and which days are printed. On drawn histories, each refusal and
   all that `turns`, `who` and `trace` print are compared with a plain model (src/deed_box.tests).
-- The calendar, reading and writing fractions, and noticing a respelled name.
+- The calendar, reading and writing fractions, and which names count as respelled.
 - That the file is read back as it was saved, and survives a crash, a power cut or two commands at
   once.
