@@ -224,3 +224,20 @@ test "two commands at once act as if one ran after the other" (
 test "whatever fails, an entry is recorded whole or not at all" with scenarios {
   with_register(() => check_all_or_nothing(june_sale, reads: ["history"]))
 }
+
+test "a name that's joined up, or pasted from elsewhere, doesn't make a second person"
+    with scenarios {
+  (known, given) = each(
+    ("عبد الله", "عبدالله"),
+    ("AbdulRahman", "Abdul Rahman"),
+    ("Hamad", "Ha\u{200b}mad"),
+    ("سالم", "\u{feb3}\u{fe8e}\u{fedf}\u{fee2}"),  // as a PDF gives it
+  )
+  with_register(() => {
+    _ = falaj("sell 0..4 --from Salim --to '{known}' --on 2027-02-01")
+    before = saved()
+    result = run_command("sell 4..8 --from Salim --to '{given}' --on 2027-02-01")
+    expect result.exit_code == 1 and result.stderr.contains("already written as \"{known}\"")
+    expect saved() == before
+  })
+}
