@@ -1,3 +1,4 @@
+import unicode
 import ./fraction { Fraction }
 import ./helpers { day, died, leased, named, register_with, sold }
 import ./wording
@@ -74,4 +75,60 @@ test "a no-break or a wide space doesn't make a second person" {
   founders =
     ["Abu Ali", respelled].map(name => Share { name: named(name), amount: Fraction.whole(192) })
   expect Register.open(Opening { founders, first_day: day("2027-01-01") }) fails :respelled(_, _)
+}
+
+fn is_taken_for(given: Str, known: Str) -> Bool {
+  var history = register_with([sold("0..4", "Salim", known, "2027-01-01")])
+  _ = history.record(sold("4..8", "Salim", given, "2027-01-01")) catch refusal {
+    return refusal == :respelled(named(given), named(known))
+  }
+
+  false
+}
+
+fn chars_with(property: Str) -> List<Char> {
+  ranges = unicode.property_ranges(property) else panic("not a property")
+  var chars = List<Char>()
+  for at in 0..ranges.size by 2 {
+    for code in ranges[at]..=ranges[at + 1] {
+      chars.push(Char.of(u32(code)) else panic("not a character"))
+    }
+  }
+
+  chars
+}
+
+test "no space or unseen character makes a second person, wherever it's put" {
+  (before, after) = each(("Abdul", "Rahman"), ("عبد", "الله"), ("Abu ", "Ali"), ("Rene", "\u{301}"))
+  for char in chars_with("White_Space") + chars_with("Default_Ignorable_Code_Point") {
+    for spelling in ["{char}{before}{after}", "{before}{char}{after}", "{before}{after}{char}"] {
+      if Name.read(spelling) is not none { expect is_taken_for(spelling, "{before}{after}") }
+    }
+  }
+}
+
+test "no other form of the same letters makes a second person" {
+  for letter in chars_with("Letter").filter(char => not unicode.is_default_ignorable(char)) {
+    spelling = "Abu {letter}x"
+    for other in [unicode.nfd(spelling), unicode.nfkc(spelling), unicode.fold_full(spelling)] {
+      if other != spelling {
+        expect is_taken_for(spelling, other) and is_taken_for(other, spelling)
+      }
+    }
+  }
+}
+
+test "names with other letters or digits are other people" {
+  for (first, second) in [
+    ("Salim", "Salima"),
+    ("Said 1", "Said 2"),
+    ("حمد", "أحمد"),
+    ("Ali", "Ila"),
+  ] {
+    history = register_with([
+      sold("0..4", "Salim", "{first} bin Ali", "2027-01-01"),
+      sold("4..8", "Salim", "{second} bin Ali", "2027-01-01"),
+    ])
+    expect history.entries.size == 2
+  }
 }
