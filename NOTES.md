@@ -29,8 +29,10 @@
 - A late entry that changes an estate moves its heirs' boundaries. It's accepted if every later entry
   still holds.
 - Nobody can give or receive water after their own inheritance, so a namesake needs a fuller name.
-- A name that differs from a known one only in capitals or spacing is refused as a slip. A file
-  that already has two names differing only by a no-break or other non-ASCII space can still be used.
+- A new name is refused as a slip if it differs from a known one only in capitals, in spacing
+  ("AbdulRahman", "Abdul Rahman"), in characters that can't be seen, or in the forms of its letters
+  (as when Arabic is pasted from a PDF). A register that an earlier version saved with such a pair
+  can still be used, and they stay two people.
 - "Now" and "today" go by Oman's clock (UTC+4), whatever the computer's time zone.
 - Printed clock times are rounded up to the second. The athars beside them are exact.
 - A file that can't be read, or whose history doesn't hold, is reported and never overwritten.

@@ -3,8 +3,16 @@ import unicode
 // A person's name. It can be printed as it is, since it has no control characters.
 pub type Name { spelling: Text }
 
-// Two names have the same key if they differ only in their capitals or spacing.
-pub fn Name.key(self) -> Text { unicode.name_key(unicode.words(@spelling).join(" ")) }
+// Two names have the same key if they differ only in their capitals, their spacing, the forms of
+// their letters, or characters that can't be seen.
+pub fn Name.key(self) -> Text {
+  var letters = ""
+  for char in unicode.nfkd(@spelling).chars {
+    if not char.is_space() and not unicode.is_default_ignorable(char) { letters.push_char(char) }
+  }
+
+  unicode.name_key(letters)
+}
 
 // The first version's key, which only knew ASCII's spaces. A saved history is held to this one, so
 // that an entry which was accepted then can still be read.

@@ -30,9 +30,10 @@ test "a file from the first version is read as it was written" {
   ]
 }
 
-test "two names that the first version let differ by a no-break space can still be used" {
-  var history = decode(first_format.replace("Hamad", "Abu Ali").replace("Nasser", "Abu\u{a0}Ali"))
-  expect history.record(sold("0..1", "Abu Ali", "Abu\u{a0}Ali", "2027-06-02")) == 4
+test "two spellings that an earlier version took for two people can still be used" {
+  twin = each("Abu\u{a0}Ali", "AbuAli", "Abu Ali\u{200b}", "\u{ff21}bu Ali")
+  var history = decode(first_format.replace("Hamad", "Abu Ali").replace("Nasser", twin))
+  expect history.record(sold("0..1", "Abu Ali", twin, "2027-06-02")) == 4
   expect decode(first_format.replace("Nasser", "hamad")) fails Damaged { .. }
 }
 
