@@ -241,3 +241,21 @@ test "a name that's joined up, or pasted from elsewhere, doesn't make a second p
     expect saved() == before
   })
 }
+
+test "water can't go to a name that the steward can't see or type" with scenarios {
+  (given, shown) = each(("\u{200b}", "<U+200B>"), ("\u{feff}Hamad", "<U+FEFF>Hamad"))
+  with_register(() => {
+    expect run_command("sell 0..4 --from Salim --to '{given}' --on 2027-02-01") == CommandResult {
+      exit_code: 1,
+      stderr: "falaj: refused: \"{shown}\" has a character that can't be seen.\n",
+    }
+  })
+}
+
+test "a refusal shows how two spellings differ, when they'd print alike" with scenarios {
+  with_register(() => {
+    _ = falaj("sell 0..4 --from Salim --to 'Abu\u{a0}Ali' --on 2027-02-01")
+    expect run_command("sell 0..4 --from 'Abu Ali' --to Aisha --on 2027-03-01").stderr
+      == "falaj: refused: \"Abu Ali\" is already written as \"Abu<U+00A0>Ali\".\n"
+  })
+}
