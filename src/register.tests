@@ -1,6 +1,6 @@
 import unicode
 import ./fraction { Fraction }
-import ./helpers { day, died, leased, named, register_with, sold }
+import ./helpers { day, died, leased, named, register_with, shares_of, sold }
 import ./wording
 
 // Records the entries in this order, and says why the last one is refused.
@@ -130,5 +130,43 @@ test "names with other letters or digits are other people" {
       sold("4..8", "Salim", "{second} bin Ali", "2027-01-01"),
     ])
     expect history.entries.size == 2
+  }
+}
+
+fn is_accepted(entry: Entry) -> Bool {
+  _ = register_with([entry]) catch _ { return false }
+  true
+}
+
+test "a new name has nothing unseen in it, apart from the joiners that Persian is written with" {
+  for char in chars_with("Default_Ignorable_Code_Point") {
+    if char.is_unsafe_to_print() { continue }  // No Name has one of these.
+    is_joiner = char is '\u{200c}' | '\u{200d}'
+    for (name, is_fit) in [("علی{char}رضا", is_joiner), ("{char}", false)] {
+      expect is_accepted(sold("0..4", "Salim", name, "2027-01-01")) == is_fit
+      expect is_accepted(leased("0..4", "Salim", name, "2027-01-01", "2027-01-01")) == is_fit
+      expect is_accepted(died("Salim", "Badr=1/2 {name}=1/2", "2027-01-01")) == is_fit
+      opening = Opening { founders: shares_of("{name}=384"), first_day: day("2027-01-01") }
+      expect (Register.open(opening) succeeds) == is_fit
+    }
+  }
+}
+
+// What a reader can make out of a refusal.
+fn as_seen(refusal: Refusal) -> List<Char> {
+  unicode.nfkc(wording.explain(refusal))
+    .char_list()
+    .filter(char => { not unicode.is_default_ignorable(char) })
+}
+
+test "a reader can always tell the two spellings in a refusal apart" {
+  for char in chars_with("Letter") + chars_with("Format") + chars_with("Space_Separator") {
+    given = Name.read("Abu{char}Ali") else continue
+    for other in [unicode.nfd("{given}"), unicode.nfkc("{given}"), "AbuAli"] {
+      known = named(other)
+      if known != given {
+        expect as_seen(:respelled(given, known)) != as_seen(:respelled(known, given))
+      }
+    }
   }
 }
