@@ -33,6 +33,9 @@
   ("AbdulRahman", "Abdul Rahman"), in characters that can't be seen, or in the forms of its letters
   (as when Arabic is pasted from a PDF). A register that an earlier version saved with such a pair
   can still be used, and they stay two people.
+- A new name can't have a character that can't be seen, apart from Persian's zero-width joiners
+  among its letters. When a name is refused, such characters are shown by their codes, as in
+  "Hamad<U+200B>".
 - "Now" and "today" go by Oman's clock (UTC+4), whatever the computer's time zone.
 - Printed clock times are rounded up to the second. The athars beside them are exact.
 - A file that can't be read, or whose history doesn't hold, is reported and never overwritten.

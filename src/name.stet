@@ -18,6 +18,30 @@ pub fn Name.key(self) -> Text {
 // that an entry which was accepted then can still be read.
 pub fn Name.saved_key(self) -> Text { unicode.name_key(@spelling.words().list().join(" ")) }
 
+// Persian needs the zero-width joiners, so a name may have those among its letters.
+pub fn Name.has_unseen_char(self) -> Bool {
+  @key().is_empty() or @spelling.chars.any(char => {
+    unicode.is_default_ignorable(char) and char is not '\u{200c}' | '\u{200d}'
+  })
+}
+
+// Writes whatever can't be seen, or looks like a plainer character, by its code: Abu<U+00A0>Ali.
+pub fn Name.spelled_out(self) -> Text {
+  var text = ""
+  for letter in unicode.graphemes(@spelling) {
+    is_plain = unicode.nfkc(letter) == letter and not letter.chars.any(unicode.is_default_ignorable)
+    for char in letter.chars {
+      if is_plain or char is ' '..='~' {
+        text.push_char(char)
+      } else {
+        text.add("<U+{Int(char).hex(4).upper_ascii()}>")
+      }
+    }
+  }
+
+  text
+}
+
 pub Name is Shown {
   fn text(self) -> Text { @spelling }
 }

@@ -7,3 +7,6 @@ test "a name may be in any script, but has to be fit to print" {
 
 expect named("Salim bin Ali").key() == named("salim  Bin ali").key()
 expect named("Salim").key() != named("Salima").key()
+
+expect named("Rene\u{301} Hamad\u{200c}").spelled_out() == "Rene<U+0301> Hamad<U+200C>"
+expect named("René سَالِم").spelled_out() == "René سَالِم"

@@ -26,6 +26,7 @@ pub Register is Json { is_saved = true }
 pub type Refusal =
   | before_opening(first_day: Date)
   | respelled(given: Name, known: Name)
+  | unseen_char(Name)
   | conflict(Conflict)
 
 // An entry that doesn't hold. `proposed` is the number of the one being recorded, if there is one.
@@ -42,7 +43,7 @@ pub fn Register.open(take opening: Opening) -> Register {
   }
 
   register = Register { opening, entries: [] }
-  register.check_spellings(person => person.key())
+  register.check_new_names(settled: Set())
   register.verify()
   register
 }
@@ -71,7 +72,7 @@ pub fn Register.record(edit self, entry: Entry) -> EntryNumber {
   }
 
   proposed = @extended(entry)
-  proposed.check_spellings(person => person.key(), settled: Set.of(@people()))
+  proposed.check_new_names(settled: Set.of(@people()))
   proposed.verify() catch :conflict(conflict) {
     proof if @holds() { blames_no_earlier_entry(self, proposed, entry, conflict) }
     fail Refusal.conflict(Conflict { ..conflict, proposed: proposed.entries.size })
@@ -100,8 +101,17 @@ pub fn Register.verify(self) {
   }
 }
 
-// "salim" beside "Salim" is far likelier to be a slip than a second person. It's too late to refuse
-// the names that are `settled`.
+// It's too late to refuse the names that are `settled`.
+fn Register.check_new_names(self, settled: Set<Name>) {
+  claim if fails refusal { refusal is not :conflict(_) and @deserves(refusal) }
+
+  @check_spellings(person => person.key(), settled)
+  for person in @people() {
+    if not settled.has(person) and person.has_unseen_char() { fail Refusal.unseen_char(person) }
+  }
+}
+
+// "salim" beside "Salim" is far likelier to be a slip than a second person.
 fn Register.check_spellings(self, key_of: fn(Name) -> Text, settled: Set<Name> = Set()) {
   claim if fails refusal { refusal is :respelled(_, _) and @deserves(refusal) }
   claim if fails :respelled(given, known) { key_of(given) == key_of(known) }

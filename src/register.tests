@@ -66,11 +66,15 @@ test "a name keeps its spelling" {
 }
 
 test "a no-break or a wide space doesn't make a second person" {
-  respelled = each("Abu\u{a0}Ali", "Abu \u{2003}Ali", "abu  ali")
+  (respelled, shown) = each(
+    ("Abu\u{a0}Ali", "Abu<U+00A0>Ali"),
+    ("Abu \u{2003}Ali", "Abu <U+2003>Ali"),
+    ("abu  ali", "abu  ali"),
+  )
   expect outcome([
     sold("0..4", "Salim", "Abu Ali", "2027-01-01"),
     sold("4..8", "Salim", respelled, "2027-01-01"),
-  ]) == "\"{respelled}\" is already written as \"Abu Ali\"."
+  ]) == "\"{shown}\" is already written as \"Abu Ali\"."
 
   founders =
     ["Abu Ali", respelled].map(name => Share { name: named(name), amount: Fraction.whole(192) })

@@ -51,3 +51,9 @@ test "any name and any fraction are read back as they were saved" (
   history = Register.open(Opening { founders, first_day: day("2027-01-01") })
   expect decode(encode(history)).opening == history.opening
 }
+
+test "a name with an unseen character, which an earlier version accepted, can still be used" {
+  hidden = each("Hamad\u{200b}", "\u{200b}")
+  var history = decode(first_format.replace("Hamad", hidden))
+  expect history.record(sold("0..1", hidden, "Nasser", "2027-06-02")) == 4
+}

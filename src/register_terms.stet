@@ -70,6 +70,7 @@ spec fn Register.deserves(self, refusal: Refusal) -> Bool {
     :before_opening(first_day) => first_day == @opening.first_day
       and any entry in @entries { entry.date().day_number() < first_day.day_number() }
     :respelled(given, known) => given != known and @names(given) and @names(known)
+    :unseen_char(given) => @names(given) and given.has_unseen_char()
     :conflict(conflict) => @first_breaks_at(conflict)
   }
 }

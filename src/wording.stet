@@ -44,7 +44,8 @@ pub fn lease_terms(tenancy: Tenancy, owner: Name) -> Text {
 pub fn explain(refusal: Refusal) -> Text {
   match refusal {
     :before_opening(first_day) => "the register only begins on {first_day}."
-    :respelled(given, known) => "\"{given}\" is already written as \"{known}\"."
+    :respelled(given, known) => "{quoted(given)} is already written as {quoted(known)}."
+    :unseen_char(given) => "{quoted(given)} has a character that can't be seen."
     :conflict(Conflict { number, entry, obstacle, proposed }) => {
       reason = "on {entry.date()} {obstacle_text(obstacle, proposed)}."
       if proposed is none {
@@ -57,6 +58,8 @@ pub fn explain(refusal: Refusal) -> Text {
     }
   }
 }
+
+fn quoted(person: Name) -> Text { "\"{person.spelled_out()}\"" }
 
 fn obstacle_text(obstacle: Obstacle, proposed: EntryNumber?) -> Text {
   match obstacle {
