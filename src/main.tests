@@ -259,3 +259,23 @@ test "a refusal shows how two spellings differ, when they'd print alike" with sc
       == "falaj: refused: \"Abu Ali\" is already written as \"Abu<U+00A0>Ali\".\n"
   })
 }
+
+test "a sale to two buyers isn't recorded as a sale to the second" with scenarios {
+  with_register(() => {
+    before = saved()
+    for (arguments, option) in [
+      ("sell 0..4 --from Salim --to Hamad --to Badr --on 2027-02-01", "--to"),
+      ("inherit --from Salim --from Aisha Badr=1 --on 2027-02-01", "--from"),
+      (
+        "lease 0..4 --from Salim --to Hamad --on 2027-02-01 --on 2027-03-01 --through 2027-04-01",
+        "--on",
+      ),
+      ("--register other.json {june_sale} --register falaj.json", "--register"),
+    ] {
+      result = run_command(arguments)
+      expect result.exit_code == 2 and result.stderr.contains("{option} was given twice")
+    }
+
+    expect saved() == before
+  })
+}
