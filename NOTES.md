@@ -38,4 +38,5 @@
   "Hamad<U+200B>".
 - "Now" and "today" go by Oman's clock (UTC+4), whatever the computer's time zone.
 - Printed clock times are rounded up to the second. The athars beside them are exact.
+- An option that's given twice is refused, so a sale to two buyers takes two entries.
 - A file that can't be read, or whose history doesn't hold, is reported and never overwritten.

@@ -124,7 +124,7 @@ fn print_lineage(history: Register, stretch: Stretch, date: Date) {
 }
 
 fn main() -> u8 {
-  options = cli.read<Options>("falaj") catch e { return cli.report(e) }
+  options = cli.read<Options>("falaj", reject_repeats: true) catch e { return cli.report(e) }
   run(options) catch failure {
     return match failure {
       Refusal(refusal) => report(1, "refused: {wording.explain(refusal)}")
