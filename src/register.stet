@@ -61,6 +61,12 @@ pub fn Register.record(edit self, entry: Entry) -> EntryNumber {
   // A refusal tells the truth about the history as it would have been.
   claim if fails refusal { @extended(entry).deserves(refusal) }
 
+  // A name is only refused if this entry brings it in, and as a slip only if it matches another.
+  claim if fails :unseen_char(given) { not @names(given) }
+  claim if fails :respelled(given, known) {
+    (given.key() == known.key() and not @names(given)) or given.saved_key() == known.saved_key()
+  }
+
   // It blames the new entry or one of a later date, and never one that held before it.
   claim if fails :conflict(conflict) {
     conflict.proposed == @entries.size + 1
@@ -91,7 +97,7 @@ fn Register.extended(self, entry: Entry) -> Register {
 // Replays the whole history, and fails at the first entry that doesn't hold.
 pub fn Register.verify(self) {
   claim if succeeds { @holds() }
-  claim if fails refusal { @deserves(refusal) }
+  claim if fails refusal { refusal is not :unseen_char(_) and @deserves(refusal) }
   claim if fails :respelled(given, known) { given.saved_key() == known.saved_key() }
 
   @check_spellings(person => person.saved_key())
@@ -104,6 +110,8 @@ pub fn Register.verify(self) {
 // It's too late to refuse the names that are `settled`.
 fn Register.check_new_names(self, settled: Set<Name>) {
   claim if fails refusal { refusal is not :conflict(_) and @deserves(refusal) }
+  claim if fails :unseen_char(given) { not settled.has(given) }
+  claim if fails :respelled(given, known) { given.key() == known.key() and not settled.has(given) }
 
   @check_spellings(person => person.key(), settled)
   for person in @people() {
@@ -114,7 +122,9 @@ fn Register.check_new_names(self, settled: Set<Name>) {
 // "salim" beside "Salim" is far likelier to be a slip than a second person.
 fn Register.check_spellings(self, key_of: fn(Name) -> Text, settled: Set<Name> = Set()) {
   claim if fails refusal { refusal is :respelled(_, _) and @deserves(refusal) }
-  claim if fails :respelled(given, known) { key_of(given) == key_of(known) }
+  claim if fails :respelled(given, known) {
+    key_of(given) == key_of(known) and not settled.has(given)
+  }
 
   var spellings = Map<Text, Name>()
   for person in @people() {
