@@ -279,3 +279,14 @@ test "a sale to two buyers isn't recorded as a sale to the second" with scenario
     expect saved() == before
   })
 }
+
+const opening = "open --on 2027-01-01 Salim=40 Aisha=344"
+
+test "whatever fails, a register is opened whole or not at all" with scenarios {
+  scenarios.run(main, autostart: false, () => check_all_or_nothing(opening, reads: ["history"]))
+}
+
+test "an opening never overwrites another that runs at the same time" with scenarios {
+  other = each("open --on 2028-01-01 Hamad=384", june_sale)
+  scenarios.run(main, autostart: false, () => check_concurrent(opening, other))
+}
