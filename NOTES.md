@@ -5,11 +5,25 @@
   sells or leases time they don't hold. Both are refused: one has to own the time and have the use
   of it on that date.
 - **What happens to a lease when its tenant dies?** It stays in the tenant's name until its last
-  day. An inheritance divides only what was owned.
+  day, so the turns name a dead holder, and don't say so. It could pass to the heirs, or end.
 - **How is a mistaken entry put right?** The spec has no corrections, so no command changes or
-  removes an entry. A mistaken sale can be sold back on the same date.
+  removes an entry. A mistaken sale can be sold back on the same date. But an inheritance from the
+  wrong person, or a lease through 2207 for 2027, can only be mended by editing the file. An entry
+  that cancels another would allow it.
 - **What if someone dies before a deal that was recorded ahead takes effect?** The inheritance would
-  undermine that deal, so it's refused unless it's dated on or after the deal's first day.
+  undermine that deal, so it's refused unless it's dated on or after the deal's first day. That's so
+  even if they were only its tenant, and until that day the turns name the deceased. The deal could
+  lapse instead, or pass to the heirs.
+- **Should a late entry be allowed to move heirs' boundaries?** It's accepted, with no warning, if
+  every later entry still holds. Say Zahra and Badr inherited half of 0..40 each. An earlier sale of
+  0..10 then moves 20..25 from Badr to Zahra, even on past days. It could be refused, or reported.
+- **Should heirs be able to take whole stretches?** Every heir gets a part of each, so turns multiply
+  when heirs own water already. With 96 owners and four heirs each time, 150 inheritances made about
+  10,000 turns in a rotation (0.5 s to print), 200 made 52,000 (13 s), and at 300 even `history`
+  took over a minute. Dividing an estate as one length would add at most one turn for each heir.
+- **Which other spellings are one person?** Names that differ by a hamza (أحمد, احمد), vowel marks,
+  a tatweel, a Persian or an Arabic yeh, an accent or the shape of an apostrophe are two people.
+  Refusing them would catch more slips, but also some real namesakes.
 
 ## Rules that must always hold
 1. Every moment of water has exactly one holder, however often a share is divided.
@@ -26,8 +40,8 @@
 - The founders' shares add up to 384 athars, and a founder may have several.
 - The heirs' shares are as the family agreed them, and add up to 1. Each unbroken stretch of the
   estate is divided by itself, in the order that the heirs are named. The rotation's end is a break.
-- A late entry that changes an estate moves its heirs' boundaries. It's accepted if every later entry
-  still holds.
+- A lease's "then back to" names the owner on the day that's printed, even if that owner's
+  inheritance is recorded for a later day of the lease.
 - Nobody can give or receive water after their own inheritance, so a namesake needs a fuller name.
 - A new name is refused as a slip if it differs from a known one only in capitals, in spacing
   ("AbdulRahman", "Abdul Rahman"), in characters that can't be seen, or in the forms of its letters

@@ -66,7 +66,8 @@ village and on generated deals, and show where the old one rounds.
   entry, and a refusal leaves the history as it was.
 - **A conflict** names the first entry that doesn't hold. That's the new entry or one of a later
   date. Its reason is true on that day: who owns or has leased which athars, who has died, or who
-  owns nothing. Any other refusal is for a date that's before the opening, or a respelled name.
+  owns nothing. Any other refusal is for a date that's before the opening, a name that matches
+  another, or a new name with a character that can't be seen.
 - **The turns** fill each day with no gap or overlap. Each has the true holder and title for all of
   its time, after just the entries that are dated up to that day. `who` picks the one that covers its
   moment.
@@ -84,6 +85,8 @@ before that's saved. Each rotation from Python has to have 8 dates, including th
 **Only tested:**
 - The printed text, the clock times, and which days are printed. On drawn histories, each refusal and
   all that `turns`, `who` and `trace` print are compared with a plain model (src/deed_box.tests).
-- The calendar, reading and writing fractions, and which names count as respelled.
+- The calendar, and so which 48 athars fall on a date. Reading and writing fractions.
+- Which names match or have an unseen character, and that those are always refused. The proofs take
+  each spelling for a person of its own.
 - That the file is read back as it was saved, and survives a crash, a power cut or two commands at
   once.
