@@ -42,14 +42,18 @@ test "any name and any fraction are read back as they were saved" (
   above: u64,
   below: u64,
 ) {
-  name = Name.read(each(spelling, `a"b\c`, "A=1/2", "بدر بن سالم")) else return
+  name = Name.read(each(spelling, `a"b\c`, "A=1/2", "بدر بن سالم", "\u{feff}")) else return
   amount = Fraction.read("{above}1/{max(above, below)}2") else panic("not a fraction")
   founders: List<Share> = [
     Share { name, amount },
     Share { name, amount: rotation_end.minus(amount) },
   ]
-  history = Register.open(Opening { founders, first_day: day("2027-01-01") })
-  expect decode(encode(history)).opening == history.opening
+  opening = Opening { founders, first_day: day("2027-01-01") }
+
+  // It starts from a file, since that may have names which a new register would refuse.
+  saved = `{"opening": {"first_day": "2027-01-01", "founders": FOUNDERS}, "entries": []}`
+  history = decode(saved.replace("FOUNDERS", json.encode(founders)))
+  expect decode(encode(history)).opening == opening
 }
 
 test "a name with an unseen character, which an earlier version accepted, can still be used" {
