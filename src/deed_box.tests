@@ -167,3 +167,24 @@ pub fn DeedBox.story(self, moment: Fraction, date: Date) -> List<Text> {
   back = "then back to {@owner(moment).holder} (entry {lease.number})"
   ["{lease.holder} {lease.how}, {back}"] + owners
 }
+
+fn DeedBox.heir(self, inheritance: Int, moment: Fraction) -> Name? {
+  @deeds.first_where(deed => deed.number == inheritance and deed.span.has(moment))?.holder
+}
+
+// Says what each inheritance gave to one heir in the `earlier` box, and gives to another in this.
+pub fn DeedBox.moves_since(self, earlier: DeedBox) -> List<Text> {
+  var lines = List<Text>()
+  for (_, number) in earlier.deaths {
+    both = DeedBox { deeds: (earlier.deeds + @deeds).filter(deed => deed.number == number) }
+    for span in both.joined(rotation(), at => (earlier.heir(number, at), @heir(number, at))) {
+      was = earlier.heir(number, span.start) else continue
+      now = @heir(number, span.start) else continue
+      if was != now {
+        lines.push("In entry {number}, athars {span.text()} now pass to {now}, not to {was}.")
+      }
+    }
+  }
+
+  lines
+}

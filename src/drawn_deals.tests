@@ -1,7 +1,8 @@
 // Draws histories, and compares all that the commands say of them with the box of deeds.
+import json
 import random { Rng }
 import time { Date }
-import server/scenarios { CommandResult, read_file, run_command }
+import server/scenarios { CommandResult, read_file, run_command, write_file }
 import ./deed_box { Broken, DeedBox, Span }
 import ./entry { Entry }
 import ./fraction { Fraction }
@@ -142,6 +143,13 @@ fn check_who(box: DeedBox, offset: Int, seconds: Int) {
     == timetable(box, offset, turns) + lineage(box, offset, turns[0])
 }
 
+// What the steward has to be told when the last of these entries is accepted.
+fn receipt(entries: [Entry]) -> List<Text> {
+  earlier = box_on(entries[..entries.size - 1], deal_days)
+  heading = wording.entry_line(entries.size, entries[entries.size - 1])
+  [heading] + box_on(entries, deal_days).moves_since(earlier)
+}
+
 // Returns the entries that were accepted.
 fn record_deals(edit rng: Rng, count: Int) -> List<Entry> {
   _ = printed("open --on {nth_day(0)} {founders}")
@@ -155,7 +163,7 @@ fn record_deals(edit rng: Rng, count: Int) -> List<Entry> {
       expect read_file("falaj.json") == before
     } else {
       entries.push(deal)
-      expect printed(command) == [wording.entry_line(entries.size, deal)]
+      expect printed(command) == receipt(entries)
     }
   }
 
@@ -217,4 +225,34 @@ test "every kind of refusal is drawn, and is explained as the deeds explain it" 
     expect reasons.any(why => why.contains(obstacle) and why.starts_with("on "))
     expect reasons.any(why => why.contains(obstacle) and why.starts_with("it would undermine"))
   }
+}
+
+// Few drawn deals move any water, so this draws many, and runs the command for those that do.
+test "whatever moves between heirs is told, as the deeds tell it" with scenarios {
+  set_time_limit(120s)
+  scenarios.run(main.main, autostart: false, () => {
+    var receipts = List<List<Text>>()
+    for seed in 0..40 {
+      var rng = random.new(u64(seed))
+      var history = Register.open(Opening { founders: shares_of(founders), first_day: nth_day(0) })
+      for _ in 0..20 {
+        (deal, command) = draw_deal(edit rng, history.entries)
+        saved = json.encode(history)
+        _ = history.record(deal) catch _ { continue }
+        expected = receipt(history.entries)
+        if expected.size > 1 {
+          write_file("falaj.json", saved)
+          expect printed(command) == expected
+          receipts.push(expected)
+        }
+      }
+    }
+
+    // A sale and an inheritance have each moved the water of several inheritances at once.
+    for kind in ["sells athars", "the water of"] {
+      expect receipts.any(lines => {
+        lines[0].contains(kind) and Set.of(lines[1..].map(line => "{line.cut(',').0}")).size > 1
+      })
+    }
+  })
 }
