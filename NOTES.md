@@ -14,9 +14,6 @@
   undermine that deal, so it's refused unless it's dated on or after the deal's first day. That's so
   even if they were only its tenant, and until that day the turns name the deceased. The deal could
   lapse instead, or pass to the heirs.
-- **Should a late entry be allowed to move heirs' boundaries?** It's accepted, with no warning, if
-  every later entry still holds. Say Zahra and Badr inherited half of 0..40 each. An earlier sale of
-  0..10 then moves 20..25 from Badr to Zahra, even on past days. It could be refused, or reported.
 - **Should heirs be able to take whole stretches?** Every heir gets a part of each, so turns multiply
   when heirs own water already. With 96 owners and four heirs each time, 150 inheritances made about
   10,000 turns in a rotation (0.5 s to print), 200 made 52,000 (13 s), and at 300 even `history`
@@ -32,6 +29,8 @@
 4. Leased water always returns to its owner.
 5. Heirs get exactly their shares, and nothing is lost to rounding.
 6. An entry that was accepted is never lost, and one that was refused changes nothing.
+7. No water moves from one heir of an inheritance to another without the steward being told exactly
+   which athars, and from whom to whom.
 
 ## Other rules
 - An entry takes effect at 06:00 on its date, even in the middle of a rotation. Entries of one date
@@ -40,6 +39,9 @@
 - The founders' shares add up to 384 athars, and a founder may have several.
 - The heirs' shares are as the family agreed them, and add up to 1. Each unbroken stretch of the
   estate is divided by itself, in the order that the heirs are named. The rotation's end is a break.
+- A late entry may move heirs' boundaries, even on past days. Each stretch that moves gets a line,
+  and is as long as it can be for that inheritance and those two heirs. The lines go by inheritance,
+  as `history` lists them, and then by athars. Water that only leaves or joins an estate gets none.
 - A lease's "then back to" names the owner on the day that's printed, even if that owner's
   inheritance is recorded for a later day of the lease.
 - Nobody can give or receive water after their own inheritance, so a namesake needs a fuller name.

@@ -36,6 +36,12 @@ which needs the folder main.foreign beside it. The register is falaj.json, or `-
     falaj: refused: it would undermine a later entry.
       Entry 1, 2027-01-09: Salim sells athars 0..4 to Hamad.
       But with the new entry, on 2027-01-09 athars 3..4 belong to Aisha (the new entry), not to Salim.
+    $ tmp/main sell 4..12 --from Salim --to Aisha --on 2027-01-05
+    Entry 4, 2027-01-05: Salim sells athars 4..12 to Aisha.
+      In entry 3, athars 12..15+1/2 now pass to Zahra, not to Badr.
+
+A late entry that changes an estate can move water between its heirs, as that last one does. It says
+so when it's recorded, and `history` doesn't repeat it.
 
 `turns` alone prints the next 8 days, and `+1` marks a time after midnight. `who` prints and traces
 the turn that's running now, or `who --on 2027-02-03 --at 01:30` another. `history` lists the entries.

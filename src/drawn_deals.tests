@@ -227,24 +227,34 @@ test "every kind of refusal is drawn, and is explained as the deeds explain it" 
   }
 }
 
-// Few drawn deals move any water, so this draws many, and runs the command for those that do.
+// A few owners die in the last days, so that most deals come before their inheritances.
+fn draw_bereaved_village(edit rng: Rng) -> Register {
+  var history = Register.open(Opening { founders: shares_of(founders), first_day: nth_day(0) })
+  for _ in 0..6 {
+    offset = deal_days - 1 - rng.below(3)
+    box = box_on(history.entries, offset)
+    deceased = "{box.owner(draw_span(edit rng, box).start).holder}"
+    death = died(deceased, draw_heirs(edit rng, deceased), "{nth_day(offset)}")
+    if refusal(history.entries + [death]) is none { _ = history.record(death) }
+  }
+
+  history
+}
+
 test "whatever moves between heirs is told, as the deeds tell it" with scenarios {
   set_time_limit(120s)
   scenarios.run(main.main, autostart: false, () => {
     var receipts = List<List<Text>>()
-    for seed in 0..40 {
+    for seed in 0..120 {
       var rng = random.new(u64(seed))
-      var history = Register.open(Opening { founders: shares_of(founders), first_day: nth_day(0) })
+      var history = draw_bereaved_village(edit rng)
       for _ in 0..20 {
         (deal, command) = draw_deal(edit rng, history.entries)
-        saved = json.encode(history)
+        write_file("falaj.json", json.encode(history))
         _ = history.record(deal) catch _ { continue }
         expected = receipt(history.entries)
-        if expected.size > 1 {
-          write_file("falaj.json", saved)
-          expect printed(command) == expected
-          receipts.push(expected)
-        }
+        expect printed(command) == expected
+        receipts.push(expected)
       }
     }
 

@@ -73,8 +73,9 @@ fn run(options: Options) {
 }
 
 fn record(path: Path, entry: Entry) {
-  number = register_file.record(path, entry)
-  Console.print(wording.entry_line(number, entry))
+  receipt = register_file.record(path, entry)
+  Console.print(wording.entry_line(receipt.number, entry))
+  for shift in receipt.shifts { Console.print(wording.shift_line(shift)) }
 }
 
 fn print_history(history: Register) {

@@ -216,13 +216,7 @@ pub fn Replay.advance_to(edit self, date: Date) {
 
   @register.opening.check_reaches(date)
   while @order.get(@applied) is some(next) and not @register.entry(next).date().is_after(date) {
-    due = @register.entry(next)
-    @register.opening.check_reaches(due.date())
-    @ledger.apply(due, next) catch obstacle {
-      fail Refusal.conflict(Conflict { number: next, entry: due, obstacle })
-    }
-
-    @applied += 1
+    @apply_next()
   }
 
   prove every at, number in @order {
@@ -230,6 +224,22 @@ pub fn Replay.advance_to(edit self, date: Date) {
   }
 
   proof due_are_first(@register, @order, @applied, date.day_number())
+}
+
+// Applies the remaining entries up to and including this one, but no later one of the same date.
+pub fn Replay.advance_through(edit self, number: EntryNumber) {
+  while @applied == 0 or @order[@applied - 1] != number { @apply_next() }
+}
+
+fn Replay.apply_next(edit self) {
+  next = @order[@applied]
+  due = @register.entry(next)
+  @register.opening.check_reaches(due.date())
+  @ledger.apply(due, next) catch obstacle {
+    fail Refusal.conflict(Conflict { number: next, entry: due, obstacle })
+  }
+
+  @applied += 1
 }
 
 fn Opening.check_reaches(self, date: Date) {

@@ -3,10 +3,14 @@ import io
 import json
 import ./entry { Entry }
 import ./register { Opening, Register }
+import ./shift { Shift }
 import ./title { EntryNumber }
 import ./wording
 
 pub data Damaged { reason: Text }
+
+// What the steward has to be told of a new entry.
+pub data Receipt { number: EntryNumber, shifts: List<Shift> }
 
 pub fn create(path: Path, opening: Opening) { io.save_new(path, encode(Register.open(opening))) }
 
@@ -17,15 +21,17 @@ pub fn load(path: Path) -> Register {
 }
 
 // Runs take turns here, so each entry is checked against all that were recorded before it.
-pub fn record(path: Path, entry: Entry) -> EntryNumber {
-  var number: EntryNumber? = none
+pub fn record(path: Path, entry: Entry) -> Receipt {
+  var receipt: Receipt? = none
   io.update(path, contents => {
-    var history = decode(contents else fail io.error(path, :missing))
+    was = decode(contents else fail io.error(path, :missing))
+    var history = copy was
     number = history.record(entry)
+    receipt = Receipt { number, shifts: shift.between(was, history) }
     encode(history)
   })
 
-  number else panic("an update that succeeds has called its closure")
+  receipt else panic("an update that succeeds has called its closure")
 }
 
 fn encode(history: Register) -> List<u8> {

@@ -4,6 +4,7 @@ import ./ledger { Obstacle }
 import ./name { Name }
 import ./register { Conflict, Opening, Refusal, Register }
 import ./share { Share }
+import ./shift { Shift }
 import ./title { EntryNumber, Ownership, Tenancy }
 
 pub fn opening_line(opening: Opening) -> Text {
@@ -24,6 +25,10 @@ pub fn entry_line(number: EntryNumber, entry: Entry) -> Text {
   }
 
   "Entry {number}, {entry.date()}: {what}."
+}
+
+pub fn shift_line(shift: Shift) -> Text {
+  "  In entry {shift.inheritance}, athars {shift.stretch} now pass to {shift.to}, not to {shift.from}."
 }
 
 pub fn how_acquired(history: Register, ownership: Ownership) -> Text {
