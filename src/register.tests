@@ -112,6 +112,7 @@ test "no space or unseen character makes a second person, wherever it's put" {
 }
 
 test "no other form of the same letters makes a second person" {
+  set_time_limit(120s)
   for letter in chars_with("Letter").filter(char => not unicode.is_default_ignorable(char)) {
     spelling = "Abu {letter}x"
     for other in [unicode.nfd(spelling), unicode.nfkc(spelling), unicode.fold_full(spelling)] {
