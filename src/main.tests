@@ -364,3 +364,36 @@ test "moves are listed by their inheritances' dates, and not by number or athars
     ]
   })
 }
+
+const khalfans_lease = "lease 40..44 --from Aisha --to Khalfan --on 2027-01-10 --through 2027-04-30"
+const lease_terms = "leased through 2027-04-30, then back to Aisha (entry 1)"
+
+test "a lease says that its tenant has died, from the date of the inheritance" with scenarios {
+  with_three_founders(() => {
+    _ = falaj(khalfans_lease)
+    _ = falaj("inherit --from Khalfan Said=1 --on 2027-02-10")
+    reason = "{lease_terms}; the tenant has died (entry 2)"
+    expect falaj("who --on 2027-02-11 --at 02:30").trim() == """
+      2027-02-10: rotation 6, day 1
+      From     Until    Athars  Holder   Why
+      02:00+1  04:00+1  40..44  Khalfan  {reason}
+
+      Athars 40..44, held by Khalfan on 2027-02-10:
+        Khalfan  {reason}
+        Aisha    founding share
+      """
+    expect falaj("trace 40..44 --on 2027-02-09").trim() == """
+      Athars 40..44, held by Khalfan on 2027-02-09:
+        Khalfan  {lease_terms}
+        Aisha    founding share
+      """
+    turns = falaj("turns --on 2027-02-02 --days 9")
+    expect turns.lines().filter(line => line.contains("leased")) == [
+      "02:00+1  04:00+1  40..44  Khalfan  {lease_terms}",
+      "02:00+1  04:00+1  40..44  Khalfan  {reason}",
+    ]
+    expect falaj("trace 40..44 --on 2027-04-30").contains(reason)
+    expect falaj("trace 40..44 --on 2027-05-01")
+      == "Athars 40..44, held by Aisha on 2027-05-01:\n  Aisha  founding share\n"
+  })
+}
