@@ -164,8 +164,12 @@ pub fn DeedBox.lease(self, moment: Fraction, date: Date) -> Deed? {
 pub fn DeedBox.story(self, moment: Fraction, date: Date) -> List<Text> {
   owners = @owners(moment).map(deed => "{deed.holder} {deed.how}")
   lease = @lease(moment, date) else return owners
-  back = "then back to {@owner(moment).holder} (entry {lease.number})"
-  ["{lease.holder} {lease.how}, {back}"] + owners
+  var why = "{lease.how}, then back to {@owner(moment).holder} (entry {lease.number})"
+  for (deceased, number) in @deaths {
+    if deceased == lease.holder { why.add("; the tenant has died (entry {number})") }
+  }
+
+  ["{lease.holder} {why}"] + owners
 }
 
 fn DeedBox.heir(self, inheritance: Int, moment: Fraction) -> Name? {

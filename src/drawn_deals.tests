@@ -266,3 +266,41 @@ test "whatever moves between heirs is told, as the deeds tell it" with scenarios
     }
   })
 }
+
+// Few drawn tenants die before their lease ends, so this draws many, and looks at those that do.
+test "a tenant's death is told on just the days that the deeds tell it" with scenarios {
+  set_time_limit(120s)
+  scenarios.run(main.main, autostart: false, () => {
+    var deaths = 0
+    for seed in 0..60 {
+      var rng = random.new(u64(seed))
+      var history = draw_bereaved_village(edit rng)
+      for _ in 0..12 {
+        _ = history.record(draw_deal(edit rng, history.entries).0) catch _ {}
+      }
+
+      write_file("falaj.json", json.encode(history))
+      for (deceased, number) in box_on(history.entries, deal_days).deaths {
+        date = history.entry(number).date()
+        for deal in history.entries {
+          if deal is :lease(lease) and lease.tenant == deceased and date <= lease.last_day {
+            leased_span = Span { start: lease.stretch.start, end: lease.stretch.end }
+            check_every_day(history.entries, leased_span)
+            deaths += 1
+          }
+        }
+      }
+    }
+
+    expect deaths >= 10
+  })
+}
+
+fn check_every_day(entries: [Entry], traced: Span) {
+  for offset in 0..2 * deal_days {
+    box = box_on(entries, offset)
+    date = nth_day(offset)
+    expect printed("trace {traced.text()} --on {date}") == lineage(box, offset, traced)
+    expect printed("turns --on {date} --days 1") == timetable(box, offset, turns_on(box, offset))
+  }
+}
