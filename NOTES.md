@@ -4,8 +4,6 @@
 - **May an owner sell time that's leased out, or a tenant sublet?** The spec says only that nobody
   sells or leases time they don't hold. Both are refused: one has to own the time and have the use
   of it on that date.
-- **What happens to a lease when its tenant dies?** It stays in the tenant's name until its last
-  day, so the turns name a dead holder, and don't say so. It could pass to the heirs, or end.
 - **How is a mistaken entry put right?** The spec has no corrections, so no command changes or
   removes an entry. A mistaken sale can be sold back on the same date. But an inheritance from the
   wrong person, or a lease through 2207 for 2027, can only be mended by editing the file. An entry
@@ -36,6 +34,8 @@
 - An entry takes effect at 06:00 on its date, even in the middle of a rotation. Entries of one date
   take effect in the order that they were recorded. None may be dated before the opening.
 - A lease includes all of its last water day, until 06:00 the next morning.
+- A lease runs to its last day in its tenant's name, even if they die. From the date of the tenant's
+  inheritance, `turns`, `who` and `trace` add that entry to the lease's reason.
 - The founders' shares add up to 384 athars, and a founder may have several.
 - The heirs' shares are as the family agreed them, and add up to 1. Each unbroken stretch of the
   estate is divided by itself, in the order that the heirs are named. The rotation's end is a break.

@@ -43,6 +43,9 @@ which needs the folder main.foreign beside it. The register is falaj.json, or `-
 A late entry that changes an estate can move water between its heirs, as that last one does. It says
 so when it's recorded, and `history` doesn't repeat it.
 
+A lease stays in its tenant's name if they die. From the date of their inheritance, its reason ends
+with "; the tenant has died (entry N)".
+
 `turns` alone prints the next 8 days, and `+1` marks a time after midnight. `who` prints and traces
 the turn that's running now, or `who --on 2027-02-03 --at 01:30` another. `history` lists the entries.
 The exit code is 1 for a refusal, and 2 for arguments or a file that can't be used.

@@ -30,6 +30,9 @@ pub fn Ledger.founded(founders: [Share]) -> Ledger? {
   Ledger { parcels: try Parcels.founded(founders) }
 }
 
+// Returns the person's inheritance, if they've died.
+pub fn Ledger.death_of(self, person: Name) -> EntryNumber? { @deaths.get(person) }
+
 pub fn Ledger.apply(edit self, entry: Entry, number: EntryNumber) {
   claim succeeds == (old self).allows(entry)
   claim if succeeds { @follows(old self, entry, number) }

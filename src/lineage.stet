@@ -2,7 +2,8 @@
 import time { Date }
 import unicode
 import ./fraction { Fraction }
-import ./parcels { Parcels, Run }
+import ./ledger { Ledger }
+import ./parcels { Run }
 import ./register { Register }
 import ./stretch { Stretch }
 import ./title { Ownership, Title }
@@ -17,33 +18,42 @@ pub fn report(history: Register, stretch: Stretch, date: Date) -> Text {
     history.stands_as(standing, date) and subject == stretch and day == date
   }
 
-  traced(history.parcels_on(date), stretch, date)
-    .map(run => paragraph(history, run.stretch, run.seen, date))
+  claim before paragraph(_, standing, _, _, _) { history.stands_as(standing, date) }
+
+  standing = history.ledger_on(date)
+  traced(standing, stretch, date)
+    .map(run => paragraph(history, standing, run.stretch, run.seen, date))
     .join("\n")
 }
 
-fn traced(standing: Parcels, stretch: Stretch, date: Date) -> List<Run<Lineage>> {
+fn traced(standing: Ledger, stretch: Stretch, date: Date) -> List<Run<Lineage>> {
   claim stretch.is_filled_by(result.map(run => run.stretch))
   claim every run in result {
     every moment: Fraction {
       if run.stretch.covers(moment) {
-        run.seen.title == standing.title_at(moment).as_of(date)
-          and run.seen.past_owners == standing.past_at(moment)
+        run.seen.title == standing.parcels.title_at(moment).as_of(date)
+          and run.seen.past_owners == standing.parcels.past_at(moment)
       }
     }
   }
 
-  standing.runs(stretch, parcel => Lineage {
+  standing.parcels.runs(stretch, parcel => Lineage {
     title: parcel.title.as_of(date),
     past_owners: parcel.past_owners,
   })
 }
 
-fn paragraph(history: Register, part: Stretch, lineage: Lineage, date: Date) -> Text {
+fn paragraph(
+  history: Register,
+  standing: Ledger,
+  part: Stretch,
+  lineage: Lineage,
+  date: Date,
+) -> Text {
   title = lineage.title
   var rows = List<List<Text>>()
   if title.tenancy_on(date) is some(tenancy) {
-    rows.push(["  {tenancy.tenant}", wording.lease_terms(tenancy, title.owner())])
+    rows.push(["  {tenancy.tenant}", wording.lease_terms(standing, tenancy, title.owner())])
   }
 
   for ownership in [title.ownership] + lineage.past_owners.reversed() {

@@ -86,14 +86,16 @@ fn print_history(history: Register) {
 }
 
 fn print_turns(history: Register, period: Period) {
-  // Each day's turns come from the parcels as they stand on that day.
+  // Each day's turns, and their reasons, come from the ledger as it stands on that day.
   claim before schedule.turns(standing, day) { history.stands_as(standing, day.date) }
+  claim before schedule.timetable(_, standing, day, _) { history.stands_as(standing, day.date) }
 
   var replay = Replay(history), date = period.on else water_clock.now().date
   for _ in 0..period.days {
     replay.advance_to(date)
     day = rotations.water_day(history.opening.first_day, date)
-    Console.print(schedule.timetable(history, day, schedule.turns(replay.ledger.parcels, day)))
+    turns = schedule.turns(replay.ledger, day)
+    Console.print(schedule.timetable(history, replay.ledger, day, turns))
     date = date.plus_days(1) else fail NoRotation { date, reason: "it ends after the year 9999" }
   }
 }
@@ -113,10 +115,12 @@ fn print_holder(history: Register, when: WaterTime) {
       and athars == when.athars_since_dawn
   }
 
-  standing = history.parcels_on(when.date)
+  claim before schedule.timetable(_, standing, _, _) { history.stands_as(standing, when.date) }
+
+  standing = history.ledger_on(when.date)
   day = rotations.water_day(history.opening.first_day, when.date)
   turn = schedule.turn_at(standing, day, when.athars_since_dawn)
-  Console.print(schedule.timetable(history, day, [turn]))
+  Console.print(schedule.timetable(history, standing, day, [turn]))
   print_lineage(history, turn.stretch, when.date)
 }
 

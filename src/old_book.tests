@@ -23,7 +23,7 @@ fn new_turns(history: Register, days: Int) -> List<List<OldTurn>> {
   for offset in 0..days {
     replay.advance_to(nth_day(offset))
     today = rotations.water_day(history.opening.first_day, nth_day(offset))
-    turns = schedule.turns(replay.ledger.parcels, today)
+    turns = schedule.turns(replay.ledger, today)
     daily.push(turns.chunks_by(turn => turn.holder).map(run => OldTurn {
       holder: "{run[0].holder}",
       start: seconds_into(today, run[0].stretch.start),
@@ -95,7 +95,7 @@ data Deal {
 fn Deal.entry(self, history: Register) -> Entry {
   date = nth_day(@offset)
   stretch = "{@block * 12}..{min(@block + @blocks, 32) * 12}"
-  standing = history.parcels_on(date)
+  standing = history.ledger_on(date).parcels
   owner = "{standing.overlapping(helpers.athars(stretch))[0].title.owner()}"
   giver = @impostor else owner.to_int() else panic("people are named by number")
   receiver = (giver + @neighbor) % 5

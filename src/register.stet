@@ -7,7 +7,6 @@ import time { Date }
 import ./entry { Entry }
 import ./ledger { Ledger, Obstacle }
 import ./name { Name }
-import ./parcels { Parcels }
 import ./share { Share }
 import ./stretch { rotation_end }
 import ./title { EntryNumber }
@@ -164,12 +163,12 @@ pub fn Register.numbers_by_date(self) -> List<EntryNumber> {
 
 pub fn Register.entry(self, number: EntryNumber) -> read Entry { @entries[number - 1] }
 
-pub fn Register.parcels_on(self, date: Date) -> Parcels {
+pub fn Register.ledger_on(self, date: Date) -> Ledger {
   claim if succeeds { @stands_as(result, date) }
 
   var replay = Replay(self)
   replay.advance_to(date)
-  replay.ledger.parcels
+  replay.ledger
 }
 
 // Walks forward through a register's history.
@@ -207,7 +206,7 @@ pub fn Replay.advance_to(edit self, date: Date) {
     }
   }
 
-  claim if succeeds { @register.stands_as(@ledger.parcels, date) }
+  claim if succeeds { @register.stands_as(@ledger, date) }
   claim if fails refusal {
     @register.deserves(refusal)
       or (refusal == :before_opening(@register.opening.first_day)

@@ -75,8 +75,8 @@ spec fn Register.deserves(self, refusal: Refusal) -> Bool {
   }
 }
 
-// These are the parcels after all the entries that are dated on or before this day, and no others.
-pub spec fn Register.stands_as(self, standing: Parcels, date: Date) -> Bool {
+// This is the ledger after all the entries that are dated on or before this day, and no others.
+pub spec fn Register.stands_as(self, standing: Ledger, date: Date) -> Bool {
   due = @numbers_by_date().filter(number => @day_of(number) <= date.day_number())
-  @ledger_after(due) is some(ledger) and ledger.parcels == standing
+  @ledger_after(due) is some(ledger) and identical(ledger, standing)
 }

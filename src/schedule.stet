@@ -2,8 +2,8 @@
 import time { Date }
 import unicode
 import ./fraction { Fraction }
+import ./ledger { Ledger }
 import ./name { Name }
-import ./parcels { Parcels }
 import ./register { Register }
 import ./rotations { WaterDay }
 import ./stretch { Stretch }
@@ -15,24 +15,24 @@ import ./wording
 pub data Turn { stretch: Stretch, holder: Name, title: Title }
 
 // At every moment of the turn, the parcels give the water to its holder, and for its reason.
-spec fn Turn.agrees_with(self, standing: Parcels, date: Date) -> Bool {
+spec fn Turn.agrees_with(self, standing: Ledger, date: Date) -> Bool {
   every moment: Fraction {
     if @stretch.covers(moment) {
-      @holder == standing.title_at(moment).holder_on(date)
-        and @title == standing.title_at(moment).as_of(date)
+      @holder == standing.parcels.title_at(moment).holder_on(date)
+        and @title == standing.parcels.title_at(moment).as_of(date)
     }
   }
 }
 
-// `standing` has to be the parcels as they stand on that day.
-pub fn turns(standing: Parcels, day: WaterDay) -> List<Turn> {
+// `standing` has to be the ledger as it stands on that day.
+pub fn turns(standing: Ledger, day: WaterDay) -> List<Turn> {
   claim day.stretch().is_filled_by(result.map(turn => turn.stretch))
   claim every turn in result { turn.agrees_with(standing, day.date) }
 
   // A turn only ends where the reason changes.
   claim every i in 1..result.size { result[i - 1].title != result[i].title }
 
-  runs = standing.runs(day.stretch(), parcel => parcel.title.as_of(day.date))
+  runs = standing.parcels.runs(day.stretch(), parcel => parcel.title.as_of(day.date))
   runs.map(run => Turn {
     stretch: run.stretch,
     holder: run.seen.holder_on(day.date),
@@ -40,7 +40,7 @@ pub fn turns(standing: Parcels, day: WaterDay) -> List<Turn> {
   })
 }
 
-pub fn turn_at(standing: Parcels, day: WaterDay, athars_since_dawn: Fraction) -> Turn {
+pub fn turn_at(standing: Ledger, day: WaterDay, athars_since_dawn: Fraction) -> Turn {
   claim result.stretch.covers(day.stretch().start.plus(athars_since_dawn))
   claim result.agrees_with(standing, day.date)
 
@@ -51,7 +51,7 @@ pub fn turn_at(standing: Parcels, day: WaterDay, athars_since_dawn: Fraction) ->
   listed.first_where(turn => moment.is_below(turn.stretch.end)) else panic("the turns fill the day")
 }
 
-pub fn timetable(history: Register, day: WaterDay, listed: [Turn]) -> Text {
+pub fn timetable(history: Register, standing: Ledger, day: WaterDay, listed: [Turn]) -> Text {
   var rows: List<List<Text>> = [["From", "Until", "Athars", "Holder", "Why"]]
   for turn in listed {
     rows.push([
@@ -59,14 +59,14 @@ pub fn timetable(history: Register, day: WaterDay, listed: [Turn]) -> Text {
       water_clock.reading(day, turn.stretch.end),
       "{turn.stretch}",
       "{turn.holder}",
-      reason(history, turn.title, day.date),
+      reason(history, standing, turn.title, day.date),
     ])
   }
 
   "{day.date}: rotation {day.rotation}, day {day.index + 1}\n{unicode.format_table(rows, [])}"
 }
 
-fn reason(history: Register, title: Title, date: Date) -> Text {
+fn reason(history: Register, standing: Ledger, title: Title, date: Date) -> Text {
   tenancy = title.tenancy_on(date) else return wording.how_acquired(history, title.ownership)
-  wording.lease_terms(tenancy, title.owner())
+  wording.lease_terms(standing, tenancy, title.owner())
 }

@@ -1,6 +1,6 @@
 // Entries, titles and refusals, in the steward's words.
 import ./entry { Entry }
-import ./ledger { Obstacle }
+import ./ledger { Ledger, Obstacle }
 import ./name { Name }
 import ./register { Conflict, Opening, Refusal, Register }
 import ./share { Share }
@@ -42,8 +42,10 @@ pub fn how_acquired(history: Register, ownership: Ownership) -> Text {
   "{how} on {history.entry(number).date()} (entry {number})"
 }
 
-pub fn lease_terms(tenancy: Tenancy, owner: Name) -> Text {
-  "leased through {tenancy.last_day}, then back to {owner} (entry {tenancy.entry})"
+pub fn lease_terms(standing: Ledger, tenancy: Tenancy, owner: Name) -> Text {
+  terms = "leased through {tenancy.last_day}, then back to {owner} (entry {tenancy.entry})"
+  inheritance = standing.death_of(tenancy.tenant) else return terms
+  "{terms}; the tenant has died (entry {inheritance})"
 }
 
 pub fn explain(refusal: Refusal) -> Text {
