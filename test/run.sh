@@ -33,3 +33,16 @@ expect_text out 'Entry 2'
 
 expect_exit 0 "$PROGRAM" --help
 expect_text out usage
+
+# With standard output on a full disk, a sale that's saved mustn't look as if it had failed.
+to_full_disk() { "$@" > /dev/full; }
+
+expect_exit 0 "$PROGRAM" inherit --from Aisha Zahra=1/2 Badr=1/2 --on 2027-07-01
+expect_exit 0 to_full_disk "$PROGRAM" sell 40..50 --from Aisha --to Hamad --on 2027-02-01
+expect_text err 'entry 3 was recorded'
+expect_text err 'In entry 2, athars 212..217 now pass to Zahra, not to Badr.'
+expect_exit 0 "$PROGRAM" history
+expect_text out 'Entry 3'
+
+# A command that only prints has failed if it can't.
+expect_exit 101 to_full_disk "$PROGRAM" history
