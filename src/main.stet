@@ -129,6 +129,17 @@ fn print_lineage(history: Register, stretch: Stretch, date: Date) {
 }
 
 fn main() -> u8 {
+  // Once something is saved, the command succeeds, and says so on one stream or the other. It
+  // mustn't use a plain print, since losing one changes the exit code.
+  claim if register_file.record returned _ or register_file.create returned _ { result == 0 }
+  claim after register_file.record(_, _) returned _ {
+    Console.print never called and (io.write_stdout returned _ or io.print_error called)
+  }
+
+  claim after register_file.create(_, _) returned _ {
+    Console.print never called and (io.write_stdout returned _ or io.print_error called)
+  }
+
   options = cli.read<Options>("falaj", reject_repeats: true) catch e { return cli.report(e) }
   run(options) catch failure {
     return match failure {

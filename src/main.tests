@@ -1,7 +1,8 @@
 // These tests run the real main on a simulated machine.
 import tasks
 import server/scenarios {
-  CommandResult, check_all_or_nothing, check_concurrent, read_file, run_command, write_file,
+  CommandResult, check_all_or_nothing, check_concurrent, read_file, run_command, start_command,
+  write_file,
 }
 
 // Returns what a command prints, and expects it to succeed.
@@ -395,5 +396,36 @@ test "a lease says that its tenant has died, from the date of the inheritance" w
     expect falaj("trace 40..44 --on 2027-04-30").contains(reason)
     expect falaj("trace 40..44 --on 2027-05-01")
       == "Athars 40..44, held by Aisha on 2027-05-01:\n  Aisha  founding share\n"
+  })
+}
+
+// Returns the standard error of a command whose output nobody reads, and expects it to succeed.
+fn falaj_unread(arguments: Str) -> Text {
+  command = start_command(arguments)
+  command.close_output()
+  expect command.wait_for_exit(1m) == 0
+  command.stderr()
+}
+
+test "an entry that's saved but can't be printed is told in full on standard error" with scenarios {
+  arguments = each(
+    "sell 0..10 --from Salim --to Hamad --on 2027-01-09",
+    khalfans_lease,
+    "inherit --from Aisha Salim=1 --on 2027-01-09",
+  )
+  with_three_founders(() => {
+    _ = falaj(salims_death)
+    write_file("twin.json", saved())
+    receipt = falaj("--register twin.json {arguments}")
+    told = falaj_unread(arguments)
+    expect told.starts_with("falaj: entry 2 was recorded") and told.ends_with("\n{receipt}")
+    expect read_file("twin.json") == saved()
+  })
+}
+
+test "an opening that's saved but can't be printed is told on standard error" with scenarios {
+  scenarios.run(main, autostart: false, () => {
+    told = falaj_unread(opening)
+    expect told.starts_with("falaj: the register was opened") and told.ends_with(falaj("history"))
   })
 }
