@@ -48,7 +48,9 @@ with "; the tenant has died (entry N)".
 
 `turns` alone prints the next 8 days, and `+1` marks a time after midnight. `who` prints and traces
 the turn that's running now, or `who --on 2027-02-03 --at 01:30` another. `history` lists the entries.
-The exit code is 1 for a refusal, and 2 for arguments or a file that can't be used.
+The exit code is 1 for a refusal, and 2 for arguments or a file that can't be used. If an entry or an
+opening is saved but can't be printed, the code is 0. Standard error then says "entry N was
+recorded" or "the register was opened", followed by all that would have been printed.
 
 ## The old Python module
 

@@ -57,7 +57,7 @@ fn run(options: Options) {
   match options.command {
     :open(opening) => {
       register_file.create(path, opening)
-      Console.print(wording.opening_line(opening))
+      confirm("the register was opened", wording.opening_line(opening))
     }
     :sell(sale) => record(path, :sale(sale))
     :lease(lease) => record(path, :lease(lease))
@@ -74,8 +74,16 @@ fn run(options: Options) {
 
 fn record(path: Path, entry: Entry) {
   receipt = register_file.record(path, entry)
-  Console.print(wording.entry_line(receipt.number, entry))
-  for shift in receipt.shifts { Console.print(wording.shift_line(shift)) }
+  lines = [wording.entry_line(receipt.number, entry)] + receipt.shifts.map(wording.shift_line)
+  confirm("entry {receipt.number} was recorded", lines.join("\n"))
+}
+
+// Prints the details of something that's already saved. If it can't, they go to standard error,
+// since no other command says what moved between heirs.
+fn confirm(outcome: Str, details: Str) {
+  io.write_stdout("{details}\n") catch e {
+    io.print_error("falaj: {outcome}, but this couldn't be printed ({e.unquoted()}):\n{details}")
+  }
 }
 
 fn print_history(history: Register) {
