@@ -429,3 +429,23 @@ test "an opening that's saved but can't be printed is told on standard error" wi
     expect told.starts_with("falaj: the register was opened") and told.ends_with(falaj("history"))
   })
 }
+
+test "a register isn't opened in the year 0000" with scenarios {
+  scenarios.run(main, autostart: false, () => {
+    expect run_command("open --on 0000-01-01 Salim=384") == CommandResult {
+      exit_code: 2,
+      stderr: "falaj: the calendar has no rotation for 0000-01-01: it has no year 0\n",
+    }
+
+    expect read_file("falaj.json") is none
+  })
+}
+
+test "a register that an earlier version opened in the year 0000 can still be used" with scenarios {
+  with_register(() => {
+    write_file("falaj.json", saved().replace("2027-01-01", "0000-01-01"))
+    _ = falaj(june_sale)
+    expect falaj("history").starts_with("Opened 0000-01-01")
+    expect falaj("trace 0..4 --on 2027-06-01").contains("held by Hamad")
+  })
+}
