@@ -449,3 +449,18 @@ test "a register that an earlier version opened in the year 0000 can still be us
     expect falaj("trace 0..4 --on 2027-06-01").contains("held by Hamad")
   })
 }
+
+test "however early a register is opened, it prints its turns, or else was never saved"
+    with scenarios {
+  year = each(0, 1, 2, 100, 1582)
+  date = "{year.zero_pad(4)}-{each("01-01", "02-28", "12-25", "12-31")}"
+  scenarios.run(main, autostart: false, () => {
+    exit_code = run_command("open --on {date} Salim=384").exit_code
+    if exit_code == 0 {
+      expect falaj("turns --on {date}").starts_with("{date}: rotation 1, day 1")
+      expect falaj("turns --on 2027-01-01").count("Salim") == 8
+    } else {
+      expect year == 0 and exit_code == 2 and read_file("falaj.json") is none
+    }
+  })
+}
