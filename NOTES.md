@@ -19,6 +19,9 @@
 - **Which other spellings are one person?** Names that differ by a hamza (أحمد, احمد), vowel marks,
   a tatweel, a Persian or an Arabic yeh, an accent or the shape of an apostrophe are two people.
   Refusing them would catch more slips, but also some real namesakes.
+- **Should an opening in the last week of 9999 be refused too?** The old calendar has no rotation
+  that ends after 9999-12-31, so a register opened on 9999-12-25 or later can never print turns. It's
+  accepted, since only the year 0000 was ruled out.
 
 ## Rules that must always hold
 1. Every moment of water has exactly one holder, however often a share is divided.
@@ -33,6 +36,8 @@
 ## Other rules
 - An entry takes effect at 06:00 on its date, even in the middle of a rotation. Entries of one date
   take effect in the order that they were recorded. None may be dated before the opening.
+- An opening in the year 0000 is refused with exit code 2, and writes no file. A register that an
+  earlier version opened in that year can still be used, apart from `turns` and `who`.
 - A lease includes all of its last water day, until 06:00 the next morning.
 - A lease runs to its last day in its tenant's name, even if they die. From the date of the tenant's
   inheritance, `turns`, `who` and `trace` add that entry to the lease's reason.

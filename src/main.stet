@@ -56,6 +56,8 @@ fn run(options: Options) {
   path: Path = if options.register is some(file) { file.path() } else { "falaj.json" }
   match options.command {
     :open(opening) => {
+      // This isn't a rule of Opening, since a register that's already saved has to stay readable.
+      rotations.check_years(opening.first_day, opening.first_day)
       register_file.create(path, opening)
       confirm("the register was opened", wording.opening_line(opening))
     }

@@ -21,7 +21,7 @@ pub data NoRotation { date: Date, reason: Text }
 pub fn water_day(first_day: Date, date: Date) -> WaterDay {
   claim if succeeds { result.date == date }
 
-  if first_day.year == 0 or date.year == 0 { fail NoRotation { date, reason: "it has no year 0" } }
+  check_years(first_day, date)
   rotation = OldCalendar.rotation_on(first_day, date) catch e {
     fail NoRotation { date, reason: e.message }
   }
@@ -32,6 +32,11 @@ pub fn water_day(first_day: Date, date: Date) -> WaterDay {
 
   index = rotation.dates.find(date) else fail NoRotation { date, reason: "it leaves out that date" }
   WaterDay { date, rotation: rotation.number, index }
+}
+
+// Python's dates begin with the year 1, so the calendar can't count from or to an earlier one.
+pub fn check_years(first_day: Date, date: Date) {
+  if first_day.year == 0 or date.year == 0 { fail NoRotation { date, reason: "it has no year 0" } }
 }
 
 pub fn WaterDay.stretch(self) -> Stretch {
