@@ -464,3 +464,13 @@ test "however early a register is opened, it prints its turns, or else was never
     }
   })
 }
+
+test "the calendar's last day is printed like any other" with scenarios {
+  scenarios.run(main, autostart: false, () => {
+    _ = falaj("open --on 2027-01-07 Salim=384")
+    expect falaj("turns --on 9999-12-31 --days 1")
+      == "9999-12-31: rotation 364009, day 8\n"
+        + "From   Until    Athars    Holder  Why\n"
+        + "06:00  06:00+1  336..384  Salim   founding share\n\n"
+  })
+}
