@@ -474,3 +474,19 @@ test "the calendar's last day is printed like any other" with scenarios {
         + "06:00  06:00+1  336..384  Salim   founding share\n\n"
   })
 }
+
+test "turns prints each day that the calendar has, and fails just when it's asked for another"
+    with scenarios {
+  spare_days = each(0..8)  // How many days of 9999 are left after its last whole rotation.
+  scenarios.run(main, autostart: false, () => {
+    _ = falaj("open --on 9999-12-{(16 - spare_days).zero_pad(2)} Salim=384")
+    for left in 1..=3 {
+      for days in 1..=4 {
+        result = run_command("turns --on 9999-12-{32 - spare_days - left} --days {days}")
+        expect result.stdout.count("rotation") == min(days, left)
+        expect result.exit_code == if days <= left { 0 } else { 2 }
+        expect result.stderr.is_empty() == (days <= left)
+      }
+    }
+  })
+}
