@@ -101,12 +101,15 @@ fn print_turns(history: Register, period: Period) {
   claim before schedule.timetable(_, standing, day, _) { history.stands_as(standing, day.date) }
 
   var replay = Replay(history), date = period.on else water_clock.now().date
-  for _ in 0..period.days {
+  for days_printed in 0..period.days {
+    if days_printed > 0 {
+      date = date.plus_days(1) else fail NoRotation { date, reason: "it ends after the year 9999" }
+    }
+
     replay.advance_to(date)
     day = rotations.water_day(history.opening.first_day, date)
     turns = schedule.turns(replay.ledger, day)
     Console.print(schedule.timetable(history, replay.ledger, day, turns))
-    date = date.plus_days(1) else fail NoRotation { date, reason: "it ends after the year 9999" }
   }
 }
 
