@@ -1,24 +1,12 @@
 # Notes
 
 ## Open questions for the owner
-- **May an owner sell time that's leased out, or a tenant sublet?** The spec says only that nobody
-  sells or leases time they don't hold. Both are refused: one has to own the time and have the use
-  of it on that date.
-- **How is a mistaken entry put right?** The spec has no corrections, so no command changes or
+- **How is a mistaken entry put right?** That's left for a later ticket, so no command changes or
   removes an entry. A mistaken sale can be sold back on the same date. But an inheritance from the
-  wrong person, or a lease through 2207 for 2027, can only be mended by editing the file. An entry
-  that cancels another would allow it.
-- **What if someone dies before a deal that was recorded ahead takes effect?** The inheritance would
-  undermine that deal, so it's refused unless it's dated on or after the deal's first day. That's so
-  even if they were only its tenant, and until that day the turns name the deceased. The deal could
-  lapse instead, or pass to the heirs.
-- **Should heirs be able to take whole stretches?** Every heir gets a part of each, so turns multiply
-  when heirs own water already. With 96 owners and four heirs each time, 150 inheritances made about
-  10,000 turns in a rotation (0.5 s to print), 200 made 52,000 (13 s), and at 300 even `history`
-  took over a minute. Dividing an estate as one length would add at most one turn for each heir.
-- **Which other spellings are one person?** Names that differ by a hamza (أحمد, احمد), vowel marks,
-  a tatweel, a Persian or an Arabic yeh, an accent or the shape of an apostrophe are two people.
-  Refusing them would catch more slips, but also some real namesakes.
+  wrong person, or a lease through 2207 for 2027, can only be mended by editing the file.
+- **Should there be a way to see again what an entry moved?** It's only said once, just after the
+  save. If the command is killed or the disk fails at that instant, or neither output can be written,
+  the entry may be kept and its lines lost.
 - **Should an opening in the last week of 9999 be refused too?** The old calendar has no rotation
   that ends after 9999-12-31, so a register opened on 9999-12-25 or later can never print turns. It's
   accepted, since only the year 0000 was ruled out.
@@ -39,11 +27,16 @@
 - An opening in the year 0000 is refused with exit code 2, and writes no file. A register that an
   earlier version opened in that year can still be used, apart from `turns` and `who`.
 - A lease includes all of its last water day, until 06:00 the next morning.
+- Time that's leased out can't be sold or sublet: one has to own it and have the use of it.
+- Someone who owns no water has no inheritance, even if they're a tenant.
+- A death that would undermine a deal recorded ahead is refused, even if the deceased was only its
+  tenant. The inheritance has to be dated on or after the deal's first day.
 - A lease runs to its last day in its tenant's name, even if they die. From the date of the tenant's
   inheritance, `turns`, `who` and `trace` add that entry to the lease's reason.
 - The founders' shares add up to 384 athars, and a founder may have several.
 - The heirs' shares are as the family agreed them, and add up to 1. Each unbroken stretch of the
   estate is divided by itself, in the order that the heirs are named. The rotation's end is a break.
+  So every heir takes a part of each stretch, though that multiplies the turns.
 - A late entry may move heirs' boundaries, even on past days. Each stretch that moves gets a line,
   and is as long as it can be for that inheritance and those two heirs. The lines go by inheritance,
   as `history` lists them, and then by athars. Water that only leaves or joins an estate gets none.
@@ -54,6 +47,8 @@
   ("AbdulRahman", "Abdul Rahman"), in characters that can't be seen, or in the forms of its letters
   (as when Arabic is pasted from a PDF). A register that an earlier version saved with such a pair
   can still be used, and they stay two people.
+- Names that differ by a hamza (أحمد, احمد), vowel marks, a tatweel, a Persian or an Arabic yeh, an
+  accent or the shape of an apostrophe are separate people.
 - A new name can't have a character that can't be seen, apart from Persian's zero-width joiners
   among its letters. When a name is refused, such characters are shown by their codes, as in
   "Hamad<U+200B>".

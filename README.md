@@ -52,6 +52,22 @@ The exit code is 1 for a refusal, and 2 for arguments or a file that can't be us
 opening is saved but can't be printed, the code is 0. Standard error then says "entry N was
 recorded" or "the register was opened", followed by all that would have been printed.
 
+## Limits
+
+- Time that's leased out can't be sold, and a tenant can't sublet.
+- Someone who owns no water has no inheritance, even if they're a tenant. So their death can't be
+  recorded, and their lease won't mention it.
+- A death that would undermine a deal recorded ahead is refused. The inheritance has to be dated on
+  or after that deal's first day.
+- Every heir takes a part of each stretch, which multiplies the turns. With 96 owners and four heirs
+  each time, 150 inheritances made about 10,000 turns in a rotation (0.5 s to print), 200 made 52,000
+  (13 s), and at 300 even `history` took over a minute.
+- Names that differ by a hamza, vowel marks, a tatweel, a yeh, an accent or an apostrophe are
+  separate people, so such a slip isn't caught.
+- No command changes or removes an entry.
+- The calendar only has rotations that lie within the years 0001 to 9999. An opening in the year 0000
+  is refused.
+
 ## The old Python module
 
 legacy/falaj_book.py has a rotation calendar, and a table of balances that it overwrites. The
