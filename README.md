@@ -95,23 +95,31 @@ village and on generated deals, and show where the old one rounds.
   date. Its reason is true on that day: who owns or has leased which athars, who has died, or who
   owns nothing. Any other refusal is for a date that's before the opening, a name that matches
   another, or a new name with a character that can't be seen.
+- **Moves between heirs.** If a recorded inheritance gave a moment to one heir, and with a new entry
+  gives it to another, then one of the moves that are found covers that moment. Each of them names
+  the right inheritance and the right two heirs, for all of its athars.
 - **The turns** fill each day with no gap or overlap. Each has the true holder and title for all of
   its time, after just the entries that are dated up to that day. `who` picks the one that covers its
   moment.
 - **A trace** covers all of the stretch, and gives each part its true title and past owners. An owner
   joins that past exactly when the water changes hands.
+- **Once an entry or an opening is saved** without an error, the command returns 0, and either writes
+  to standard output successfully or tries standard error.
 
 The proofs stop at those values, before they're put into words or saved. They cover the calls that
 return, so they don't rule out a panic, and they rely on the claims of Stet's own libraries. The
-terms that they use are in src/ledger_terms.stet, src/register_terms.stet and src/estate.stet, and
-their lemmas are in src/proofs/.
+terms that they use are in src/ledger_terms.stet, src/register_terms.stet, src/estate.stet and
+src/shift.stet, and their lemmas are in src/proofs/.
 
 **Checked on every run:** the whole history is replayed when it's read, and again with any new entry
 before that's saved. Each rotation from Python has to have 8 dates, including the one asked for.
 
 **Only tested:**
-- The printed text, the clock times, and which days are printed. On drawn histories, each refusal and
-  all that `turns`, `who` and `trace` print are compared with a plain model (src/deed_box.tests).
+- The printed text, the clock times, and which days are printed. On drawn histories, each receipt or
+  refusal and all that `turns`, `who` and `trace` print are compared with a plain model
+  (src/deed_box.tests).
+- That every move between heirs is printed, in order and as long as it can be, and that a lease's
+  reason mentions its tenant's death.
 - The calendar, and so which 48 athars fall on a date. Reading and writing fractions.
 - Which names match or have an unseen character, and that those are always refused. The proofs take
   each spelling for a person of its own.

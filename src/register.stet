@@ -7,6 +7,7 @@ import time { Date }
 import ./entry { Entry }
 import ./ledger { Ledger, Obstacle }
 import ./name { Name }
+import ./parcels { Parcels }
 import ./share { Share }
 import ./stretch { rotation_end }
 import ./title { EntryNumber }
@@ -227,7 +228,11 @@ pub fn Replay.advance_to(edit self, date: Date) {
 
 // Applies the remaining entries up to and including this one, but no later one of the same date.
 pub fn Replay.advance_through(edit self, number: EntryNumber) {
+  claim @register == old @register
+  claim if succeeds { @register.parcels_after(number) == @ledger.parcels }
+
   while @applied == 0 or @order[@applied - 1] != number { @apply_next() }
+  prove @order.find(number) == @applied - 1
 }
 
 fn Replay.apply_next(edit self) {

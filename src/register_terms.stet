@@ -80,3 +80,16 @@ pub spec fn Register.stands_as(self, standing: Ledger, date: Date) -> Bool {
   due = @numbers_by_date().filter(number => @day_of(number) <= date.day_number())
   @ledger_after(due) is some(ledger) and identical(ledger, standing)
 }
+
+// These are the parcels just after the entry, before even a later one of the same date.
+pub spec fn Register.parcels_after(self, number: EntryNumber) -> Parcels? {
+  opaque
+  order = @numbers_by_date()
+  at = try order.find(number)
+  @ledger_after(order[..at + 1])?.parcels
+}
+
+// This is `was` with one more entry.
+pub spec fn Register.extends(self, was: Register) -> Bool {
+  @opening == was.opening and @entries.last() is some(newest) and @entries == was.entries + [newest]
+}

@@ -1,5 +1,5 @@
 // A late entry can change an estate, and so move the boundaries between its heirs.
-import ./fraction { Fraction }
+import ./fraction { Fraction, less }
 import ./name { Name }
 import ./parcels { Parcels }
 import ./register { Register, Replay }
@@ -9,17 +9,90 @@ import ./title { EntryNumber, Title }
 // Water that an inheritance gave to one heir, and now gives to another.
 pub data Shift { inheritance: EntryNumber, stretch: Stretch, from: Name, to: Name }
 
-// `now` is `was` with one more entry. The shifts are in the order that their inheritances take
-// effect, and then by athars.
+// The entry gave this moment to one person before, and gives it to another after.
+spec fn has_moved(entry: EntryNumber, moment: Fraction, before: Parcels, after: Parcels) -> Bool {
+  was = before.title_at(moment).ownership
+  now = after.title_at(moment).ownership
+  less(moment, rotation_end)
+    and was.entry == entry
+    and now.entry == entry
+    and was.owner != now.owner
+}
+
+spec fn Shift.is_true_of(self, before: Parcels, after: Parcels) -> Bool {
+  opaque
+  every moment: Fraction {
+    if @stretch.covers(moment) {
+      has_moved(@inheritance, moment, before, after)
+        and @from == before.title_at(moment).ownership.owner
+        and @to == after.title_at(moment).ownership.owner
+    }
+  }
+}
+
+spec fn tell_all(
+  shifts: [Shift],
+  inheritance: EntryNumber,
+  before: Parcels,
+  after: Parcels,
+) -> Bool {
+  every moment: Fraction {
+    if has_moved(inheritance, moment, before, after) {
+      any shift in shifts {
+        shift.inheritance == inheritance and shift.stretch.covers(moment)
+      }
+    }
+  }
+}
+
+// If this entry is an inheritance, the shifts cover all that has moved between its heirs.
+spec fn account_for(shifts: [Shift], number: EntryNumber, was: Register, now: Register) -> Bool {
+  if was.entries.get(number - 1) is some(:inheritance(_))
+      and was.parcels_after(number) is some(before)
+      and now.parcels_after(number) is some(after) {
+    tell_all(shifts, number, before, after)
+  } else {
+    true
+  }
+}
+
+spec fn Shift.has_happened(self, was: Register, now: Register) -> Bool {
+  was.entries.get(@inheritance - 1) is some(:inheritance(_))
+    and was.parcels_after(@inheritance) is some(before)
+    and now.parcels_after(@inheritance) is some(after)
+    and @is_true_of(before, after)
+}
+
+// The shifts are in the order that their inheritances take effect, and then by athars.
 pub fn between(was: Register, now: Register) -> List<Shift> {
+  proved require now.extends(was)
+
+  // No water moves from one heir to another untold, and nothing is told that didn't happen.
+  claim if succeeds {
+    every number in 1..=was.entries.size { account_for(result, number, was, now) }
+  }
+
+  claim if succeeds {
+    every shift in result { shift.has_happened(was, now) }
+  }
+
   date = now.entry(now.entries.size).date()
   var before = Replay(was), after = Replay(now), shifts = List<Shift>()
-  for number in was.numbers_by_date() {
+  order = was.numbers_by_date()
+  for at, number in order {
+    invariant before.register == was and after.register == now
+    invariant every i in 0..at { account_for(shifts, order[i], was, now) }
+    invariant every shift in shifts { shift.has_happened(was, now) }
+
     // The others take effect before the new entry, so most entries need no replay here.
     if was.entry(number) is :inheritance(inheritance) and inheritance.date.is_after(date) {
       before.advance_through(number)
       after.advance_through(number)
       shifts.append(within(number, before.ledger.parcels, after.ledger.parcels))
+    }
+
+    proof if not was.entry(number).date().is_after(date) {
+      register.leaves_earlier_alone(was, now, number)
     }
   }
 
@@ -28,18 +101,75 @@ pub fn between(was: Register, now: Register) -> List<Shift> {
 
 // Both sets of parcels are as they stand just after the inheritance.
 fn within(inheritance: EntryNumber, before: Parcels, after: Parcels) -> List<Shift> {
+  claim tell_all(result, inheritance, before, after)
+  claim every shift in result {
+    shift.inheritance == inheritance and shift.is_true_of(before, after)
+  }
+
   rotation = Stretch(Fraction.whole(0), rotation_end)
+  portions = before.runs(rotation, parcel => heir(parcel.title, inheritance))
   var shifts = List<Shift>()
-  for given in before.runs(rotation, parcel => heir(parcel.title, inheritance)) {
-    from = given.seen else continue
-    for run in after.runs(given.stretch, parcel => heir(parcel.title, inheritance)) {
-      if run.seen is some(to) and to != from {
-        shifts.push(Shift { inheritance, stretch: run.stretch, from, to })
+  for at, portion in portions {
+    invariant every shift in shifts {
+      shift.inheritance == inheritance and shift.is_true_of(before, after)
+    }
+
+    invariant every i in 0..at {
+      every moment: Fraction {
+        if portions[i].stretch.covers(moment) and has_moved(inheritance, moment, before, after) {
+          any shift in shifts { shift.stretch.covers(moment) }
+        }
       }
+    }
+
+    if portion.seen is some(from) {
+      shifts.append(lost_by(from, portion.stretch, inheritance, after))
     }
   }
 
+  prove every moment: Fraction {
+    if less(moment, rotation_end) {
+      any portion in portions { portion.stretch.covers(moment) }
+    }
+  } by {
+    rotation.one_piece_for_each_moment(portions.map(portion => portion.stretch), moment)
+  }
+
   shifts
+}
+
+// Returns the parts of an heir's former portion that the inheritance now gives to others.
+fn lost_by(from: Name, portion: Stretch, inheritance: EntryNumber, after: Parcels) -> List<Shift> {
+  claim every shift in result {
+    shift.inheritance == inheritance
+      and shift.from == from
+      and shift.to != from
+      and every moment: Fraction {
+        if shift.stretch.covers(moment) {
+          portion.covers(moment) and heir(after.title_at(moment), inheritance) == shift.to
+        }
+      }
+  }
+
+  claim every moment: Fraction {
+    if portion.covers(moment)
+        and heir(after.title_at(moment), inheritance) is some(to)
+        and to != from {
+      any shift in result { shift.stretch.covers(moment) }
+    }
+  }
+
+  runs = after.runs(portion, parcel => heir(parcel.title, inheritance))
+  prove every moment: Fraction {
+    portion.covers(moment) == any run in runs { run.stretch.covers(moment) }
+  } by {
+    portion.one_piece_for_each_moment(runs.map(run => run.stretch), moment)
+  }
+
+  runs.filter_map(run => {
+    to = try run.seen
+    if to == from { none } else { Shift { inheritance, stretch: run.stretch, from, to } }
+  })
 }
 
 fn heir(title: Title, inheritance: EntryNumber) -> Name? {
