@@ -219,10 +219,6 @@ pub fn Replay.advance_to(edit self, date: Date) {
     @apply_next()
   }
 
-  prove every at, number in @order {
-    (at < @applied) == (@register.day_of(number) <= date.day_number())
-  }
-
   proof due_are_first(@register, @order, @applied, date.day_number())
 }
 
@@ -232,7 +228,6 @@ pub fn Replay.advance_through(edit self, number: EntryNumber) {
   claim if succeeds { @register.parcels_after(number) == @ledger.parcels }
 
   while @applied == 0 or @order[@applied - 1] != number { @apply_next() }
-  prove @order.find(number) == @applied - 1
 }
 
 fn Replay.apply_next(edit self) {

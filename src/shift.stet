@@ -80,9 +80,7 @@ pub fn between(was: Register, now: Register) -> List<Shift> {
   var before = Replay(was), after = Replay(now), shifts = List<Shift>()
   order = was.numbers_by_date()
   for at, number in order {
-    invariant before.register == was and after.register == now
     invariant every i in 0..at { account_for(shifts, order[i], was, now) }
-    invariant every shift in shifts { shift.has_happened(was, now) }
 
     // The others take effect before the new entry, so most entries need no replay here.
     if was.entry(number) is :inheritance(inheritance) and inheritance.date.is_after(date) {

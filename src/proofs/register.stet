@@ -47,7 +47,6 @@ pub proof fn leaves_earlier_alone(was: Register, now: Register, number: EntryNum
   prove order[at] == number
   same_start(was, now, entry, old_order, order, at + 1)
   prove old_order.find(number) == at
-  prove old_order[..at + 1] == order[..at + 1]
   same_ledger(was, now, entry, old_order[..at + 1])
 }
 
