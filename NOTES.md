@@ -1,29 +1,37 @@
 # Notes
 
 ## Open questions for the owner
-- **How is a mistaken entry put right?** That's left for a later ticket, so no command changes or
-  removes an entry. A mistaken sale can be sold back on the same date. But an inheritance from the
-  wrong person, or a lease through 2207 for 2027, can only be mended by editing the file.
-- **Should there be a way to see again what an entry moved?** It's only said once, just after the
-  save. If the command is killed or the disk fails at that instant, or neither output can be written,
-  the entry may be kept and its lines lost.
-- **Should an opening in the last week of 9999 be refused too?** The old calendar has no rotation
-  that ends after 9999-12-31, so a register opened on 9999-12-25 or later can never print turns. It's
-  accepted, since only the year 0000 was ruled out.
+- **Should a correction that changes an entry's kind list that entry's own water as moves?** It
+  doesn't. A buyer isn't an heir, so an entry only gets lines if it's an inheritance both before and
+  after. A struck inheritance gets none either. Moves in other inheritances are always told.
+- **May a correction keep a name that would be refused today?** An earlier version may have saved
+  "AbuAli" beside "Abu Ali", or a name with a character that can't be seen. A correction may keep
+  such a name even if no other entry has it, so that mending a date doesn't force a change of person.
 
 ## Rules that must always hold
 1. Every moment of water has exactly one holder, however often a share is divided.
 2. Nobody can sell or lease time they don't hold, and nobody loses time by someone else's deal.
-3. A late entry that undermines a later one is refused, with the conflict explained.
+3. A late entry or a correction that undermines another entry is refused, with the conflict explained.
 4. Leased water always returns to its owner.
 5. Heirs get exactly their shares, and nothing is lost to rounding.
-6. An entry that was accepted is never lost, and one that was refused changes nothing.
+6. Nothing recorded is ever lost: the journal only grows at its end. An entry or a correction that
+   was refused changes nothing.
 7. No water moves from one heir of an inheritance to another without the steward being told exactly
    which athars, and from whom to whom.
+8. After any corrections, every moment's holder and past owners are just as if the entries had been
+   right from the start, and the struck ones never recorded.
 
 ## Other rules
 - An entry takes effect at 06:00 on its date, even in the middle of a rotation. Entries of one date
-  take effect in the order that they were recorded. None may be dated before the opening.
+  take effect by number, which a correction keeps. None may be dated before the opening.
+- A correction replaces one entry with any deal, or strikes out several, all or none. It's refused if
+  it changes nothing, or names an entry that's missing or struck. No number is ever used again.
+- A correction's refusal quotes the first entry that wouldn't hold, even if that's the corrected one.
+- A reason is blank if nothing in it can be seen, and can't have a line break of any kind, even at its
+  end. It's printed as given, but control characters other than tabs are shown by their codes.
+- `history` leaves out struck entries, and ends a corrected one with its latest correction's number.
+- The journal keeps the very lines that were printed. An entry from before there was a journal has
+  its own line there, but no moves.
 - An opening in the year 0000 is refused with exit code 2, and writes no file. A register that an
   earlier version opened in that year can still be used, apart from `turns` and `who`.
 - A lease includes all of its last water day, until 06:00 the next morning.
@@ -37,9 +45,10 @@
 - The heirs' shares are as the family agreed them, and add up to 1. Each unbroken stretch of the
   estate is divided by itself, in the order that the heirs are named. The rotation's end is a break.
   So every heir takes a part of each stretch, though that multiplies the turns.
-- A late entry may move heirs' boundaries, even on past days. Each stretch that moves gets a line,
-  and is as long as it can be for that inheritance and those two heirs. The lines go by inheritance,
-  as `history` lists them, and then by athars. Water that only leaves or joins an estate gets none.
+- A late entry or a correction may move heirs' boundaries, even on past days. Each stretch that moves
+  gets a line, and is as long as it can be for that inheritance and those two heirs. The lines go by
+  inheritance, as `history` lists them afterwards, and then by athars. Water that only leaves or
+  joins an estate gets none. Respelling an heir's name counts as a move.
 - A lease's "then back to" names the owner on the day that's printed, even if that owner's
   inheritance is recorded for a later day of the lease.
 - Nobody can give or receive water after their own inheritance, so a namesake needs a fuller name.
@@ -47,6 +56,7 @@
   ("AbdulRahman", "Abdul Rahman"), in characters that can't be seen, or in the forms of its letters
   (as when Arabic is pasted from a PDF). A register that an earlier version saved with such a pair
   can still be used, and they stay two people.
+- A name that's only in struck entries or replaced wordings is no longer known.
 - Names that differ by a hamza (أحمد, احمد), vowel marks, a tatweel, a Persian or an Arabic yeh, an
   accent or the shape of an apostrophe are separate people.
 - A new name can't have a character that can't be seen, apart from Persian's zero-width joiners
@@ -55,4 +65,5 @@
 - "Now" and "today" go by Oman's clock (UTC+4), whatever the computer's time zone.
 - Printed clock times are rounded up to the second. The athars beside them are exact.
 - An option that's given twice is refused, so a sale to two buyers takes two entries.
-- A file that can't be read, or whose history doesn't hold, is reported and never overwritten.
+- A file that can't be read, or whose history doesn't hold, is reported and never overwritten. So is
+  one that has lost an entry without a correction in its journal.
