@@ -3,6 +3,7 @@
 import cli
 import io
 import time { Date, TimeOfDay }
+import ./archive { Archive }
 import ./entry { Entry, Inheritance, Lease, Sale }
 import ./lineage
 import ./register { Opening, Refusal, Register, Replay }
@@ -26,6 +27,7 @@ type Command =
   | lease(Lease)          // record a seasonal lease
   | inherit(Inheritance)  // divide someone's water among the heirs
   | history               // list the entries by date
+  | journal               // print all that was recorded, in that order, as it was printed then
   | turns(Period)         // print the coming turns
   | who(When)             // say whose turn it is, and why
   | trace(Subject)        // follow a stretch back through its owners
@@ -64,24 +66,23 @@ fn run(options: Options) {
     :sell(sale) => record(path, :sale(sale))
     :lease(lease) => record(path, :lease(lease))
     :inherit(inheritance) => record(path, :inheritance(inheritance))
-    :history => print_history(register_file.load(path))
-    :turns(period) => print_turns(register_file.load(path), period)
-    :who(when) => print_holder(register_file.load(path), when.water_time())
+    :history => print_history(register_file.load(path).history())
+    :journal => print_journal(register_file.load(path))
+    :turns(period) => print_turns(register_file.load(path).history(), period)
+    :who(when) => print_holder(register_file.load(path).history(), when.water_time())
     :trace(subject) => {
       date = subject.on else water_clock.now().date
-      print_lineage(register_file.load(path), subject.stretch, date)
+      print_lineage(register_file.load(path).history(), subject.stretch, date)
     }
   }
 }
 
 fn record(path: Path, entry: Entry) {
   receipt = register_file.record(path, entry)
-  lines = [wording.entry_line(receipt.number, entry)] + receipt.shifts.map(wording.shift_line)
-  confirm("entry {receipt.number} was recorded", lines.join("\n"))
+  confirm("{receipt.topic.label()} was recorded", receipt.lines.join("\n"))
 }
 
-// Prints the details of something that's already saved. If it can't, they go to standard error,
-// since no other command says what moved between heirs.
+// Prints the details of something that's already saved. If it can't, they go to standard error.
 fn confirm(outcome: Str, details: Str) {
   io.write_stdout("{details}\n") catch e {
     io.print_error("falaj: {outcome}, but this couldn't be printed ({e.unquoted()}):\n{details}")
@@ -93,6 +94,11 @@ fn print_history(history: Register) {
   for number in history.numbers_by_date() {
     Console.print(wording.entry_line(number, history.entry(number)))
   }
+}
+
+fn print_journal(archive: Archive) {
+  Console.print(wording.opening_line(archive.history().opening))
+  for receipt in archive.journal() { Console.print(receipt.lines.join("\n")) }
 }
 
 fn print_turns(history: Register, period: Period) {

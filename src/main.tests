@@ -223,7 +223,7 @@ test "two commands at once act as if one ran after the other" (
 }
 
 test "whatever fails, an entry is recorded whole or not at all" with scenarios {
-  with_register(() => check_all_or_nothing(june_sale, reads: ["history"]))
+  with_register(() => check_all_or_nothing(june_sale, reads: ["history", "journal"]))
 }
 
 test "a name that's joined up, or pasted from elsewhere, doesn't make a second person"
@@ -488,5 +488,47 @@ test "turns prints each day that the calendar has, and fails just when it's aske
         expect result.stderr.is_empty() == (days <= left)
       }
     }
+  })
+}
+
+test "the journal repeats each entry with its moves, in the order recorded" with scenarios {
+  with_three_founders(() => {
+    var told = falaj("history")
+    expect falaj("journal") == told
+    for arguments in [
+      salims_death,
+      "sell 0..10 --from Salim --to Hamad --on 2027-01-09",
+      "sell 30..40 --from Salim --to Hamad --on 2027-01-08",
+    ] {
+      told.add(falaj(arguments))
+      expect falaj("journal") == told
+    }
+
+    expect told.count("athars 20..25 now pass") == 2
+  })
+}
+
+// A file from before there was a journal.
+const earlier_register = `
+  {
+    "opening": {"founders": ["Salim=40", "Aisha=200", "Khalfan=144"], "first_day": "2027-01-01"},
+    "entries": [
+      {"kind": "sale", "stretch": "0..4", "seller": "Salim", "buyer": "Hamad",
+        "date": "2027-01-09"},
+      {"kind": "sale", "stretch": "0..2", "seller": "Hamad", "buyer": "AbdulRahman",
+        "date": "2027-01-09"},
+      {"kind": "inheritance", "deceased": "Salim", "heirs": ["Zahra=1/2", "Badr=1/2"],
+        "date": "2027-02-01"}
+    ]
+  }
+  `
+
+test "the journal of an earlier version's register begins with its entries" with scenarios {
+  with_register(() => {
+    write_file("falaj.json", earlier_register)
+    listed = falaj("history")
+    expect falaj("journal") == listed and saved() == earlier_register
+    told = falaj("sell 30..40 --from Salim --to Hamad --on 2027-01-08")
+    expect falaj("journal") == listed + told
   })
 }

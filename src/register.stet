@@ -21,7 +21,7 @@ pub Opening is cli.Cli { founders as "NAME=ATHARS", first_day as "--on DATE" }
 // The entries are in the order that they were recorded, which needn't be that of their dates.
 pub type Register { pub readonly opening: Opening, pub readonly entries: List<Entry> }
 
-pub Register is Json { is_saved = true }
+pub Register is Json
 
 pub type Refusal =
   | before_opening(first_day: Date)

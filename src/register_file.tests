@@ -20,7 +20,8 @@ const first_format = `
   `
 
 test "a file from the first version is read as it was written" {
-  history = decode(first_format)
+  archive = decode(first_format)
+  history = archive.history()
   expect history.opening
     == Opening { founders: shares_of("Salim=121/3 عائشة=1031/3"), first_day: day("2027-01-01") }
   expect history.entries == [
@@ -32,8 +33,8 @@ test "a file from the first version is read as it was written" {
 
 test "two spellings that an earlier version took for two people can still be used" {
   twin = each("Abu\u{a0}Ali", "AbuAli", "Abu Ali\u{200b}", "\u{ff21}bu Ali")
-  var history = decode(first_format.replace("Hamad", "Abu Ali").replace("Nasser", twin))
-  expect history.record(sold("0..1", "Abu Ali", twin, "2027-06-02")) == 4
+  var archive = decode(first_format.replace("Hamad", "Abu Ali").replace("Nasser", twin))
+  expect archive.record(sold("0..1", "Abu Ali", twin, "2027-06-02")).topic == :entry(4)
   expect decode(first_format.replace("Nasser", "hamad")) fails Damaged { .. }
 }
 
@@ -52,12 +53,19 @@ test "any name and any fraction are read back as they were saved" (
 
   // It starts from a file, since that may have names which a new register would refuse.
   saved = `{"opening": {"first_day": "2027-01-01", "founders": FOUNDERS}, "entries": []}`
-  history = decode(saved.replace("FOUNDERS", json.encode(founders)))
-  expect decode(encode(history)).opening == opening
+  archive = decode(saved.replace("FOUNDERS", json.encode(founders)))
+  expect decode(encode(archive)).history().opening == opening
 }
 
 test "a name with an unseen character, which an earlier version accepted, can still be used" {
   hidden = each("Hamad\u{200b}", "\u{200b}")
-  var history = decode(first_format.replace("Hamad", hidden))
-  expect history.record(sold("0..1", hidden, "Nasser", "2027-06-02")) == 4
+  var archive = decode(first_format.replace("Hamad", hidden))
+  expect archive.record(sold("0..1", hidden, "Nasser", "2027-06-02")).topic == :entry(4)
+}
+
+test "a journal that would send a terminal control codes is damaged" {
+  var archive = decode(first_format)
+  _ = archive.record(sold("0..1", "Hamad", "Nasser", "2027-06-02"))
+  expect decode(encode(archive)).journal() == archive.journal()
+  expect decode(encode(archive).replace("Entry 4", `\u001b[2J`)) fails Damaged { .. }
 }
