@@ -21,8 +21,10 @@ pub fn Archive.history(self) -> read Register { @register.value }
 // An earlier version kept no receipts, so its entries are given theirs here, without the moves.
 pub fn Archive.journal(self) -> List<Receipt> {
   if not @receipts.is_empty() { return @receipts }
-  entries = @history().entries
-  List.filled_by(entries.size, at => Receipt.of_entry(at + 1, entries[at], []))
+  @history()
+    .numbers_by_date()
+    .sorted()
+    .map(number => { Receipt.of_entry(number, @history().entry(number), []) })
 }
 
 pub fn Archive.record(edit self, entry: Entry) -> Receipt {

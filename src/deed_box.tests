@@ -22,8 +22,8 @@ pub data DeedBox { deeds: List<Deed> = [], deaths: List<(Name, Int)> = [] }
 // The entry that doesn't hold, and why, given that the last entry is the new one.
 pub data Broken { number: Int, reason: Text }
 
-// Takes the entries a day at a time, through this one.
-pub fn replayed(founders: [Share], entries: [Entry], days: [Date]) -> DeedBox {
+// Takes the entries a day at a time, through this one. A struck entry is none.
+pub fn replayed(founders: [Share], entries: [Entry?], days: [Date]) -> DeedBox {
   var box = DeedBox {}
   box.hand_out(
     Span { start: Fraction.whole(0), end: Fraction.whole(1) },
@@ -33,7 +33,7 @@ pub fn replayed(founders: [Share], entries: [Entry], days: [Date]) -> DeedBox {
   )
   for day in days {
     for at, each in entries {
-      if each.date() == day { box.take_entry(each, at + 1, entries.size) }
+      if each is some(entry) and entry.date() == day { box.take_entry(entry, at + 1, entries.size) }
     }
   }
 

@@ -19,8 +19,12 @@ const deal_days = 10
 
 fn nth_day(offset: Int) -> Date { day("2027-01-01").plus_days(offset) else panic("not a date") }
 
-fn box_on(entries: [Entry], offset: Int) -> DeedBox {
+fn box_on(entries: [Entry?], offset: Int) -> DeedBox {
   deed_box.replayed(shares_of(founders), entries, nth_day(0).through(nth_day(offset)))
+}
+
+fn numbered(entries: [Entry?], number: Int) -> Entry {
+  entries[number - 1] else panic("it's struck")
 }
 
 // It's often all of an earlier deed, and otherwise each end is at a boundary half the time.
@@ -50,7 +54,7 @@ fn draw_heirs(edit rng: Rng, deceased: Str) -> Text {
 }
 
 // Returns an entry, and the command that records it. The giver usually owns where it begins.
-fn draw_deal(edit rng: Rng, entries: [Entry]) -> (Entry, Text) {
+fn draw_deal(edit rng: Rng, entries: [Entry?]) -> (Entry, Text) {
   offset = rng.below(deal_days)
   date = "{nth_day(offset)}"
   box = box_on(entries, offset)
@@ -73,9 +77,9 @@ fn draw_deal(edit rng: Rng, entries: [Entry]) -> (Entry, Text) {
 }
 
 // Says why the last of these entries has to be refused, if it does.
-fn refusal(entries: [Entry]) -> Text? {
+fn refusal(entries: [Entry?]) -> Text? {
   _ = box_on(entries, deal_days) catch Broken(broken) {
-    blamed = entries[broken.number - 1]
+    blamed = numbered(entries, broken.number)
     reason = "on {blamed.date()} {broken.reason}."
     if broken.number == entries.size { return reason }
     line = wording.entry_line(broken.number, blamed)
@@ -144,20 +148,20 @@ fn check_who(box: DeedBox, offset: Int, seconds: Int) {
 }
 
 // What the steward has to be told when the last of these entries is accepted.
-fn receipt(entries: [Entry]) -> List<Text> {
+fn receipt(entries: [Entry?]) -> List<Text> {
   earlier = box_on(entries[..entries.size - 1], deal_days)
-  heading = wording.entry_line(entries.size, entries[entries.size - 1])
+  heading = wording.entry_line(entries.size, numbered(entries, entries.size))
   [heading] + box_on(entries, deal_days).moves_since(earlier)
 }
 
 // Returns the entries that were accepted.
-fn record_deals(edit rng: Rng, count: Int) -> List<Entry> {
+fn record_deals(edit rng: Rng, count: Int) -> List<Entry?> {
   _ = printed("open --on {nth_day(0)} {founders}")
-  var entries = List<Entry>()
+  var entries = List<Entry?>()
   for _ in 0..count {
     (deal, command) = draw_deal(edit rng, entries)
     before = read_file("falaj.json")
-    if refusal(entries + [deal]) is some(why) {
+    if refusal(entries + [some(deal)]) is some(why) {
       expect run_command(command)
         == CommandResult { exit_code: 1, stderr: "falaj: refused: {why}\n" }
       expect read_file("falaj.json") == before
@@ -210,7 +214,7 @@ test "every kind of refusal is drawn, and is explained as the deeds explain it" 
     var history = Register.open(Opening { founders: shares_of(founders), first_day: nth_day(0) })
     for _ in 0..16 {
       (deal, _) = draw_deal(edit rng, history.entries)
-      expected = refusal(history.entries + [deal])
+      expected = refusal(history.entries + [some(deal)])
       _ = history.record(deal) catch refused {
         expect expected == wording.explain(refused)
         reasons.push(wording.explain(refused))
@@ -235,7 +239,7 @@ fn draw_bereaved_village(edit rng: Rng) -> Register {
     box = box_on(history.entries, offset)
     deceased = "{box.owner(draw_span(edit rng, box).start).holder}"
     death = died(deceased, draw_heirs(edit rng, deceased), "{nth_day(offset)}")
-    if refusal(history.entries + [death]) is none { _ = history.record(death) }
+    if refusal(history.entries + [some(death)]) is none { _ = history.record(death) }
   }
 
   history
@@ -296,7 +300,7 @@ test "a tenant's death is told on just the days that the deeds tell it" with sce
   })
 }
 
-fn check_every_day(entries: [Entry], traced: Span) {
+fn check_every_day(entries: [Entry?], traced: Span) {
   for offset in 0..2 * deal_days {
     box = box_on(entries, offset)
     date = nth_day(offset)

@@ -13,7 +13,7 @@ fn opened(founders: Str) -> Register {
 
 fn nth_day(offset: Int) -> Date { day("2027-01-01").plus_days(offset) else panic("not a date") }
 
-fn old_turns(opening: Opening, entries: List<Entry>, days: Int) -> List<List<OldTurn>> {
+fn old_turns(opening: Opening, entries: List<Entry?>, days: Int) -> List<List<OldTurn>> {
   OldBook.turns(opening.first_day, json.encode(opening.founders), json.encode(entries), days)
 }
 
@@ -126,7 +126,7 @@ test "deals in any order are accepted just when the old book could have taken th
   var village = opened("0=96 1=60 2=84 0=48 3=96")
   for deal in deals {
     proposed = deal.entry(village)
-    entries = village.entries + [proposed]
+    entries = village.entries + [some(proposed)]
     fits = {
       _ = old_turns(village.opening, entries, 16)
       true
@@ -141,7 +141,7 @@ test "deals in any order are accepted just when the old book could have taken th
       false
     }
 
-    expect accepted == (fits and not names_the_dead(entries))
+    expect accepted == (fits and not names_the_dead(entries.filter_map(each => each)))
   }
 
   // By the last rotation of these, every lease has ended.

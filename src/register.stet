@@ -1,5 +1,5 @@
 // The whole history. No balance is ever stored: who holds what is found by replaying the entries.
-part register_terms, proofs/register
+part register_corrections, register_terms, proofs/register
 
 import cli
 import json { Json }
@@ -18,8 +18,9 @@ pub data Opening { founders: List<Share>, first_day: Date }
 
 pub Opening is cli.Cli { founders as "NAME=ATHARS", first_day as "--on DATE" }
 
-// The entries are in the order that they were recorded, which needn't be that of their dates.
-pub type Register { pub readonly opening: Opening, pub readonly entries: List<Entry> }
+// The entries are in the order that they were recorded, which needn't be that of their dates. One
+// that's struck out leaves a none, so that the others keep their numbers.
+pub type Register { pub readonly opening: Opening, pub readonly entries: List<Entry?> }
 
 pub Register is Json
 
@@ -28,6 +29,10 @@ pub type Refusal =
   | respelled(given: Name, known: Name)
   | unseen_char(Name)
   | conflict(Conflict)
+  | undermined(Conflict)  // This and the rest only refuse a correction.
+  | no_such_entry(EntryNumber)
+  | already_struck(EntryNumber)
+  | unchanged(EntryNumber)
 
 // An entry that doesn't hold. `proposed` is the number of the one being recorded, if there is one.
 pub data Conflict {
@@ -51,7 +56,7 @@ pub fn Register.open(take opening: Opening) -> Register {
 // Adds an entry of any date, provided that the whole history still holds with it.
 pub fn Register.record(edit self, entry: Entry) -> EntryNumber {
   claim if succeeds {
-    @entries == old @entries + [entry] and result == @entries.size
+    @entries == old @entries + [some(entry)] and result == @entries.size
   }
 
   claim if succeeds { @verify() succeeds }
@@ -89,9 +94,9 @@ pub fn Register.record(edit self, entry: Entry) -> EntryNumber {
 }
 
 fn Register.extended(self, entry: Entry) -> Register {
-  claim result.opening == @opening and result.entries == @entries + [entry]
+  claim result.opening == @opening and result.entries == @entries + [some(entry)]
 
-  Register { opening: @opening, entries: @entries + [entry] }
+  Register { opening: @opening, entries: @entries + [some(entry)] }
 }
 
 // Replays the whole history, and fails at the first entry that doesn't hold.
@@ -102,9 +107,7 @@ pub fn Register.verify(self) {
 
   @check_spellings(person => person.saved_key())
   var replay = Replay(self)
-  if @entries.max_by(each => each.date().day_number()) is some(latest) {
-    replay.advance_to(latest.date())
-  }
+  if replay.order.last() is some(latest) { replay.advance_to(@entry(latest).date()) }
 }
 
 // It's too late to refuse the names that are `settled`.
@@ -126,8 +129,10 @@ fn Register.check_spellings(self, key_of: fn(Name) -> Text, settled: Set<Name> =
     key_of(given) == key_of(known) and not settled.has(given)
   }
 
-  var spellings = Map<Text, Name>()
-  for person in @people() {
+  // A correction can put a new name ahead of the settled one that it matches.
+  var people = @people(), spellings = Map<Text, Name>()
+  people.sort_by_int(person => if settled.has(person) { 0 } else { 1 })
+  for person in people {
     invariant every key, name in spellings { key_of(name) == key and @names(name) }
 
     known = spellings.get_or_insert(key_of(person), person)
@@ -138,19 +143,16 @@ fn Register.check_spellings(self, key_of: fn(Name) -> Text, settled: Set<Name> =
 fn Register.people(self) -> List<Name> {
   claim every person: Name { result.has(person) == @names(person) }
 
-  @opening.founders.map(founder => founder.name) + @entries.flat_map(each => each.people())
+  @opening.founders.map(founder => founder.name) + @entries.flat_map(each => each?.people() else [])
 }
 
-// Lists the entries in the order that they take effect: by date, and then as they were recorded.
+// Lists the entries that stand, in the order that they take effect: by date, and then by number.
 pub fn Register.numbers_by_date(self) -> List<EntryNumber> {
   claim @is_in_order(result)
 
   var dated = List<(Int, EntryNumber)>()
   for at, each in @entries {
-    invariant dated.size == at
-      and every i, pair in dated { pair.0 == @day_of(i + 1) and pair.1 == i + 1 }
-
-    dated.push((each.date().day_number(), at + 1))
+    if each is some(entry) { dated.push((entry.date().day_number(), at + 1)) }
   }
 
   dated.sort_by_int(pair => pair.0)
@@ -162,7 +164,9 @@ pub fn Register.numbers_by_date(self) -> List<EntryNumber> {
   dated.map(pair => pair.1)
 }
 
-pub fn Register.entry(self, number: EntryNumber) -> read Entry { @entries[number - 1] }
+pub fn Register.entry(self, number: EntryNumber) -> read Entry {
+  @entries[number - 1] else panic("nothing refers to a struck entry")
+}
 
 pub fn Register.ledger_on(self, date: Date) -> Ledger {
   claim if succeeds { @stands_as(result, date) }

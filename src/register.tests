@@ -175,3 +175,72 @@ test "a reader can always tell the two spellings in a refusal apart" {
     }
   }
 }
+
+// Says why the correction of these entries is refused.
+fn outcome_of(correction: Correction, entries: [Entry]) -> Text {
+  var history = register_with(entries)
+  history.correct(correction) catch refusal {
+    expect history == register_with(entries)
+    return wording.explain(refusal)
+  }
+
+  "accepted"
+}
+
+fn resale() -> Entry { sold("0..2", "Hamad", "Zahra", "2027-06-01") }
+
+test "entries that depend on each other can only be struck together" {
+  expect outcome_of(:strike([1]), [june_sale(), resale()])
+    == "an entry would no longer hold.\n"
+      + "  Entry 2, 2027-06-01: Hamad sells athars 0..2 to Zahra.\n"
+      + "  But with the correction, on 2027-06-01 athars 0..2 belong to Salim (founding share), "
+      + "not to Hamad."
+
+  var history = register_with([june_sale(), resale()])
+  history.correct(:strike([1, 2]))
+  expect history.record(june_sale()) == 3 and history.numbers_by_date() == [3]
+}
+
+test "a corrected entry takes effect before those of its date with higher numbers" {
+  entries = [sold("9..10", "Salim", "Badr", "2027-07-01"), june_sale()]
+  expect outcome_of(:replace(1, resale()), entries).contains("Entry 1, 2027-06-01: Hamad sells")
+  expect outcome_of(:replace(1, june_sale()), entries)
+    .ends_with("athars 0..4 belong to Hamad (entry 1), not to Salim.")
+}
+
+test "a correction has to change an entry that stands" {
+  var history = register_with([june_sale(), resale()])
+  history.correct(:strike([2]))
+  expect history.correct(:strike([1, 2])) fails :already_struck(2)
+  expect history.correct(:replace(2, resale())) fails :already_struck(2)
+  expect history.correct(:strike([1, 3])) fails :no_such_entry(3)
+  expect history.correct(:replace(3, resale())) fails :no_such_entry(3)
+  same = sold("0..8/2", "Salim", "Hamad", "2027-06-01")
+  expect history.correct(:replace(1, same)) fails :unchanged(1)
+  expect history.numbers_by_date() == [1]
+}
+
+test "striking an inheritance undoes the death, and frees the heirs' names" {
+  var history = register_with([died("Salim", "hamad=1", "2027-05-01")])
+  history.correct(:strike([1]))
+  expect history.record(june_sale()) == 2
+}
+
+test "a name can be respelled unless the opening or another entry has it" {
+  slip = sold("0..4", "Salim", "hamad", "2027-06-01")
+  other = sold("8..9", "Salim", "hamad", "2027-06-01")
+  expect outcome_of(:replace(1, june_sale()), [slip]) == "accepted"
+  taken = `"Hamad" is already written as "hamad".`
+  expect outcome_of(:replace(1, june_sale()), [slip, other]) == taken
+  expect outcome_of(:replace(2, june_sale()), [other, slip]) == taken
+}
+
+test "a correction's names and date are checked as a new entry's are" {
+  for (buyer, date, why) in [
+    ("aisha", "2027-06-01", `"aisha" is already written as "Aisha".`),
+    ("Hamad\u{200b}", "2027-06-01", `"Hamad<U+200B>" has a character that can't be seen.`),
+    ("Hamad", "2026-12-31", "the register only begins on 2027-01-01."),
+  ] {
+    expect outcome_of(:replace(1, sold("0..4", "Salim", buyer, date)), [june_sale()]) == why
+  }
+}

@@ -1,21 +1,25 @@
 // The terms that the register's claims are written in. None of this runs.
 part of register
 
-spec fn Register.day_of(self, number: Int) -> Int {
-  if @entries.get(number - 1) is some(entry) { entry.date().day_number() } else { 0 }
+// The entry as it now reads. It's none if it's struck, or no entry has this number.
+pub spec fn Register.standing(self, number: Int) -> Entry? {
+  if 1 <= number <= @entries.size { @entries[number - 1] } else { none }
 }
 
-// Entries take effect by date, and then as they were recorded.
+spec fn Register.day_of(self, number: Int) -> Int {
+  if @standing(number) is some(entry) { entry.date().day_number() } else { 0 }
+}
+
+// Entries take effect by date, and then by number.
 spec fn Register.precedes(self, first: Int, second: Int) -> Bool {
   @day_of(first) < @day_of(second) or (@day_of(first) == @day_of(second) and first < second)
 }
 
-// The list has each entry's number once, in the order that they take effect.
+// The list has each standing entry's number once, in the order that they take effect.
 spec fn Register.is_in_order(self, numbers: [EntryNumber]) -> Bool {
-  numbers.size == @entries.size
-    and (every number in numbers { number <= @entries.size })
+  (every number in numbers { @standing(number) is not none })
     and (every number in 1..=@entries.size {
-      any listed in numbers { listed == number }
+      @standing(number) is none or any listed in numbers { listed == number }
     })
     and every j in 0..numbers.size {
       every i in 0..j { @precedes(numbers[i], numbers[j]) }
@@ -26,14 +30,14 @@ spec fn Register.is_in_order(self, numbers: [EntryNumber]) -> Bool {
 spec fn Register.ledger_after(self, numbers: [EntryNumber]) -> Ledger? {
   last = numbers.last() else return Ledger.founded(@opening.founders)
   before = try @ledger_after(numbers[..numbers.size - 1])
-  before.after(try @entries.get(last - 1), last)
+  before.after(try @standing(last), last)
 }
 
 // On its day, the entry at this position was allowed, and had just the effect that it should.
 spec fn Register.holds_at(self, numbers: [EntryNumber], at: Int) -> Bool {
   opaque
   0 <= at < numbers.size
-    and @entries.get(numbers[at] - 1) is some(entry)
+    and @standing(numbers[at]) is some(entry)
     and @opening.first_day.day_number() <= entry.date().day_number()
     and @ledger_after(numbers[..at]) is some(before)
     and before.allows(entry)
@@ -41,9 +45,9 @@ spec fn Register.holds_at(self, numbers: [EntryNumber], at: Int) -> Bool {
     and after.follows(before, entry, numbers[at])
 }
 
-// Every entry, taken by date and then as recorded, held on its day.
+// Every entry, taken by date and then by number, held on its day.
 pub spec fn Register.holds(self) -> Bool {
-  every at in 0..@entries.size { @holds_at(@numbers_by_date(), at) }
+  every at in 0..@numbers_by_date().size { @holds_at(@numbers_by_date(), at) }
 }
 
 // The conflict names the first entry that doesn't hold, and what's in that entry's way on its day.
@@ -51,7 +55,7 @@ spec fn Register.first_breaks_at(self, conflict: Conflict) -> Bool {
   order = @numbers_by_date()
   any at, number in order {
     number == conflict.number
-      and @entries.get(number - 1) == conflict.entry
+      and @standing(number) == conflict.entry
       and (every earlier in 0..at { @holds_at(order, earlier) })
       and @ledger_after(order[..at]) is some(before)
       and not before.allows(conflict.entry)
@@ -61,17 +65,19 @@ spec fn Register.first_breaks_at(self, conflict: Conflict) -> Bool {
 
 spec fn Register.names(self, person: Name) -> Bool {
   (any founder in @opening.founders { founder.name == person })
-    or any entry in @entries { entry.names(person) }
+    or any each in @entries { each is some(entry) and entry.names(person) }
 }
 
 // What the refusal says is true of this history.
 spec fn Register.deserves(self, refusal: Refusal) -> Bool {
   match refusal {
-    :before_opening(first_day) => first_day == @opening.first_day
-      and any entry in @entries { entry.date().day_number() < first_day.day_number() }
+    :before_opening(first_day) => first_day == @opening.first_day and any each in @entries {
+      each is some(entry) and entry.date().day_number() < first_day.day_number()
+    }
     :respelled(given, known) => given != known and @names(given) and @names(known)
     :unseen_char(given) => @names(given) and given.has_unseen_char()
     :conflict(conflict) => @first_breaks_at(conflict)
+    :undermined(_) | :no_such_entry(_) | :already_struck(_) | :unchanged(_) => false
   }
 }
 

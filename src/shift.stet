@@ -47,7 +47,7 @@ spec fn tell_all(
 
 // If this entry is an inheritance, the shifts cover all that has moved between its heirs.
 spec fn account_for(shifts: [Shift], number: EntryNumber, was: Register, now: Register) -> Bool {
-  if was.entries.get(number - 1) is some(:inheritance(_))
+  if was.standing(number) is some(:inheritance(_))
       and was.parcels_after(number) is some(before)
       and now.parcels_after(number) is some(after) {
     tell_all(shifts, number, before, after)
@@ -57,7 +57,7 @@ spec fn account_for(shifts: [Shift], number: EntryNumber, was: Register, now: Re
 }
 
 spec fn Shift.has_happened(self, was: Register, now: Register) -> Bool {
-  was.entries.get(@inheritance - 1) is some(:inheritance(_))
+  was.standing(@inheritance) is some(:inheritance(_))
     and was.parcels_after(@inheritance) is some(before)
     and now.parcels_after(@inheritance) is some(after)
     and @is_true_of(before, after)

@@ -63,6 +63,13 @@ pub fn explain(refusal: Refusal) -> Text {
         "it would undermine a later entry.\n  {entry_line(number, entry)}\n  But with the new entry, {reason}"
       }
     }
+    :undermined(Conflict { number, entry, obstacle, .. }) =>
+      "an entry would no longer hold.\n  {entry_line(number, entry)}\n"
+        + "  But with the correction, on {entry.date()} {obstacle_text(obstacle, none)}."
+    :no_such_entry(number) => "there is no entry {number}."
+    :already_struck(number) => "entry {number} is already struck out."
+    :unchanged(number) =>
+      "entry {number} already reads that way, so the correction changes nothing."
   }
 }
 

@@ -14,7 +14,7 @@ proof fn due_are_first(register: Register, order: [EntryNumber], count: Int, day
 
 // Up to the new entry's place, both histories are replayed alike, so the first break is no earlier.
 proof fn blames_no_earlier_entry(was: Register, now: Register, entry: Entry, conflict: Conflict) {
-  require now.opening == was.opening, now.entries == was.entries + [entry]
+  require now.opening == was.opening, now.entries == was.entries + [some(entry)]
   require was.is_in_order(was.numbers_by_date()), now.is_in_order(now.numbers_by_date())
   require was.holds(), now.first_breaks_at(conflict)
 
@@ -24,7 +24,7 @@ proof fn blames_no_earlier_entry(was: Register, now: Register, entry: Entry, con
   order = now.numbers_by_date()
   prove every at, number in order {
     if now.precedes(number, now.entries.size) {
-      now.ledger_after(order[..at]) is some(before) and before.allows(now.entries[number - 1])
+      now.ledger_after(order[..at]) is some(before) and before.allows(now.entry(number))
     }
   } by {
     same_start(was, now, entry, old_order, order, at + 1)
@@ -40,7 +40,7 @@ pub proof fn leaves_earlier_alone(was: Register, now: Register, number: EntryNum
 
   claim now.parcels_after(number) == was.parcels_after(number)
 
-  entry = now.entries[now.entries.size - 1]
+  entry = now.entry(now.entries.size)
   old_order = was.numbers_by_date()
   order = now.numbers_by_date()
   at = order.find(number) else 0
@@ -58,7 +58,9 @@ proof fn same_start(
   order: [EntryNumber],
   count: Int,
 ) {
-  require now.entries == was.entries + [entry], was.is_in_order(old_order), now.is_in_order(order)
+  require now.entries == was.entries + [some(entry)],
+    was.is_in_order(old_order),
+    now.is_in_order(order)
   require 0 <= count <= order.size, every i in 0..count { order[i] != now.entries.size }
   decreases count
 
@@ -73,7 +75,7 @@ proof fn same_start(
 }
 
 proof fn same_ledger(was: Register, now: Register, entry: Entry, numbers: [EntryNumber]) {
-  require now.opening == was.opening, now.entries == was.entries + [entry]
+  require now.opening == was.opening, now.entries == was.entries + [some(entry)]
   require every number in numbers { number <= was.entries.size }
   decreases numbers.size
 
