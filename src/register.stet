@@ -168,6 +168,11 @@ pub fn Register.entry(self, number: EntryNumber) -> read Entry {
   @entries[number - 1] else panic("nothing refers to a struck entry")
 }
 
+// Entries take effect in the order of their ranks.
+fn Register.rank(self, number: EntryNumber) -> (Int, Int) {
+  (@entry(number).date().day_number(), number)
+}
+
 pub fn Register.ledger_on(self, date: Date) -> Ledger {
   claim if succeeds { @stands_as(result, date) }
 
@@ -226,10 +231,15 @@ pub fn Replay.advance_to(edit self, date: Date) {
   proof due_are_first(@register, @order, @applied, date.day_number())
 }
 
-// Applies the remaining entries up to and including this one, but no later one of the same date.
-pub fn Replay.advance_through(edit self, number: EntryNumber) {
+// Stops just after this entry, before even a later one of the same date. If it has already gone
+// further, it begins again from the opening.
+pub fn Replay.stop_after(edit self, number: EntryNumber) {
   claim @register == old @register
   claim if succeeds { @register.parcels_after(number) == @ledger.parcels }
+
+  if @applied > 0 and @register.rank(number) < @register.rank(@order[@applied - 1]) {
+    self = Replay(@register)
+  }
 
   while @applied == 0 or @order[@applied - 1] != number { @apply_next() }
 }

@@ -94,8 +94,3 @@ pub spec fn Register.parcels_after(self, number: EntryNumber) -> Parcels? {
   at = try order.find(number)
   @ledger_after(order[..at + 1])?.parcels
 }
-
-// This is `was` with one more entry.
-pub spec fn Register.extends(self, was: Register) -> Bool {
-  @opening == was.opening and @entries.last() is some(newest) and @entries == was.entries + [newest]
-}

@@ -1,4 +1,4 @@
-// A late entry can change an estate, and so move the boundaries between its heirs.
+// A late entry or a correction can change an estate or its shares, and so move water between heirs.
 import ./fraction { Fraction, less }
 import ./name { Name }
 import ./parcels { Parcels }
@@ -45,9 +45,11 @@ spec fn tell_all(
   }
 }
 
-// If this entry is an inheritance, the shifts cover all that has moved between its heirs.
+// If this entry was an inheritance and still is, the shifts cover all that has moved between its
+// heirs.
 spec fn account_for(shifts: [Shift], number: EntryNumber, was: Register, now: Register) -> Bool {
   if was.standing(number) is some(:inheritance(_))
+      and now.standing(number) is some(:inheritance(_))
       and was.parcels_after(number) is some(before)
       and now.parcels_after(number) is some(after) {
     tell_all(shifts, number, before, after)
@@ -58,14 +60,15 @@ spec fn account_for(shifts: [Shift], number: EntryNumber, was: Register, now: Re
 
 spec fn Shift.has_happened(self, was: Register, now: Register) -> Bool {
   was.standing(@inheritance) is some(:inheritance(_))
+    and now.standing(@inheritance) is some(:inheritance(_))
     and was.parcels_after(@inheritance) is some(before)
     and now.parcels_after(@inheritance) is some(after)
     and @is_true_of(before, after)
 }
 
-// The shifts are in the order that their inheritances take effect, and then by athars.
+// The shifts are in the order that their inheritances now take effect, and then by athars.
 pub fn between(was: Register, now: Register) -> List<Shift> {
-  proved require now.extends(was)
+  proved require now.opening == was.opening
 
   // No water moves from one heir to another untold, and nothing is told that didn't happen.
   claim if succeeds {
@@ -76,25 +79,27 @@ pub fn between(was: Register, now: Register) -> List<Shift> {
     every shift in result { shift.has_happened(was, now) }
   }
 
-  date = now.entry(now.entries.size).date()
-  var before = Replay(was), after = Replay(now), shifts = List<Shift>()
-  order = was.numbers_by_date()
+  var before = Replay(was), after = Replay(now), shifts = List<Shift>(), is_same_so_far = true
+  old_order = was.numbers_by_date()
+  order = now.numbers_by_date()
   for at, number in order {
     invariant every i in 0..at { account_for(shifts, order[i], was, now) }
 
-    // The others take effect before the new entry, so most entries need no replay here.
-    if was.entry(number) is :inheritance(inheritance) and inheritance.date.is_after(date) {
-      before.advance_through(number)
-      after.advance_through(number)
+    // Nothing moves until the two histories part, so most new entries need no replay here.
+    is_same_so_far =
+      is_same_so_far and old_order.get(at) == number and was.entry(number) == now.entry(number)
+    if not is_same_so_far and is_inheritance(was, number) and is_inheritance(now, number) {
+      before.stop_after(number)
+      after.stop_after(number)
       shifts.append(within(number, before.ledger.parcels, after.ledger.parcels))
-    }
-
-    proof if not was.entry(number).date().is_after(date) {
-      register.leaves_earlier_alone(was, now, number)
     }
   }
 
   shifts
+}
+
+fn is_inheritance(history: Register, number: EntryNumber) -> Bool {
+  history.entries.get(number - 1) is some(some(:inheritance(_)))
 }
 
 // Both sets of parcels are as they stand just after the inheritance.

@@ -32,24 +32,6 @@ proof fn blames_no_earlier_entry(was: Register, now: Register, entry: Entry, con
   }
 }
 
-// A new entry changes nothing that an entry of the same or an earlier date did.
-pub proof fn leaves_earlier_alone(was: Register, now: Register, number: EntryNumber) {
-  require now.extends(was), number <= was.entries.size
-  require was.is_in_order(was.numbers_by_date()), now.is_in_order(now.numbers_by_date())
-  require not was.entry(number).date().is_after(now.entry(now.entries.size).date())
-
-  claim now.parcels_after(number) == was.parcels_after(number)
-
-  entry = now.entry(now.entries.size)
-  old_order = was.numbers_by_date()
-  order = now.numbers_by_date()
-  at = order.find(number) else 0
-  prove order[at] == number
-  same_start(was, now, entry, old_order, order, at + 1)
-  prove old_order.find(number) == at
-  same_ledger(was, now, entry, old_order[..at + 1])
-}
-
 proof fn same_start(
   was: Register,
   now: Register,
