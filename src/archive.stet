@@ -2,9 +2,11 @@
 import format { Flat }
 import json { Json }
 import ./entry { Entry }
+import ./reason { Reason }
 import ./receipt { Receipt }
-import ./register { Register }
+import ./register { Correction, Register }
 import ./shift
+import ./title { EntryNumber }
 
 // The register's fields are at the top of the file, where they were before there was a journal.
 pub type Archive { register: Flat<Register>, receipts: List<Receipt> = [] }
@@ -33,4 +35,40 @@ pub fn Archive.record(edit self, entry: Entry) -> Receipt {
   receipt = Receipt.of_entry(number, entry, shift.between(@history(), now))
   self = Archive { register: Flat(now), receipts: @journal() + [receipt] }
   receipt
+}
+
+pub fn Archive.correct(edit self, correction: Correction, why: Reason) -> Receipt {
+  var now = copy @history()
+  now.correct(correction)
+  number = @receipts.count(each => each.topic is :correction(_, _)) + 1
+  receipt =
+    Receipt.of_correction(number, correction, why, @history(), shift.between(@history(), now))
+  self = Archive { register: Flat(now), receipts: @journal() + [receipt] }
+  receipt
+}
+
+// Gives each entry that has been corrected or struck the number of its latest correction.
+pub fn Archive.latest_corrections(self) -> Map<EntryNumber, Int> {
+  var latest = Map<EntryNumber, Int>()
+  for receipt in @receipts {
+    :correction(number, entries) = receipt.topic else continue
+    for entry in entries { latest[entry] = number }
+  }
+
+  latest
+}
+
+// Finds an entry that's gone with no correction to say so, as only an edit by hand could leave it.
+pub fn Archive.lost_entry(self) -> EntryNumber? {
+  entries = @history().entries
+  for receipt in @receipts {
+    if receipt.topic is :entry(number) and number > entries.size { return number }
+  }
+
+  corrected = @latest_corrections()
+  for at, each in entries {
+    if each is none and not corrected.has(at + 1) { return at + 1 }
+  }
+
+  none
 }

@@ -6,11 +6,14 @@ import time { Date, TimeOfDay }
 import ./archive { Archive }
 import ./entry { Entry, Inheritance, Lease, Sale }
 import ./lineage
+import ./reason { Reason }
+import ./receipt { Receipt }
 import ./register { Opening, Refusal, Register, Replay }
 import ./register_file { Damaged }
 import ./rotations { NoRotation }
 import ./schedule
 import ./stretch { Stretch, rotation_days }
+import ./title { EntryNumber }
 import ./water_clock { WaterTime }
 import ./wording
 
@@ -26,11 +29,19 @@ type Command =
   | sell(Sale)            // record a sale
   | lease(Lease)          // record a seasonal lease
   | inherit(Inheritance)  // divide someone's water among the heirs
+  | strike(Striking)      // strike out mistaken entries, all or none
   | history               // list the entries by date
   | journal               // print all that was recorded, in that order, as it was printed then
   | turns(Period)         // print the coming turns
   | who(When)             // say whose turn it is, and why
   | trace(Subject)        // follow a stretch back through its owners
+
+data Striking {
+  numbers: List<EntryNumber>,
+  why: Reason,  // the reason, for the journal
+}
+  where not numbers.is_empty(), "give the number of an entry",
+    Set.of(numbers).size == numbers.size, "a number was given twice"
 
 data Period {
   on: Date?,  // the first day, if it isn't today
@@ -50,6 +61,7 @@ data Subject {
 type DayCount = Int where it >= 1
 
 Options is cli.Cli { register as "--register FILE", command as "COMMAND" }
+Striking is cli.Cli { numbers as "N", why as "--why TEXT" }
 Period is cli.Cli { on as "--on DATE" }
 When is cli.Cli { on as "--on DATE", at as "--at TIME" }
 Subject is cli.Cli { stretch as "STRETCH", on as "--on DATE" }
@@ -66,6 +78,8 @@ fn run(options: Options) {
     :sell(sale) => record(path, :sale(sale))
     :lease(lease) => record(path, :lease(lease))
     :inherit(inheritance) => record(path, :inheritance(inheritance))
+    :strike(Striking { numbers, why }) =>
+      print_receipt(register_file.correct(path, :strike(numbers), why))
     :history => print_history(register_file.load(path).history())
     :journal => print_journal(register_file.load(path))
     :turns(period) => print_turns(register_file.load(path).history(), period)
@@ -77,8 +91,9 @@ fn run(options: Options) {
   }
 }
 
-fn record(path: Path, entry: Entry) {
-  receipt = register_file.record(path, entry)
+fn record(path: Path, entry: Entry) { print_receipt(register_file.record(path, entry)) }
+
+fn print_receipt(receipt: Receipt) {
   confirm("{receipt.topic.label()} was recorded", receipt.lines.join("\n"))
 }
 
@@ -152,6 +167,11 @@ fn main() -> u8 {
   // mustn't use a plain print, since losing one changes the exit code.
   claim if register_file.record returned _ or register_file.create returned _ { result == 0 }
   claim after register_file.record(_, _) returned _ {
+    Console.print never called and (io.write_stdout returned _ or io.print_error called)
+  }
+
+  claim if register_file.correct returned _ { result == 0 }
+  claim after register_file.correct(_, _, _) returned _ {
     Console.print never called and (io.write_stdout returned _ or io.print_error called)
   }
 

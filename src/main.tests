@@ -532,3 +532,46 @@ test "the journal of an earlier version's register begins with its entries" with
     expect falaj("journal") == listed + told
   })
 }
+
+// Expects a command to end with this code and complaint, and to change nothing.
+fn check_refused(arguments: Str, exit_code: Int, complaint: Str) {
+  before = saved()
+  result = run_command(arguments)
+  expect result.exit_code == exit_code and result.stderr.contains(complaint)
+  expect result.stdout == "" and saved() == before
+}
+
+test "struck entries leave the history, and stay in the journal" with scenarios {
+  with_register(() => {
+    write_file("falaj.json", earlier_register)
+    before = falaj("journal")
+    told = falaj("strike 3 2 --why 'both were mistakes'")
+    expect told.lines() == [
+      "Correction 1 (both were mistakes):",
+      "  Struck: Entry 2, 2027-01-09: Hamad sells athars 0..2 to AbdulRahman.",
+      "  Struck: Entry 3, 2027-02-01: the water of Salim passes to Zahra (1/2), Badr (1/2).",
+    ]
+    expect falaj("history").lines() == before.lines()[..2]
+    expect falaj("journal") == before + told
+    expect falaj("trace 4..40 --on 2027-03-01").contains("held by Salim")
+    check_refused("strike 1 2 --why again", 1, "entry 2 is already struck out")
+    check_refused("strike 1 4 --why more", 1, "there is no entry 4")
+  })
+}
+
+test "striking needs different numbers from 1 up, and a reason of one line" with scenarios {
+  with_register(() => {
+    _ = falaj(june_sale)
+    for (arguments, complaint) in [
+      ("--why slip", "the number of an entry"),
+      ("0 --why slip", "at least 1"),
+      ("1 -1 --why slip", "at least 1"),
+      ("1 2 1 --why slip", "given twice"),
+      ("1", "--why is needed"),
+      ("1 --why ' '", "not blank"),
+      ("1 --why 'a\nb'", "one line"),
+    ] {
+      check_refused("strike {arguments}", 2, complaint)
+    }
+  })
+}

@@ -31,16 +31,14 @@ pub fn Name.spelled_out(self) -> Text {
   for letter in unicode.graphemes(@spelling) {
     is_plain = unicode.nfkc(letter) == letter and not letter.chars.any(unicode.is_default_ignorable)
     for char in letter.chars {
-      if is_plain or char is ' '..='~' {
-        text.push_char(char)
-      } else {
-        text.add("<U+{Int(char).hex(4).upper_ascii()}>")
-      }
+      if is_plain or char is ' '..='~' { text.push_char(char) } else { text.add(code_of(char)) }
     }
   }
 
   text
 }
+
+pub fn code_of(char: Char) -> Text { "<U+{Int(char).hex(4).upper_ascii()}>" }
 
 pub Name is Shown {
   fn text(self) -> Text { @spelling }

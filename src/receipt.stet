@@ -1,6 +1,8 @@
 // What the steward is told of something that's recorded. It's kept as the lines that were printed,
 // so that neither a later entry nor a later version's wording can change how it reads.
 import ./entry { Entry }
+import ./reason { Reason, is_printable }
+import ./register { Correction, Register }
 import ./shift { Shift }
 import ./title { EntryNumber }
 import ./wording
@@ -8,18 +10,28 @@ import ./wording
 pub data Receipt { topic: Topic, lines: List<Text> }
   where lines.all(line => line.chars.all(is_printable)), "a line has a control character"
 
-pub type Topic = | entry(EntryNumber)
-
-// A saved line is printed as it is, so it mustn't have anything that a terminal would act on.
-fn is_printable(char: Char) -> Bool { not char.is_unsafe_to_print() }
+pub type Topic = entry(EntryNumber) | correction(number: Int, entries: List<EntryNumber>)
 
 pub fn Receipt.of_entry(number: EntryNumber, entry: Entry, shifts: [Shift]) -> Receipt {
   lines = [wording.entry_line(number, entry)] + shifts.map(wording.shift_line)
   Receipt { topic: :entry(number), lines }
 }
 
+// `was` is the history before the correction.
+pub fn Receipt.of_correction(
+  number: Int,
+  correction: Correction,
+  why: Reason,
+  was: Register,
+  shifts: [Shift],
+) -> Receipt {
+  lines = wording.correction_lines(number, correction, why, was) + shifts.map(wording.shift_line)
+  Receipt { topic: :correction(number, correction.numbers()), lines }
+}
+
 pub fn Topic.label(self) -> Text {
   match self {
     :entry(number) => "entry {number}"
+    :correction(number, _) => "correction {number}"
   }
 }

@@ -3,8 +3,9 @@ import io
 import json
 import ./archive { Archive }
 import ./entry { Entry }
+import ./reason { Reason }
 import ./receipt { Receipt }
-import ./register { Opening, Register }
+import ./register { Correction, Opening, Refusal, Register }
 import ./wording
 
 pub data Damaged { reason: Text }
@@ -19,12 +20,20 @@ pub fn load(path: Path) -> Archive {
   decode(io.read(path))
 }
 
-// Runs take turns here, so each entry is checked against all that were recorded before it.
 pub fn record(path: Path, entry: Entry) -> Receipt {
+  update(path, (edit archive) => archive.record(entry))
+}
+
+pub fn correct(path: Path, correction: Correction, why: Reason) -> Receipt {
+  update(path, (edit archive) => archive.correct(correction, why))
+}
+
+// Runs take turns here, so each change is checked against all that were recorded before it.
+fn update(path: Path, change: pure fn(edit Archive) -> Receipt fails Refusal) -> Receipt {
   var receipt: Receipt? = none
   io.update(path, contents => {
     var archive = decode(contents else fail io.error(path, :missing))
-    receipt = archive.record(entry)
+    receipt = change(edit archive)
     encode(archive)
   })
 
@@ -43,6 +52,7 @@ fn decode(contents: [u8]) -> Archive {
   claim if succeeds { result.history().holds() }
 
   archive = json.decode_saved<Archive>(contents) catch e { fail Damaged { reason: "{e}" } }
+  if archive.lost_entry() is some(number) { fail Damaged { reason: "entry {number} is missing." } }
   archive.history().verify() catch refusal { fail Damaged { reason: wording.explain(refusal) } }
   archive
 }

@@ -69,3 +69,19 @@ test "a journal that would send a terminal control codes is damaged" {
   expect decode(encode(archive)).journal() == archive.journal()
   expect decode(encode(archive).replace("Entry 4", `\u001b[2J`)) fails Damaged { .. }
 }
+
+test "a file that has lost an entry without a correction is damaged" {
+  damaged = each(
+    first_format.replace(`"entries": [`, `"entries": [null,`),
+    first_format.replace(
+      `"entries"`,
+      `"journal": [{"topic": {"entry": 4}, "lines": []}], "entries"`,
+    ),
+  )
+  _ = decode(damaged) catch damage {
+    expect damage.reason.ends_with("is missing.")
+    return
+  }
+
+  panic("it was read")
+}

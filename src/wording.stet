@@ -2,7 +2,8 @@
 import ./entry { Entry }
 import ./ledger { Ledger, Obstacle }
 import ./name { Name }
-import ./register { Conflict, Opening, Refusal, Register }
+import ./reason { Reason }
+import ./register { Conflict, Correction, Opening, Refusal, Register }
 import ./share { Share }
 import ./shift { Shift }
 import ./title { EntryNumber, Ownership, Tenancy }
@@ -25,6 +26,24 @@ pub fn entry_line(number: EntryNumber, entry: Entry) -> Text {
   }
 
   "Entry {number}, {entry.date()}: {what}."
+}
+
+pub fn correction_lines(
+  number: Int,
+  correction: Correction,
+  why: Reason,
+  was: Register,
+) -> List<Text> {
+  changes: List<Text> = match correction {
+    :replace(replaced, entry) => [
+      "  Was: {entry_line(replaced, was.entry(replaced))}",
+      "  Now: {entry_line(replaced, entry)}",
+    ]
+    :strike(_) =>
+      correction.numbers().map(struck => "  Struck: {entry_line(struck, was.entry(struck))}")
+  }
+
+  ["Correction {number} ({why}):"] + changes
 }
 
 pub fn shift_line(shift: Shift) -> Text {
