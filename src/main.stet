@@ -25,16 +25,21 @@ data Options {
 }
 
 type Command =
-  | open(Opening)         // begin a register with the founders' shares, in the order of their turns
-  | sell(Sale)            // record a sale
-  | lease(Lease)          // record a seasonal lease
-  | inherit(Inheritance)  // divide someone's water among the heirs
-  | strike(Striking)      // strike out mistaken entries, all or none
-  | history               // list the entries by date
-  | journal               // print all that was recorded, in that order, as it was printed then
-  | turns(Period)         // print the coming turns
-  | who(When)             // say whose turn it is, and why
-  | trace(Subject)        // follow a stretch back through its owners
+  | open(Opening)  // begin a register with the founders' shares, in the order of their turns
+  | sell(Sale, Mending)  // record a sale
+  | lease(Lease, Mending)  // record a seasonal lease
+  | inherit(Inheritance, Mending)  // divide someone's water among the heirs
+  | strike(Striking)  // strike out mistaken entries, all or none
+  | history  // list the entries by date, as they now stand
+  | journal  // print all that was recorded, in that order, as it was printed then
+  | turns(Period)  // print the coming turns
+  | who(When)  // say whose turn it is, and why
+  | trace(Subject)  // follow a stretch back through its owners
+
+data Mending {
+  corrects: EntryNumber?,  // the mistaken entry that this one replaces
+  why: Reason?,            // the reason for that, for the journal
+} where (corrects is none) == (why is none), "give both --corrects and --why, or neither"
 
 data Striking {
   numbers: List<EntryNumber>,
@@ -61,6 +66,7 @@ data Subject {
 type DayCount = Int where it >= 1
 
 Options is cli.Cli { register as "--register FILE", command as "COMMAND" }
+Mending is cli.Cli { corrects as "--corrects N", why as "--why TEXT" }
 Striking is cli.Cli { numbers as "N", why as "--why TEXT" }
 Period is cli.Cli { on as "--on DATE" }
 When is cli.Cli { on as "--on DATE", at as "--at TIME" }
@@ -75,12 +81,12 @@ fn run(options: Options) {
       register_file.create(path, opening)
       confirm("the register was opened", wording.opening_line(opening))
     }
-    :sell(sale) => record(path, :sale(sale))
-    :lease(lease) => record(path, :lease(lease))
-    :inherit(inheritance) => record(path, :inheritance(inheritance))
+    :sell(sale, mending) => record(path, :sale(sale), mending)
+    :lease(lease, mending) => record(path, :lease(lease), mending)
+    :inherit(inheritance, mending) => record(path, :inheritance(inheritance), mending)
     :strike(Striking { numbers, why }) =>
       print_receipt(register_file.correct(path, :strike(numbers), why))
-    :history => print_history(register_file.load(path).history())
+    :history => print_history(register_file.load(path))
     :journal => print_journal(register_file.load(path))
     :turns(period) => print_turns(register_file.load(path).history(), period)
     :who(when) => print_holder(register_file.load(path).history(), when.water_time())
@@ -91,7 +97,13 @@ fn run(options: Options) {
   }
 }
 
-fn record(path: Path, entry: Entry) { print_receipt(register_file.record(path, entry)) }
+fn record(path: Path, entry: Entry, mending: Mending) {
+  if mending.corrects is some(number) and mending.why is some(why) {
+    print_receipt(register_file.correct(path, :replace(number, entry), why))
+  } else {
+    print_receipt(register_file.record(path, entry))
+  }
+}
 
 fn print_receipt(receipt: Receipt) {
   confirm("{receipt.topic.label()} was recorded", receipt.lines.join("\n"))
@@ -104,10 +116,13 @@ fn confirm(outcome: Str, details: Str) {
   }
 }
 
-fn print_history(history: Register) {
+fn print_history(archive: Archive) {
+  history = archive.history()
+  corrections = archive.latest_corrections()
   Console.print(wording.opening_line(history.opening))
   for number in history.numbers_by_date() {
-    Console.print(wording.entry_line(number, history.entry(number)))
+    mark = if corrections.get(number) is some(latest) { " (correction {latest})" } else { "" }
+    Console.print(wording.entry_line(number, history.entry(number)) + mark)
   }
 }
 

@@ -85,3 +85,10 @@ test "a file that has lost an entry without a correction is damaged" {
 
   panic("it was read")
 }
+
+test "a correction may keep a name that only an earlier version would have accepted" {
+  name = each("Nas ser", "Hamad\u{200b}")
+  var history = copy decode(first_format.replace("Hamad", name)).history()
+  history.correct(:replace(1, sold("0..1", "Salim", name, "2027-06-02")))
+  expect history.entry(1).date() == day("2027-06-02")
+}
