@@ -30,6 +30,17 @@ pub fn Archive.journal(self) -> List<Receipt> {
 }
 
 pub fn Archive.record(edit self, entry: Entry) -> Receipt {
+  claim if succeeds {
+    @history().holds() and @history().entries == (old self).history().entries + [some(entry)]
+  }
+
+  claim if succeeds { @journal() == (old self).journal() + [result] }
+  claim if succeeds {
+    result.tells(shift.between((old self).history(), @history()))
+  }
+
+  claim if fails { identical(self, old self) }
+
   var now = copy @history()
   number = now.record(entry)
   receipt = Receipt.of_entry(number, entry, shift.between(@history(), now))
@@ -38,6 +49,17 @@ pub fn Archive.record(edit self, entry: Entry) -> Receipt {
 }
 
 pub fn Archive.correct(edit self, correction: Correction, why: Reason) -> Receipt {
+  claim if succeeds {
+    @history().holds() and @history().is_corrected((old self).history(), correction)
+  }
+
+  claim if succeeds { @journal() == (old self).journal() + [result] }
+  claim if succeeds {
+    result.tells(shift.between((old self).history(), @history()))
+  }
+
+  claim if fails { identical(self, old self) }
+
   var now = copy @history()
   now.correct(correction)
   number = @receipts.count(each => each.topic is :correction(_, _)) + 1

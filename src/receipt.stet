@@ -12,6 +12,12 @@ pub data Receipt { topic: Topic, lines: List<Text> }
 
 pub type Topic = entry(EntryNumber) | correction(number: Int, entries: List<EntryNumber>)
 
+// It ends with a line for each of these moves, in order.
+pub spec fn Receipt.tells(self, shifts: [Shift]) -> Bool {
+  first = @lines.size - shifts.size
+  first >= 0 and every at, shift in shifts { @lines[first + at] == wording.shift_line(shift) }
+}
+
 pub fn Receipt.of_entry(number: EntryNumber, entry: Entry, shifts: [Shift]) -> Receipt {
   lines = [wording.entry_line(number, entry)] + shifts.map(wording.shift_line)
   Receipt { topic: :entry(number), lines }

@@ -152,13 +152,25 @@ pub fn Register.numbers_by_date(self) -> List<EntryNumber> {
 
   var dated = List<(Int, EntryNumber)>()
   for at, each in @entries {
+    invariant every pair in dated {
+      pair.1 <= at and @standing(pair.1) is not none and pair.0 == @day_of(pair.1)
+    }
+
+    invariant every j in 0..dated.size {
+      every i in 0..j { dated[i].1 < dated[j].1 }
+    }
+
+    invariant every number in 1..=at {
+      @standing(number) is none or any pair in dated { pair.1 == number }
+    }
+
     if each is some(entry) { dated.push((entry.date().day_number(), at + 1)) }
   }
 
   dated.sort_by_int(pair => pair.0)
 
   prove every number in 1..=@entries.size {
-    any pair in dated { pair.1 == number }
+    @standing(number) is none or any pair in dated { pair.1 == number }
   }
 
   dated.map(pair => pair.1)

@@ -17,6 +17,35 @@ fn Correction.replacement(self) -> Entry? {
 
 // Makes all of the correction or none of it. Only the history that results has to hold.
 pub fn Register.correct(edit self, correction: Correction) {
+  claim if succeeds { @is_corrected(old self, correction) }
+  claim if fails { self == old self }
+
+  // No entry is undermined, and none that was struck comes back.
+  claim if succeeds { @holds() }
+  claim if succeeds and correction is :replace(number, entry) {
+    (old self).standing(number) is some(was) and was != entry
+  }
+
+  // A refusal tells the truth.
+  claim if fails refusal {
+    match refusal {
+      :no_such_entry(number) => correction.numbers().has(number) and number > @entries.size
+      :already_struck(number) =>
+        correction.numbers().has(number) and number <= @entries.size and @standing(number) is none
+      :unchanged(number) =>
+        @standing(number) is some(entry) and correction == :replace(number, entry)
+      :undermined(conflict) => @corrected(correction).first_breaks_at(conflict)
+      :conflict(_) => false
+      :before_opening(_) | :respelled(_, _) | :unseen_char(_) =>
+        @corrected(correction).deserves(refusal)
+    }
+  }
+
+  claim if fails :unseen_char(given) { not @names(given) }
+  claim if fails :respelled(given, known) {
+    (given.key() == known.key() and not @names(given)) or given.saved_key() == known.saved_key()
+  }
+
   for number in correction.numbers() {
     if number > @entries.size { fail Refusal.no_such_entry(number) }
     if @entries[number - 1] is none { fail Refusal.already_struck(number) }
@@ -30,7 +59,12 @@ pub fn Register.correct(edit self, correction: Correction) {
 }
 
 fn Register.corrected(self, correction: Correction) -> Register {
-  var entries = copy @entries
-  for number in correction.numbers() { entries[number - 1] = correction.replacement() }
+  claim result.is_corrected(self, correction)
+
+  numbers = Set.of(correction.numbers())
+  entries = List.filled_by(@entries.size, at => {
+    if numbers.has(at + 1) { correction.replacement() } else { @entries[at] }
+  })
+
   Register { opening: @opening, entries }
 }

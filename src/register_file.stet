@@ -30,6 +30,11 @@ pub fn correct(path: Path, correction: Correction, why: Reason) -> Receipt {
 
 // Runs take turns here, so each change is checked against all that were recorded before it.
 fn update(path: Path, change: pure fn(edit Archive) -> Receipt fails Refusal) -> Receipt {
+  // The journal that's saved begins with all of the one that was read.
+  claim before encode(now) {
+    last decode returned was and now.journal().starts_with(was.journal())
+  }
+
   var receipt: Receipt? = none
   io.update(path, contents => {
     var archive = decode(contents else fail io.error(path, :missing))

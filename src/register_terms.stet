@@ -94,3 +94,27 @@ pub spec fn Register.parcels_after(self, number: EntryNumber) -> Parcels? {
   at = try order.find(number)
   @ledger_after(order[..at + 1])?.parcels
 }
+
+// The first `count` entries to take effect are the same in both histories.
+pub spec fn Register.begins_like(self, other: Register, count: Int) -> Bool {
+  order = @numbers_by_date()
+  other_order = other.numbers_by_date()
+  count <= order.size and count <= other_order.size and every at in 0..count {
+    order[at] == other_order[at] and @standing(order[at]) == other.standing(order[at])
+  }
+}
+
+// This is `was` with just the correction's entries replaced or struck, and every number kept.
+pub spec fn Register.is_corrected(self, was: Register, correction: Correction) -> Bool {
+  @opening == was.opening and @entries.size == was.entries.size and every at, each in @entries {
+    match correction {
+      :replace(number, entry) => each
+        == if number == at + 1 { some(entry) } else { was.entries[at] }
+      :strike(numbers) => if any number in numbers { number == at + 1 } {
+        each is none
+      } else {
+        each == was.entries[at]
+      }
+    }
+  }
+}

@@ -1,4 +1,6 @@
 // A late entry or a correction can change an estate or its shares, and so move water between heirs.
+part proofs/shift
+
 import ./fraction { Fraction, less }
 import ./name { Name }
 import ./parcels { Parcels }
@@ -36,6 +38,7 @@ spec fn tell_all(
   before: Parcels,
   after: Parcels,
 ) -> Bool {
+  opaque
   every moment: Fraction {
     if has_moved(inheritance, moment, before, after) {
       any shift in shifts {
@@ -48,6 +51,7 @@ spec fn tell_all(
 // If this entry was an inheritance and still is, the shifts cover all that has moved between its
 // heirs.
 spec fn account_for(shifts: [Shift], number: EntryNumber, was: Register, now: Register) -> Bool {
+  opaque
   if was.standing(number) is some(:inheritance(_))
       and now.standing(number) is some(:inheritance(_))
       and was.parcels_after(number) is some(before)
@@ -59,6 +63,7 @@ spec fn account_for(shifts: [Shift], number: EntryNumber, was: Register, now: Re
 }
 
 spec fn Shift.has_happened(self, was: Register, now: Register) -> Bool {
+  opaque
   was.standing(@inheritance) is some(:inheritance(_))
     and now.standing(@inheritance) is some(:inheritance(_))
     and was.parcels_after(@inheritance) is some(before)
@@ -84,6 +89,9 @@ pub fn between(was: Register, now: Register) -> List<Shift> {
   order = now.numbers_by_date()
   for at, number in order {
     invariant every i in 0..at { account_for(shifts, order[i], was, now) }
+    invariant every shift in shifts { shift.has_happened(was, now) }
+    invariant before.register == was and after.register == now
+    invariant if is_same_so_far { now.begins_like(was, at) }
 
     // Nothing moves until the two histories part, so most new entries need no replay here.
     is_same_so_far =
@@ -91,8 +99,14 @@ pub fn between(was: Register, now: Register) -> List<Shift> {
     if not is_same_so_far and is_inheritance(was, number) and is_inheritance(now, number) {
       before.stop_after(number)
       after.stop_after(number)
-      shifts.append(within(number, before.ledger.parcels, after.ledger.parcels))
+      moved = within(number, before.ledger.parcels, after.ledger.parcels)
+      proof tells_of_histories(moved, number, was, now, before.ledger.parcels, after.ledger.parcels)
+      proof both_still_tell(shifts, moved, was, now)
+      shifts.append(moved)
     }
+
+    proof if is_same_so_far { register.alike_until_they_part(was, now, at) }
+    prove account_for(shifts, number, was, now)
   }
 
   shifts

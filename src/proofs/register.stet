@@ -28,8 +28,23 @@ proof fn blames_no_earlier_entry(was: Register, now: Register, entry: Entry, con
     }
   } by {
     same_start(was, now, entry, old_order, order, at + 1)
-    same_ledger(was, now, entry, old_order[..at])
+    same_ledger(was, now, old_order[..at])
   }
+}
+
+// Two histories that begin with the same entries have the same parcels after the last of those.
+pub proof fn alike_until_they_part(was: Register, now: Register, at: Int) {
+  require now.opening == was.opening, at >= 0, now.begins_like(was, at + 1)
+  require was.is_in_order(was.numbers_by_date()), now.is_in_order(now.numbers_by_date())
+
+  claim now.parcels_after(now.numbers_by_date()[at]) == was.parcels_after(now.numbers_by_date()[at])
+
+  old_order = was.numbers_by_date()
+  order = now.numbers_by_date()
+  prove order.find(order[at]) == at
+  prove old_order.find(order[at]) == at
+  prove old_order[..at + 1] == order[..at + 1]
+  same_ledger(was, now, order[..at + 1])
 }
 
 proof fn same_start(
@@ -56,12 +71,12 @@ proof fn same_start(
   }
 }
 
-proof fn same_ledger(was: Register, now: Register, entry: Entry, numbers: [EntryNumber]) {
-  require now.opening == was.opening, now.entries == was.entries + [some(entry)]
-  require every number in numbers { number <= was.entries.size }
+proof fn same_ledger(was: Register, now: Register, numbers: [EntryNumber]) {
+  require now.opening == was.opening
+  require every number in numbers { now.standing(number) == was.standing(number) }
   decreases numbers.size
 
   claim identical(now.ledger_after(numbers), was.ledger_after(numbers))
 
-  if numbers.size > 0 { same_ledger(was, now, entry, numbers[..numbers.size - 1]) }
+  if numbers.size > 0 { same_ledger(was, now, numbers[..numbers.size - 1]) }
 }
