@@ -179,7 +179,8 @@ fn DeedBox.heir(self, inheritance: Int, moment: Fraction) -> Name? {
 // Says what each inheritance gave to one heir in the `earlier` box, and gives to another in this.
 pub fn DeedBox.moves_since(self, earlier: DeedBox) -> List<Text> {
   var lines = List<Text>()
-  for (_, number) in earlier.deaths {
+  for (_, number) in @deaths {
+    if not earlier.deaths.any(death => death.1 == number) { continue }
     both = DeedBox { deeds: (earlier.deeds + @deeds).filter(deed => deed.number == number) }
     for span in both.joined(rotation(), at => (earlier.heir(number, at), @heir(number, at))) {
       was = earlier.heir(number, span.start) else continue

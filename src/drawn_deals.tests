@@ -11,19 +11,19 @@ import ./main
 import ./register { Opening, Register }
 import ./wording
 
-const founders = "P0=20+1/3 P1=27+2/3 P2=48 P0=100/7 P3=273+5/7"
+pub const founders = "P0=20+1/3 P1=27+2/3 P2=48 P0=100/7 P3=273+5/7"
 
 // There are few people and days, so that deals often collide.
 const people = 14
-const deal_days = 10
+pub const deal_days = 10
 
-fn nth_day(offset: Int) -> Date { day("2027-01-01").plus_days(offset) else panic("not a date") }
+pub fn nth_day(offset: Int) -> Date { day("2027-01-01").plus_days(offset) else panic("not a date") }
 
-fn box_on(entries: [Entry?], offset: Int) -> DeedBox {
+pub fn box_on(entries: [Entry?], offset: Int) -> DeedBox {
   deed_box.replayed(shares_of(founders), entries, nth_day(0).through(nth_day(offset)))
 }
 
-fn numbered(entries: [Entry?], number: Int) -> Entry {
+pub fn numbered(entries: [Entry?], number: Int) -> Entry {
   entries[number - 1] else panic("it's struck")
 }
 
@@ -45,7 +45,7 @@ fn draw_margin(edit rng: Rng, cell: Span) -> Fraction {
 }
 
 // There are up to five heirs, with any shares.
-fn draw_heirs(edit rng: Rng, deceased: Str) -> Text {
+pub fn draw_heirs(edit rng: Rng, deceased: Str) -> Text {
   living = List.filled_by(people, at => "P{at}").filter(name => name != deceased)
   count = rng.between(1, 5)
   heirs = rng.sample(living, count).map(name => (name, rng.between(1, 1000)))
@@ -54,7 +54,7 @@ fn draw_heirs(edit rng: Rng, deceased: Str) -> Text {
 }
 
 // Returns an entry, and the command that records it. The giver usually owns where it begins.
-fn draw_deal(edit rng: Rng, entries: [Entry?]) -> (Entry, Text) {
+pub fn draw_deal(edit rng: Rng, entries: [Entry?]) -> (Entry, Text) {
   offset = rng.below(deal_days)
   date = "{nth_day(offset)}"
   box = box_on(entries, offset)
@@ -77,7 +77,7 @@ fn draw_deal(edit rng: Rng, entries: [Entry?]) -> (Entry, Text) {
 }
 
 // Says why the last of these entries has to be refused, if it does.
-fn refusal(entries: [Entry?]) -> Text? {
+pub fn refusal(entries: [Entry?]) -> Text? {
   _ = box_on(entries, deal_days) catch Broken(broken) {
     blamed = numbered(entries, broken.number)
     reason = "on {blamed.date()} {broken.reason}."
@@ -90,7 +90,7 @@ fn refusal(entries: [Entry?]) -> Text? {
 }
 
 // Returns the lines that a command prints, with one space between words and no blank lines.
-fn printed(arguments: Str) -> List<Text> {
+pub fn printed(arguments: Str) -> List<Text> {
   result = run_command(arguments)
   expect result.stderr == "" and result.exit_code == 0
   result.stdout.lines()
@@ -131,7 +131,7 @@ fn timetable(box: DeedBox, offset: Int, turns: [Span]) -> List<Text> {
   [heading, "From Until Athars Holder Why"] + rows
 }
 
-fn lineage(box: DeedBox, offset: Int, span: Span) -> List<Text> {
+pub fn lineage(box: DeedBox, offset: Int, span: Span) -> List<Text> {
   date = nth_day(offset)
   box.joined(span, moment => box.story(moment, date)).flat_map(part => {
     holder = box.lease(part.start, date)?.holder else box.owner(part.start).holder
@@ -148,7 +148,7 @@ fn check_who(box: DeedBox, offset: Int, seconds: Int) {
 }
 
 // What the steward has to be told when the last of these entries is accepted.
-fn receipt(entries: [Entry?]) -> List<Text> {
+pub fn receipt(entries: [Entry?]) -> List<Text> {
   earlier = box_on(entries[..entries.size - 1], deal_days)
   heading = wording.entry_line(entries.size, numbered(entries, entries.size))
   [heading] + box_on(entries, deal_days).moves_since(earlier)
@@ -179,30 +179,34 @@ test "every refusal, turn and trace is the one that the deeds give" (seed: u64) 
   scenarios.run(main.main, autostart: false, () => {
     var rng = random.new(seed)
     entries = record_deals(edit rng, 24)
-
-    // By the last rotation of these, every lease has ended.
-    boxes = List.filled_by(2 * deal_days + 8, offset => box_on(entries, offset))
-    var expected = List<Text>()
-    for offset, box in boxes {
-      expected.append(timetable(box, offset, turns_on(box, offset)))
-    }
-
-    expect printed("turns --on {nth_day(0)} --days {boxes.size}") == expected
-
-    for _ in 0..3 {
-      offset = rng.below(2 * deal_days)
-      box = boxes[offset]
-      for span in [deed_box.rotation(), draw_span(edit rng, box)] {
-        expect printed("trace {span.text()} --on {nth_day(offset)}") == lineage(box, offset, span)
-      }
-
-      // The seconds on either side of a change of turns are the likeliest to go wrong.
-      turn = rng.choice(turns_on(box, offset)) else panic("a day has a turn")
-      change = seconds_since_dawn(offset, turn.end)
-      check_who(box, offset, change - 1)
-      check_who(box, offset, change % (24 * 3600))
-    }
+    check_reports(edit rng, entries)
   })
+}
+
+// Compares the turns of every day, and `trace` and `who` on a few.
+pub fn check_reports(edit rng: Rng, entries: [Entry?]) {
+  // By the last rotation of these, every lease has ended.
+  boxes = List.filled_by(2 * deal_days + 8, offset => box_on(entries, offset))
+  var expected = List<Text>()
+  for offset, box in boxes {
+    expected.append(timetable(box, offset, turns_on(box, offset)))
+  }
+
+  expect printed("turns --on {nth_day(0)} --days {boxes.size}") == expected
+
+  for _ in 0..3 {
+    offset = rng.below(2 * deal_days)
+    box = boxes[offset]
+    for span in [deed_box.rotation(), draw_span(edit rng, box)] {
+      expect printed("trace {span.text()} --on {nth_day(offset)}") == lineage(box, offset, span)
+    }
+
+    // The seconds on either side of a change of turns are the likeliest to go wrong.
+    turn = rng.choice(turns_on(box, offset)) else panic("a day has a turn")
+    change = seconds_since_dawn(offset, turn.end)
+    check_who(box, offset, change - 1)
+    check_who(box, offset, change % (24 * 3600))
+  }
 }
 
 // This leaves out the commands, so it can try enough histories to meet the rare refusals.
@@ -232,7 +236,7 @@ test "every kind of refusal is drawn, and is explained as the deeds explain it" 
 }
 
 // A few owners die in the last days, so that most deals come before their inheritances.
-fn draw_bereaved_village(edit rng: Rng) -> Register {
+pub fn draw_bereaved_village(edit rng: Rng) -> Register {
   var history = Register.open(Opening { founders: shares_of(founders), first_day: nth_day(0) })
   for _ in 0..6 {
     offset = deal_days - 1 - rng.below(3)
