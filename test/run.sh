@@ -44,5 +44,11 @@ expect_text err 'In entry 2, athars 212..217 now pass to Zahra, not to Badr.'
 expect_exit 0 "$PROGRAM" history
 expect_text out 'Entry 3'
 
+expect_exit 0 to_full_disk "$PROGRAM" strike 3 --why 'it fell through'
+expect_text err 'correction 1 was recorded'
+expect_exit 0 "$PROGRAM" journal
+expect_text out 'In entry 2, athars 212..217 now pass to Zahra, not to Badr.'
+expect_text out 'In entry 2, athars 212..217 now pass to Badr, not to Zahra.'
+
 # A command that only prints has failed if it can't.
 expect_exit 101 to_full_disk "$PROGRAM" history

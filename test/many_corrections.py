@@ -1,0 +1,39 @@
+#!/usr/bin/env python3
+"""Has the built program, $PROGRAM, correct the first of many generations and strike many leases."""
+
+import json
+import os
+import subprocess
+import time
+
+GENERATIONS = 500
+LEASES = 20_000
+
+
+def falaj(arguments):
+    began = time.monotonic()
+    result = subprocess.run([os.environ["PROGRAM"], *arguments.split()], stdout=subprocess.PIPE, text=True, check=True)
+    print(f"{time.monotonic() - began:.2f}s {arguments[:60]}")
+    return result.stdout
+
+
+entries = [
+    {"kind": "inheritance", "deceased": f"Heir{n}", "heirs": [f"Heir{n + 1}=1/2", f"Cousin{n}=1/2"], "date": "2027-02-01"}
+    for n in range(GENERATIONS)
+] + [
+    {"kind": "lease", "stretch": f"{n}/101..{n + 1}/101", "owner": "Salim", "tenant": f"Tenant{n}", "date": "2027-01-01", "last_day": "2027-12-31"}
+    for n in range(LEASES)
+]
+with open("falaj.json", "w") as file:
+    json.dump({"opening": {"founders": ["Salim=380", "Heir0=4"], "first_day": "2027-01-01"}, "entries": entries}, file)
+
+before = falaj("journal")
+corrected = falaj("inherit --from Heir0 Heir1=3/4 Cousin0=1/4 --on 2027-01-09 --corrects 1 --why quarters")
+assert corrected.count("now pass to") == GENERATIONS
+
+leases = " ".join(str(GENERATIONS + LEASES - n) for n in range(LEASES))
+struck = falaj(f"strike {leases} --why unsigned")
+assert struck.count("Struck:") == LEASES
+
+assert falaj("history").count("Entry") == GENERATIONS
+assert falaj("journal") == before + corrected + struck
