@@ -1,7 +1,8 @@
 # Falaj Water Share Register
 
 Records the sales, leases and inheritances of water time on an Omani canal, and tells the steward
-whose turn it is and why. It stores only the history, and replays all of it in exact fractions.
+whose turn it is and why. It stores only the history and its journal, and replays all of the history
+in exact fractions.
 
 A rotation lasts 8 days, each from 06:00 to 06:00. Its time is counted in *athars* of half an hour,
 from 0 to 384, so the stretch `48..50+1/2` is 06:00 to 07:15 on the second day of every rotation.
@@ -41,16 +42,35 @@ which needs the folder main.foreign beside it. The register is falaj.json, or `-
       In entry 3, athars 12..15+1/2 now pass to Zahra, not to Badr.
 
 A late entry that changes an estate can move water between its heirs, as that last one does. It says
-so when it's recorded, and `history` doesn't repeat it.
+so when it's recorded, and `journal` repeats it.
 
 A lease stays in its tenant's name if they die. From the date of their inheritance, its reason ends
 with "; the tenant has died (entry N)".
 
 `turns` alone prints the next 8 days, and `+1` marks a time after midnight. `who` prints and traces
 the turn that's running now, or `who --on 2027-02-03 --at 01:30` another. `history` lists the entries.
-The exit code is 1 for a refusal, and 2 for arguments or a file that can't be used. If an entry or an
-opening is saved but can't be printed, the code is 0. Standard error then says "entry N was
-recorded" or "the register was opened", followed by all that would have been printed.
+The exit code is 1 for a refusal, and 2 for arguments or a file that can't be used. If something is
+saved but can't be printed, the code is 0. Standard error then says "entry N was recorded",
+"correction N was recorded" or "the register was opened", followed by all that would have been printed.
+
+## Putting a mistake right
+
+`sell`, `lease` and `inherit` take `--corrects N --why TEXT`, to replace entry N with any deal.
+`strike N... --why TEXT` strikes out entries, all or none.
+
+    $ tmp/main sell 4..8 --from Salim --to Aisha --on 2027-01-05 --corrects 4 --why 'it was four athars'
+    Correction 1 (it was four athars):
+      Was: Entry 4, 2027-01-05: Salim sells athars 4..12 to Aisha.
+      Now: Entry 4, 2027-01-05: Salim sells athars 4..8 to Aisha.
+      In entry 3, athars 12..15+1/2 now pass to Badr, not to Zahra.
+    $ tmp/main strike 2 --why 'the lease fell through'
+    Correction 2 (the lease fell through):
+      Struck: Entry 2, 2027-01-10: Salim leases athars 30..40 to Nasser through 2027-04-30.
+
+A correction is refused if any entry would no longer hold. Otherwise every command then goes by the
+corrected history, on past days too. `history` leaves out struck entries, and ends a corrected one
+with "(correction N)". `journal` prints the opening, and then every entry and correction in the order
+recorded, just as it was printed then.
 
 ## Limits
 
@@ -64,9 +84,11 @@ recorded" or "the register was opened", followed by all that would have been pri
   (13 s), and at 300 even `history` took over a minute.
 - Names that differ by a hamza, vowel marks, a tatweel, a yeh, an accent or an apostrophe are
   separate people, so such a slip isn't caught.
-- No command changes or removes an entry.
+- The opening can't be corrected.
+- Entries saved before there was a journal appear in it without their moves between heirs. Once this
+  version has saved a register, earlier versions can't read it.
 - The calendar only has rotations that lie within the years 0001 to 9999. An opening in the year 0000
-  is refused.
+  is refused. One in the last week of 9999 is accepted, though it can never print turns.
 
 ## The old Python module
 
@@ -88,36 +110,45 @@ village and on generated deals, and show where the old one rounds.
 - **An inheritance** goes through exactly when the deceased owns some water, and nobody that it names
   has already died. Each heir gets exactly their share of each unbroken stretch, in order. The
   deceased keeps nothing, and nobody else's water changes.
-- **The replay** takes every entry once, by date and then as recorded. A history only passes if each
-  entry met those rules on its day, and none is dated before the opening. Recording adds just the new
-  entry, and a refusal leaves the history as it was.
-- **A conflict** names the first entry that doesn't hold. That's the new entry or one of a later
+- **The replay** takes every entry that isn't struck once, by date and then by number. A history only
+  passes if each entry met those rules on its day, and none is dated before the opening. Recording
+  adds just the new entry, and a refusal leaves the history as it was.
+- **A new entry's conflict** names the first entry that doesn't hold: the new one, or one of a later
   date. Its reason is true on that day: who owns or has leased which athars, who has died, or who
   owns nothing. Any other refusal is for a date that's before the opening, a name that matches
   another, or a new name with a character that can't be seen.
-- **Moves between heirs.** If a recorded inheritance gave a moment to one heir, and with a new entry
-  gives it to another, then one of the moves that are found covers that moment. Each of them names
-  the right inheritance and the right two heirs, for all of its athars.
+- **A correction** replaces or strikes just the entries that it names, and every number stays. The
+  replay sees only the entries that result, and each of them holds. A refusal changes nothing, and its
+  reason is true. If that's a conflict, it names the first entry that wouldn't hold.
+- **Moves between heirs.** If an inheritance gave a moment to one heir, and after a new entry or a
+  correction gives it to another, then one of the moves that are found covers that moment. Each of
+  them names the right inheritance and the right two heirs, for all of its athars, and has a line in
+  the receipt.
+- **The journal** gains just the receipt of each entry or correction, at its end. The one that's
+  handed over to be saved begins with all of the one that was read.
 - **The turns** fill each day with no gap or overlap. Each has the true holder and title for all of
   its time, after just the entries that are dated up to that day. `who` picks the one that covers its
   moment.
 - **A trace** covers all of the stretch, and gives each part its true title and past owners. An owner
   joins that past exactly when the water changes hands.
-- **Once an entry or an opening is saved** without an error, the command returns 0, and either writes
-  to standard output successfully or tries standard error.
+- **Once an entry, a correction or an opening is saved** without an error, the command returns 0, and
+  either writes to standard output successfully or tries standard error.
 
 The proofs stop at those values, before they're put into words or saved. They cover the calls that
 return, so they don't rule out a panic, and they rely on the claims of Stet's own libraries. The
-terms that they use are in src/ledger_terms.stet, src/register_terms.stet, src/estate.stet and
-src/shift.stet, and their lemmas are in src/proofs/.
+terms that they use are in src/ledger_terms.stet, src/register_terms.stet, src/estate.stet,
+src/shift.stet and src/receipt.stet, and their lemmas are in src/proofs/.
 
 **Checked on every run:** the whole history is replayed when it's read, and again with any new entry
-before that's saved. Each rotation from Python has to have 8 dates, including the one asked for.
+or correction before that's saved. No entry may be missing without a correction in the journal. Each
+rotation from Python has to have 8 dates, including the one asked for.
 
 **Only tested:**
-- The printed text, the clock times, and which days are printed. On drawn histories, each receipt or
-  refusal and all that `turns`, `who` and `trace` print are compared with a plain model
-  (src/deed_box.tests).
+- The printed text, the clock times, and which days are printed. On drawn histories and corrections,
+  each receipt or refusal and all that `turns`, `who`, `trace`, `history` and `journal` print are
+  compared with a plain model (src/deed_box.tests).
+- How corrections are numbered, which reasons are accepted, that a missing or struck entry can't be
+  struck, and the journal's lines for an earlier version's entries.
 - That every move between heirs is printed, in order and as long as it can be, and that a lease's
   reason mentions its tenant's death.
 - The calendar, and so which 48 athars fall on a date. Reading and writing fractions.
