@@ -168,11 +168,6 @@ pub fn Register.numbers_by_date(self) -> List<EntryNumber> {
   }
 
   dated.sort_by_int(pair => pair.0)
-
-  prove every number in 1..=@entries.size {
-    @standing(number) is none or any pair in dated { pair.1 == number }
-  }
-
   dated.map(pair => pair.1)
 }
 

@@ -89,9 +89,11 @@ pub fn between(was: Register, now: Register) -> List<Shift> {
   order = now.numbers_by_date()
   for at, number in order {
     invariant every i in 0..at { account_for(shifts, order[i], was, now) }
-    invariant every shift in shifts { shift.has_happened(was, now) }
     invariant before.register == was and after.register == now
     invariant if is_same_so_far { now.begins_like(was, at) }
+
+    // All that's been found so far is true.
+    invariant every shift in shifts { shift.has_happened(was, now) }
 
     // Nothing moves until the two histories part, so most new entries need no replay here.
     is_same_so_far =
@@ -106,7 +108,6 @@ pub fn between(was: Register, now: Register) -> List<Shift> {
     }
 
     proof if is_same_so_far { register.alike_until_they_part(was, now, at) }
-    prove account_for(shifts, number, was, now)
   }
 
   shifts

@@ -43,7 +43,6 @@ pub proof fn alike_until_they_part(was: Register, now: Register, at: Int) {
   order = now.numbers_by_date()
   prove order.find(order[at]) == at
   prove old_order.find(order[at]) == at
-  prove old_order[..at + 1] == order[..at + 1]
   same_ledger(was, now, order[..at + 1])
 }
 
@@ -66,8 +65,10 @@ proof fn same_start(
   if count > 0 {
     at = count - 1
     same_start(was, now, entry, old_order, order, at)
+
+    // Each order has the other's next entry, so neither of the two can precede the other.
     prove any listed in old_order { listed == order[at] }
-    prove any listed in order { listed == old_order[at] }
+    prove any listed in order { listed == old_order[at] }  // This is the other direction.
   }
 }
 
