@@ -1,12 +1,9 @@
 # Notes
 
 ## Open questions for the owner
-- **Should a correction that changes an entry's kind list that entry's own water as moves?** It
-  doesn't. A buyer isn't an heir, so an entry only gets lines if it's an inheritance both before and
-  after. A struck inheritance gets none either. Moves in other inheritances are always told.
-- **May a correction keep a name that would be refused today?** An earlier version may have saved
-  "AbuAli" beside "Abu Ali", or a name with a character that can't be seen. A correction may keep
-  such a name even if no other entry has it, so that mending a date doesn't force a change of person.
+- **Should `respell` join two spellings that are both heirs of one inheritance?** It refuses, since
+  an heir can't be named twice, and adding the shares together could move the other heirs' turns. The
+  steward has to correct that inheritance first.
 
 ## Rules that must always hold
 1. Every moment of water has exactly one holder, however often a share is divided.
@@ -20,18 +17,26 @@
    which athars, and from whom to whom.
 8. After any corrections, every moment's holder and past owners are just as if the entries had been
    right from the start, and the struck ones never recorded.
+9. After a respelling, every turn and trace reads just as if the name had been right from the start.
+10. A respelling changes nobody else's name.
 
 ## Other rules
 - An entry takes effect at 06:00 on its date, even in the middle of a rotation. Entries of one date
   take effect by number, which a correction keeps. None may be dated before the opening.
 - A correction replaces one entry with any deal, or strikes out several, all or none. It's refused if
   it changes nothing, or names an entry that's missing or struck. No number is ever used again.
+- `respell` is a correction too. It's refused if the old name isn't known, or the new one is the same.
+  A new name that isn't exactly a known one is checked against all the names but the old one.
+- Respelling to a known name makes the two one person, with one estate and one death. It's refused if
+  any entry would then no longer hold. One that has both spellings, such as a sale from one to the
+  other, never would, and is quoted as it stands. Two founders' shares stay apart in the opening.
 - A correction's refusal quotes the first entry that wouldn't hold, even if that's the corrected one.
 - A reason is blank if nothing in it can be seen, and can't have a line break of any kind, even at its
   end. It's printed as given, but control characters other than tabs are shown by their codes.
-- `history` leaves out struck entries, and ends a corrected one with its latest correction's number.
-- The journal keeps the very lines that were printed. An entry from before there was a journal has
-  its own line there, but no moves.
+- `history` leaves out struck entries, and ends each line that a correction changed, even the
+  opening's, with the latest such correction's number.
+- The journal keeps the very lines that were printed, so a respelling changes none of them, not even
+  the opening's. An entry from before there was a journal has its own line there, but no moves.
 - An opening in the year 0000 is refused with exit code 2, and writes no file. A register that an
   earlier version opened in that year can still be used, apart from `turns` and `who`.
 - A lease includes all of its last water day, until 06:00 the next morning.
@@ -48,15 +53,20 @@
 - A late entry or a correction may move heirs' boundaries, even on past days. Each stretch that moves
   gets a line, and is as long as it can be for that inheritance and those two heirs. The lines go by
   inheritance, as `history` lists them afterwards, and then by athars. Water that only leaves or
-  joins an estate gets none. Respelling an heir's name counts as a move.
+  joins an estate gets none. An heir's new spelling counts as a move with `--corrects`, but not with
+  `respell`. Moves that come of joining two spellings' estates are told.
+- An entry's own water only gets such lines if it's an inheritance both before and after the
+  correction. So one that's struck, or changes its kind, gets none.
 - A lease's "then back to" names the owner on the day that's printed, even if that owner's
   inheritance is recorded for a later day of the lease.
 - Nobody can give or receive water after their own inheritance, so a namesake needs a fuller name.
 - A new name is refused as a slip if it differs from a known one only in capitals, in spacing
   ("AbdulRahman", "Abdul Rahman"), in characters that can't be seen, or in the forms of its letters
   (as when Arabic is pasted from a PDF). A register that an earlier version saved with such a pair
-  can still be used, and they stay two people.
-- A name that's only in struck entries or replaced wordings is no longer known.
+  can still be used, and they stay two people until `respell` joins them.
+- A correction may keep a name that only an earlier version would have accepted, even if no other
+  entry has it. `respell` may join another spelling to such a name.
+- A name that's been respelled, or is only in struck entries or replaced wordings, is no longer known.
 - Names that differ by a hamza (أحمد, احمد), vowel marks, a tatweel, a Persian or an Arabic yeh, an
   accent or the shape of an apostrophe are separate people.
 - A new name can't have a character that can't be seen, apart from Persian's zero-width joiners
