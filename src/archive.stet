@@ -20,13 +20,23 @@ pub fn Archive.new(take history: Register) -> Archive { Archive { register: Flat
 
 pub fn Archive.history(self) -> read Register { @register.value }
 
-// An earlier version kept no receipts, so its entries are given theirs here, without the moves.
+// A file may lack the opening's receipt, and the first versions kept none at all. Those are made
+// here, without the moves, and are saved with the next change before it can reword them.
 pub fn Archive.journal(self) -> List<Receipt> {
-  if not @receipts.is_empty() { return @receipts }
-  @history()
-    .numbers_by_date()
-    .sorted()
-    .map(number => { Receipt.of_entry(number, @history().entry(number), []) })
+  claim result.size > 0 and result[0].topic is :opening
+
+  var receipts = if @receipts.is_empty() {
+    numbers = @history().numbers_by_date().sorted()
+    numbers.map(number => Receipt.of_entry(number, @history().entry(number), []))
+  } else {
+    copy @receipts
+  }
+
+  if receipts.first()?.topic is not :opening {
+    receipts.insert(0, Receipt.of_opening(@history().opening))
+  }
+
+  receipts
 }
 
 pub fn Archive.record(edit self, entry: Entry) -> Receipt {

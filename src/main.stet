@@ -79,7 +79,7 @@ fn run(options: Options) {
       // This isn't a rule of Opening, since a register that's already saved has to stay readable.
       rotations.check_years(opening.first_day, opening.first_day)
       register_file.create(path, opening)
-      confirm("the register was opened", wording.opening_line(opening))
+      print_receipt(Receipt.of_opening(opening))
     }
     :sell(sale, mending) => record(path, :sale(sale), mending)
     :lease(lease, mending) => record(path, :lease(lease), mending)
@@ -105,12 +105,10 @@ fn record(path: Path, entry: Entry, mending: Mending) {
   }
 }
 
-fn print_receipt(receipt: Receipt) {
-  confirm("{receipt.topic.label()} was recorded", receipt.lines.join("\n"))
-}
-
 // Prints the details of something that's already saved. If it can't, they go to standard error.
-fn confirm(outcome: Str, details: Str) {
+fn print_receipt(receipt: Receipt) {
+  outcome = receipt.topic.outcome()
+  details = receipt.lines.join("\n")
   io.write_stdout("{details}\n") catch e {
     io.print_error("falaj: {outcome}, but this couldn't be printed ({e.unquoted()}):\n{details}")
   }
@@ -127,7 +125,6 @@ fn print_history(archive: Archive) {
 }
 
 fn print_journal(archive: Archive) {
-  Console.print(wording.opening_line(archive.history().opening))
   for receipt in archive.journal() { Console.print(receipt.lines.join("\n")) }
 }
 

@@ -2,7 +2,7 @@
 // so that neither a later entry nor a later version's wording can change how it reads.
 import ./entry { Entry }
 import ./reason { Reason, is_printable }
-import ./register { Correction, Register }
+import ./register { Correction, Opening, Register }
 import ./shift { Shift }
 import ./title { EntryNumber }
 import ./wording
@@ -10,12 +10,16 @@ import ./wording
 pub data Receipt { topic: Topic, lines: List<Text> }
   where lines.all(line => line.chars.all(is_printable)), "a line has a control character"
 
-pub type Topic = entry(EntryNumber) | correction(number: Int, entries: List<EntryNumber>)
+pub type Topic = opening | entry(EntryNumber) | correction(number: Int, entries: List<EntryNumber>)
 
 // It ends with a line for each of these moves, in order.
 pub spec fn Receipt.tells(self, shifts: [Shift]) -> Bool {
   first = @lines.size - shifts.size
   first >= 0 and every at, shift in shifts { @lines[first + at] == wording.shift_line(shift) }
+}
+
+pub fn Receipt.of_opening(opening: Opening) -> Receipt {
+  Receipt { topic: :opening, lines: [wording.opening_line(opening)] }
 }
 
 pub fn Receipt.of_entry(number: EntryNumber, entry: Entry, shifts: [Shift]) -> Receipt {
@@ -35,9 +39,10 @@ pub fn Receipt.of_correction(
   Receipt { topic: :correction(number, correction.numbers()), lines }
 }
 
-pub fn Topic.label(self) -> Text {
+pub fn Topic.outcome(self) -> Text {
   match self {
-    :entry(number) => "entry {number}"
-    :correction(number, _) => "correction {number}"
+    :opening => "the register was opened"
+    :entry(number) => "entry {number} was recorded"
+    :correction(number, _) => "correction {number} was recorded"
   }
 }

@@ -92,3 +92,27 @@ test "a correction may keep a name that only an earlier version would have accep
   history.correct(:replace(1, sold("0..1", "Salim", name, "2027-06-02")))
   expect history.entry(1).date() == day("2027-06-02")
 }
+
+// The first version with a journal wrote this file, apart from its line breaks.
+const second_format = `
+  {
+    "opening": {"founders": ["Salim=384"], "first_day": "2027-01-01"},
+    "entries": [null],
+    "journal": [
+      {"topic": {"entry": 1}, "lines": ["Entry 1, 2027-01-09: Salim sells athars 0..4 to Hamad."]},
+      {"topic": {"correction": [1, [1]]}, "lines": [
+        "Correction 1 (slip):", "  Struck: Entry 1, 2027-01-09: Salim sells athars 0..4 to Hamad."]}
+    ]
+  }
+  `
+
+test "an earlier version's journal begins with the opening, whose line is saved with the next entry" {
+  var archive = decode(each(first_format, second_format))
+  before = archive.journal()
+  opened = wording.opening_line(archive.history().opening)
+  expect before[0].lines == [opened] and before[1].topic == :entry(1)
+
+  receipt = archive.record(sold("15..16", "Salim", "Nasser", "2027-01-02"))
+  expect encode(archive).contains(opened)
+  expect decode(encode(archive)).journal() == before + [receipt]
+}
