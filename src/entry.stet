@@ -3,7 +3,7 @@ import cli
 import json { Json }
 import time { Date }
 import ./fraction { Fraction }
-import ./name { Name }
+import ./name { Name, Respelling }
 import ./share { Share }
 import ./stretch { Stretch }
 
@@ -65,5 +65,52 @@ pub fn Entry.people(self) -> List<Name> {
     :sale(sale) => [sale.seller, sale.buyer]
     :lease(lease) => [lease.owner, lease.tenant]
     :inheritance(inheritance) => [inheritance.deceased] + inheritance.heirs.map(heir => heir.name)
+  }
+}
+
+// No entry can name one person twice, so one that has both spellings can't be respelled.
+pub fn Entry.has_both(self, respelling: Respelling) -> Bool {
+  claim result == (@names(respelling.from) and @names(respelling.to))
+
+  @people().has(respelling.from) and @people().has(respelling.to)
+}
+
+pub fn Entry.respelled(self, respelling: Respelling) -> Entry {
+  claim result.is_respelled(self, respelling)
+
+  match self {
+    :sale(sale) => :sale(Sale {
+      ..sale,
+      seller: respelling.apply(sale.seller),
+      buyer: respelling.apply(sale.buyer),
+    })
+    :lease(lease) => :lease(Lease {
+      ..lease,
+      owner: respelling.apply(lease.owner),
+      tenant: respelling.apply(lease.tenant),
+    })
+    :inheritance(inheritance) => :inheritance(Inheritance {
+      ..inheritance,
+      deceased: respelling.apply(inheritance.deceased),
+      heirs: share.respelled(inheritance.heirs, respelling),
+    })
+  }
+}
+
+// This is the same deal as `was`, and only the respelled name differs.
+pub spec fn Entry.is_respelled(self, was: Entry, respelling: Respelling) -> Bool {
+  @date() == was.date() and match was {
+    :sale(sale) => self is :sale(now)
+      and now.stretch == sale.stretch
+      and now.seller == respelling.apply(sale.seller)
+      and now.buyer == respelling.apply(sale.buyer)
+    :lease(lease) => self is :lease(now)
+      and now.stretch == lease.stretch
+      and now.last_day == lease.last_day
+      and now.owner == respelling.apply(lease.owner)
+      and now.tenant == respelling.apply(lease.tenant)
+    :inheritance(inheritance) => self is :inheritance(now)
+      and now.deceased == respelling.apply(inheritance.deceased)
+      and share.are_respelled(now.heirs, inheritance.heirs, respelling)
   }
 }

@@ -1,8 +1,8 @@
 // Lets tests write values as the steward would type them.
 import time { Date }
 import ./entry { Entry, Inheritance, Lease, Sale }
-import ./name { Name }
-import ./register { Opening, Register }
+import ./name { Name, Respelling }
+import ./register { Correction, Opening, Register }
 import ./share { Share }
 import ./stretch { Stretch }
 
@@ -35,6 +35,10 @@ pub fn leased(stretch: Str, owner: Str, tenant: Str, date: Str, last_day: Str) -
 
 pub fn died(deceased: Str, heirs: Str, date: Str) -> Entry {
   :inheritance(Inheritance { deceased: named(deceased), heirs: shares_of(heirs), date: day(date) })
+}
+
+pub fn respell(from: Str, to: Str) -> Correction {
+  :respell(Respelling { from: named(from), to: named(to) })
 }
 
 // Salim has athars 0..100 and Aisha the rest, from the first day of 2027.

@@ -38,6 +38,15 @@ pub fn Name.spelled_out(self) -> Text {
   text
 }
 
+// Puts one name for another, which is matched exactly and whole.
+pub data Respelling { from: Name, to: Name }
+
+pub fn Respelling.apply(self, person: Name) -> Name {
+  claim if person == @from { result == @to } else { result == person }
+
+  if person == @from { @to } else { person }
+}
+
 pub fn code_of(char: Char) -> Text { "<U+{Int(char).hex(4).upper_ascii()}>" }
 
 pub Name is Shown {

@@ -6,7 +6,7 @@ import json { Json }
 import time { Date }
 import ./entry { Entry }
 import ./ledger { Ledger, Obstacle }
-import ./name { Name }
+import ./name { Name, Respelling }
 import ./parcels { Parcels }
 import ./share { Share }
 import ./stretch { rotation_end }
@@ -33,6 +33,9 @@ pub type Refusal =
   | no_such_entry(EntryNumber)
   | already_struck(EntryNumber)
   | unchanged(EntryNumber)
+  | unknown_name(Name)
+  | same_spelling(Name)
+  | has_both(EntryNumber, Entry)  // The entry has both the old spelling and the new.
 
 // An entry that doesn't hold. `proposed` is the number of the one being recorded, if there is one.
 pub data Conflict {

@@ -1,6 +1,6 @@
 import unicode
 import ./fraction { Fraction }
-import ./helpers { day, died, leased, named, register_with, shares_of, sold }
+import ./helpers { day, died, leased, named, register_with, respell, shares_of, sold }
 import ./wording
 
 // Records the entries in this order, and says why the last one is refused.
@@ -243,4 +243,83 @@ test "a correction's names and date are checked as a new entry's are" {
   ] {
     expect outcome_of(:replace(1, sold("0..4", "Salim", buyer, date)), [june_sale()]) == why
   }
+}
+
+// The person has every part that an entry can give, beside someone with a longer name.
+fn life_of(person: Str) -> List<Entry> {
+  [
+    sold("0..4", "Salim", person, "2027-01-09"),
+    leased("0..2", person, "Ahmed Ali", "2027-01-10", "2027-04-30"),
+    leased("100..102", "Aisha", person, "2027-01-10", "2027-04-30"),
+    sold("3..4", person, "Aisha", "2027-01-11"),
+    died("Salim", "Zahra=1/4 {person}=3/4", "2027-02-01"),
+    died(person, "Badr=1", "2027-03-01"),
+  ]
+}
+
+test "a respelled history is the one that had the name right from the start" {
+  right = each("Ahmad", "AHMED", "أحمد")
+  var history = register_with(life_of("Ahmed"))
+  history.correct(respell("Ahmed", right))
+  expect history == register_with(life_of(right))
+  expect history.correct(respell("Ahmed", "Hamad")) fails :unknown_name(_)
+}
+
+test "a founder can be respelled, even as another, and keeps the same athars" {
+  right = each("Salem", "Aisha")
+  var history = register_with([])
+  history.correct(respell("Salim", right))
+  expect history.opening
+    == Opening { founders: shares_of("{right}=100 Aisha=284"), first_day: day("2027-01-01") }
+}
+
+test "the old spelling has to be known exactly, and the new one is checked as any new name is" {
+  for (from, to, why) in [
+    ("hamad", "Hamed", `there is no "hamad" in the register.`),
+    ("Ham", "Hamed", `there is no "Ham" in the register.`),
+    ("Hamad\u{200b}", "Hamed", `there is no "Hamad<U+200B>" in the register.`),
+    ("Hamad", "Hamad", `"Hamad" is already spelled that way, so the correction changes nothing.`),
+    ("Hamad", "AISHA", `"AISHA" is already written as "Aisha".`),
+    ("Salim", "Ha mad", `"Ha mad" is already written as "Hamad".`),
+    ("Hamad", "Hamad\u{200b}", `"Hamad<U+200B>" has a character that can't be seen.`),
+  ] {
+    expect outcome_of(respell(from, to), [june_sale()]) == why
+  }
+}
+
+test "a struck entry's names aren't known, and it doesn't stand in a respelling's way" {
+  var history = register_with([june_sale(), sold("8..9", "Salim", "Aisha", "2027-06-01")])
+  history.correct(:strike([1, 2]))
+  expect history.correct(respell("Hamad", "Hamed")) fails :unknown_name(_)
+  history.correct(respell("Salim", "Aisha"))
+  expect history.entries == [none, none]
+}
+
+test "two spellings can't be joined if one entry has both, and the earliest such is quoted" {
+  (entry, who) = each(
+    (sold("0..4", "Salim", "Hamad", "2027-02-01"), "the seller and the buyer"),
+    (leased("0..4", "Salim", "Hamad", "2027-02-01", "2027-02-01"), "the owner and the tenant"),
+    (died("Aisha", "Hamad=1/3 Badr=1/3 Salim=1/3", "2027-02-01"), "two of those named"),
+  )
+  correction = each(respell("Salim", "Hamad"), respell("Hamad", "Salim"))
+  death = died("Salim", "Hamad=1", "2027-07-01")
+  expect outcome_of(correction, [death]).ends_with("two of those named would be the same person.")
+  expect outcome_of(correction, [death, entry])
+    == "an entry would no longer hold.\n  {wording.entry_line(2, entry)}\n"
+      + "  But with the correction, {who} would be the same person."
+}
+
+test "two spellings can't be joined if one deals or dies after the other has died" {
+  later =
+    each(sold("100..104", "Aisha", "Hamad", "2027-03-01"), died("Aisha", "Amal=1", "2027-03-01"))
+  expect outcome_of(respell("Salim", "Aisha"), [died("Salim", "Badr=1", "2027-03-01"), later])
+    == "an entry would no longer hold.\n  {wording.entry_line(2, later)}\n"
+      + "  But with the correction, on 2027-03-01 Aisha has already died (entry 1)."
+}
+
+test "two estates can't be joined if that undermines an heir's sale" {
+  expect outcome_of(respell("Aisha", "Salim"), [
+    died("Salim", "Zahra=1/2 Badr=1/2", "2027-03-01"),
+    sold("50..60", "Badr", "Hamad", "2027-06-01"),
+  ]).ends_with("on 2027-06-01 athars 50..60 belong to Zahra (entry 1), not to Badr.")
 }

@@ -1,13 +1,14 @@
 // A correction rewrites the entries themselves, so the replay can't tell that there was one.
 part of register
 
-pub type Correction = replace(EntryNumber, Entry) | strike(List<EntryNumber>)
+pub type Correction = replace(EntryNumber, Entry) | strike(List<EntryNumber>) | respell(Respelling)
 
-// The entries that it's about, in order of number.
+// The entries that it replaces or strikes, in order of number.
 pub fn Correction.numbers(self) -> List<EntryNumber> {
   match self {
     :replace(number, _) => [number]
     :strike(numbers) => numbers.sorted()
+    :respell(_) => []
   }
 }
 
@@ -26,6 +27,13 @@ pub fn Register.correct(edit self, correction: Correction) {
     (old self).standing(number) is some(was) and was != entry
   }
 
+  // The old spelling is gone, and nobody else is lost or brought in.
+  claim if succeeds and correction is :respell(Respelling { from, to }) {
+    (old self).names(from) and not @names(from) and @names(to) and every person: Name {
+      person == from or person == to or @names(person) == (old self).names(person)
+    }
+  }
+
   // A refusal tells the truth.
   claim if fails refusal {
     match refusal {
@@ -34,6 +42,12 @@ pub fn Register.correct(edit self, correction: Correction) {
         correction.numbers().has(number) and number <= @entries.size and @standing(number) is none
       :unchanged(number) =>
         @standing(number) is some(entry) and correction == :replace(number, entry)
+      :unknown_name(name) =>
+        correction is :respell(respelling) and respelling.from == name and not @names(name)
+      :same_spelling(name) => correction == :respell(Respelling { from: name, to: name })
+      :has_both(number, entry) => correction is :respell(respelling)
+        and @standing(number) == entry
+        and entry.has_both(respelling)
       :undermined(conflict) => @corrected(correction).first_breaks_at(conflict)
       :conflict(_) => false
       :before_opening(_) | :respelled(_, _) | :unseen_char(_) =>
@@ -46,6 +60,7 @@ pub fn Register.correct(edit self, correction: Correction) {
     (given.key() == known.key() and not @names(given)) or given.saved_key() == known.saved_key()
   }
 
+  if correction is :respell(respelling) { @check_respelling(respelling) }
   for number in correction.numbers() {
     if number > @entries.size { fail Refusal.no_such_entry(number) }
     if @entries[number - 1] is none { fail Refusal.already_struck(number) }
@@ -58,13 +73,31 @@ pub fn Register.correct(edit self, correction: Correction) {
   self = proposed
 }
 
+fn Register.check_respelling(self, respelling: Respelling) {
+  if not @people().has(respelling.from) { fail Refusal.unknown_name(respelling.from) }
+  if respelling.to == respelling.from { fail Refusal.same_spelling(respelling.from) }
+  for number in @numbers_by_date() {
+    if @entry(number).has_both(respelling) { fail Refusal.has_both(number, @entry(number)) }
+  }
+}
+
 fn Register.corrected(self, correction: Correction) -> Register {
   claim result.is_corrected(self, correction)
 
+  if correction is :respell(respelling) { return @respelled(respelling) }
   numbers = Set.of(correction.numbers())
   entries = List.filled_by(@entries.size, at => {
     if numbers.has(at + 1) { correction.replacement() } else { @entries[at] }
   })
 
   Register { opening: @opening, entries }
+}
+
+fn Register.respelled(self, respelling: Respelling) -> Register {
+  claim result.is_corrected(self, :respell(respelling))
+
+  Register {
+    opening: Opening { ..@opening, founders: share.respelled(@opening.founders, respelling) },
+    entries: @entries.map(each => each?.respelled(respelling)),
+  }
 }

@@ -1,5 +1,5 @@
 import ./fraction { Fraction }
-import ./helpers { day, died, leased, shares_of, sold }
+import ./helpers { day, died, leased, respell, shares_of, sold }
 import ./name { Name }
 import ./share { Share }
 import ./stretch { rotation_end }
@@ -115,4 +115,13 @@ test "an earlier version's journal begins with the opening, whose line is saved 
   receipt = archive.record(sold("15..16", "Salim", "Nasser", "2027-01-02"))
   expect encode(archive).contains(opened)
   expect decode(encode(archive)).journal() == before + [receipt]
+}
+
+test "two spellings that an earlier version took for two people can be joined, either way" {
+  twin = each("AbuAli", "Abu Ali\u{200b}")
+  (from, to) = each((twin, "Abu Ali"), ("Abu Ali", twin))
+  var history = copy decode(first_format.replace("Hamad", from).replace("Nasser", to)).history()
+  expect history.correct(respell(from, "abu ali")) fails :respelled(_, _)
+  history.correct(respell(from, to))
+  expect history == decode(first_format.replace("Hamad", to).replace("Nasser", to)).history()
 }

@@ -78,6 +78,7 @@ spec fn Register.deserves(self, refusal: Refusal) -> Bool {
     :unseen_char(given) => @names(given) and given.has_unseen_char()
     :conflict(conflict) => @first_breaks_at(conflict)
     :undermined(_) | :no_such_entry(_) | :already_struck(_) | :unchanged(_) => false
+    :unknown_name(_) | :same_spelling(_) | :has_both(_, _) => false
   }
 }
 
@@ -104,9 +105,17 @@ pub spec fn Register.begins_like(self, other: Register, count: Int) -> Bool {
   }
 }
 
-// This is `was` with just the correction's entries replaced or struck, and every number kept.
+// This is `was` with just the correction's entries replaced or struck, or just its name respelled.
+// Every number is kept.
 pub spec fn Register.is_corrected(self, was: Register, correction: Correction) -> Bool {
-  @opening == was.opening and @entries.size == was.entries.size and every at, each in @entries {
+  has_its_opening = if correction is :respell(respelling) {
+    @opening.first_day == was.opening.first_day
+      and share.are_respelled(@opening.founders, was.opening.founders, respelling)
+  } else {
+    @opening == was.opening
+  }
+
+  has_its_opening and @entries.size == was.entries.size and every at, each in @entries {
     match correction {
       :replace(number, entry) => each
         == if number == at + 1 { some(entry) } else { was.entries[at] }
@@ -114,6 +123,11 @@ pub spec fn Register.is_corrected(self, was: Register, correction: Correction) -
         each is none
       } else {
         each == was.entries[at]
+      }
+      :respell(respelling) => if was.entries[at] is some(entry) {
+        each is some(now) and now.is_respelled(entry, respelling)
+      } else {
+        each is none
       }
     }
   }

@@ -41,6 +41,7 @@ pub fn correction_lines(
     ]
     :strike(_) =>
       correction.numbers().map(struck => "  Struck: {entry_line(struck, was.entry(struck))}")
+    :respell(respelling) => ["  Respelled: {respelling.from} is now {respelling.to}."]
   }
 
   ["Correction {number} ({why}):"] + changes
@@ -89,7 +90,18 @@ pub fn explain(refusal: Refusal) -> Text {
     :already_struck(number) => "entry {number} is already struck out."
     :unchanged(number) =>
       "entry {number} already reads that way, so the correction changes nothing."
+    :unknown_name(name) => "there is no {quoted(name)} in the register."
+    :same_spelling(name) =>
+      "{quoted(name)} is already spelled that way, so the correction changes nothing."
+    :has_both(number, entry) => "an entry would no longer hold.\n  {entry_line(number, entry)}\n"
+      + "  But with the correction, {parties(entry)} would be the same person."
   }
+}
+
+table parties(entry: Entry) -> Str {
+  :sale(_)        => "the seller and the buyer"
+  :lease(_)       => "the owner and the tenant"
+  :inheritance(_) => "two of those named"
 }
 
 fn quoted(person: Name) -> Text { "\"{person.spelled_out()}\"" }
