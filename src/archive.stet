@@ -65,7 +65,7 @@ pub fn Archive.correct(edit self, correction: Correction, why: Reason) -> Receip
 
   claim if succeeds { @journal() == (old self).journal() + [result] }
   claim if succeeds {
-    result.tells(shift.between((old self).history(), @history()))
+    result.tells(shift.of_correction(correction, (old self).history(), @history()))
   }
 
   claim if fails { identical(self, old self) }
@@ -73,8 +73,8 @@ pub fn Archive.correct(edit self, correction: Correction, why: Reason) -> Receip
   var now = copy @history()
   now.correct(correction)
   number = @receipts.count(each => each.topic is :correction(_, _)) + 1
-  receipt =
-    Receipt.of_correction(number, correction, why, @history(), shift.between(@history(), now))
+  shifts = shift.of_correction(correction, @history(), now)
+  receipt = Receipt.of_correction(number, correction, why, @history(), shifts)
   self = Archive { register: Flat(now), receipts: @journal() + [receipt] }
   receipt
 }

@@ -2,9 +2,9 @@
 part proofs/shift
 
 import ./fraction { Fraction, less }
-import ./name { Name }
+import ./name { Name, Respelling }
 import ./parcels { Parcels }
-import ./register { Register, Replay }
+import ./register { Correction, Register, Replay }
 import ./stretch { Stretch, rotation_end }
 import ./title { EntryNumber, Title }
 
@@ -73,8 +73,6 @@ spec fn Shift.has_happened(self, was: Register, now: Register) -> Bool {
 
 // The shifts are in the order that their inheritances now take effect, and then by athars.
 pub fn between(was: Register, now: Register) -> List<Shift> {
-  proved require now.opening == was.opening
-
   // No water moves from one heir to another untold, and nothing is told that didn't happen.
   claim if succeeds {
     every number in 1..=was.entries.size { account_for(result, number, was, now) }
@@ -84,13 +82,14 @@ pub fn between(was: Register, now: Register) -> List<Shift> {
     every shift in result { shift.has_happened(was, now) }
   }
 
-  var before = Replay(was), after = Replay(now), shifts = List<Shift>(), is_same_so_far = true
+  var before = Replay(was), after = Replay(now), shifts = List<Shift>()
+  var is_same_so_far = now.opening == was.opening
   old_order = was.numbers_by_date()
   order = now.numbers_by_date()
   for at, number in order {
     invariant every i in 0..at { account_for(shifts, order[i], was, now) }
     invariant before.register == was and after.register == now
-    invariant if is_same_so_far { now.begins_like(was, at) }
+    invariant if is_same_so_far { now.opening == was.opening and now.begins_like(was, at) }
 
     // All that's been found so far is true.
     invariant every shift in shifts { shift.has_happened(was, now) }
@@ -111,6 +110,24 @@ pub fn between(was: Register, now: Register) -> List<Shift> {
   }
 
   shifts
+}
+
+// Water that `respell` passes from an heir's old spelling to the new one hasn't changed hands.
+pub fn of_correction(correction: Correction, was: Register, now: Register) -> List<Shift> {
+  claim if succeeds {
+    every shift: Shift {
+      result.has(shift)
+        == (between(was, now).has(shift) and not shift.is_only_respelled(correction))
+    }
+  }
+
+  between(was, now).filter(shift => not shift.is_only_respelled(correction))
+}
+
+fn Shift.is_only_respelled(self, correction: Correction) -> Bool {
+  claim result == (correction == :respell(Respelling { from: @from, to: @to }))
+
+  correction is :respell(respelling) and @from == respelling.from and @to == respelling.to
 }
 
 fn is_inheritance(history: Register, number: EntryNumber) -> Bool {

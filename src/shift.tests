@@ -1,12 +1,12 @@
 import ./entry { Entry }
-import ./helpers { died, register_with, sold }
+import ./helpers { died, register_with, respell, sold }
 import ./register { Correction }
 import ./wording
 
 fn moves(correction: Correction, entries: [Entry]) -> List<Text> {
   var now = register_with(entries)
   now.correct(correction)
-  between(register_with(entries), now).map(wording.shift_line)
+  of_correction(correction, register_with(entries), now).map(wording.shift_line)
 }
 
 test "an inheritance that's dated past another is compared with itself, in either direction" {
@@ -37,4 +37,31 @@ test "water that only leaves or joins an inheritance by a correction isn't a mov
   expect moves(:replace(1, sale), [death]).is_empty()
   expect moves(:replace(1, died("Aisha", "Badr=1", "2027-02-01")), [death]).is_empty()
   expect moves(:strike([1]), [death]).is_empty()
+}
+
+test "an heir's new spelling is a move with --corrects, but not with respell" {
+  death = died("Salim", "zahra=1/2 Badr=1/2", "2027-02-01")
+  expect moves(respell("zahra", each("Zahra", "Aisha")), [death]).is_empty()
+  expect moves(respell("Salim", "Salem"), [death]).is_empty()
+  expect moves(:replace(1, died("Salim", "Zahra=1/2 Badr=1/2", "2027-02-01")), [death])
+    == ["  In entry 1, athars 0..50 now pass to Zahra, not to zahra."]
+}
+
+test "joining two founders moves water between heirs, even if no entry is reworded" {
+  correction = each(respell("Aisha", "Salim"), respell("Salim", "Aisha"))
+  expect moves(correction, [
+    died("Salim", "Zahra=1/2 Badr=1/2", "2027-02-01"),
+    died("Zahra", "Amal=1/2 Said=1/2", "2027-03-01"),
+  ])
+    == [
+      "  In entry 1, athars 50..100 now pass to Zahra, not to Badr.",
+      "  In entry 2, athars 25..50 now pass to Amal, not to Said.",
+    ]
+}
+
+test "joining an heir to a neighbor moves water only in their own estate" {
+  expect moves(respell("Aysha", "Aisha"), [
+    died("Salim", "Zahra=1/2 Aysha=1/2", "2027-02-01"),
+    died("Aisha", "Amal=1/2 Said=1/2", "2027-03-01"),
+  ]) == ["  In entry 2, athars 217..242 now pass to Said, not to Amal."]
 }
