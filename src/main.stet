@@ -6,6 +6,7 @@ import time { Date, TimeOfDay }
 import ./archive { Archive }
 import ./entry { Entry, Inheritance, Lease, Sale }
 import ./lineage
+import ./name { Name, Respelling }
 import ./reason { Reason }
 import ./receipt { Receipt }
 import ./register { Opening, Refusal, Register, Replay }
@@ -30,6 +31,7 @@ type Command =
   | lease(Lease, Mending)  // record a seasonal lease
   | inherit(Inheritance, Mending)  // divide someone's water among the heirs
   | strike(Striking)  // strike out mistaken entries, all or none
+  | respell(Spellings)  // put a name's right spelling for its old one, throughout the register
   | history  // list the entries by date, as they now stand
   | journal  // print all that was recorded, in that order, as it was printed then
   | turns(Period)  // print the coming turns
@@ -47,6 +49,12 @@ data Striking {
 }
   where not numbers.is_empty(), "give the number of an entry",
     Set.of(numbers).size == numbers.size, "a number was given twice"
+
+data Spellings {
+  from: Name,   // the name, exactly as the register has it
+  to: Name,     // how it should be written
+  why: Reason,  // the reason, for the journal
+}
 
 data Period {
   on: Date?,  // the first day, if it isn't today
@@ -68,6 +76,7 @@ type DayCount = Int where it >= 1
 Options is cli.Cli { register as "--register FILE", command as "COMMAND" }
 Mending is cli.Cli { corrects as "--corrects N", why as "--why TEXT" }
 Striking is cli.Cli { numbers as "N", why as "--why TEXT" }
+Spellings is cli.Cli { from as "OLD", to as "NEW", why as "--why TEXT" }
 Period is cli.Cli { on as "--on DATE" }
 When is cli.Cli { on as "--on DATE", at as "--at TIME" }
 Subject is cli.Cli { stretch as "STRETCH", on as "--on DATE" }
@@ -86,6 +95,8 @@ fn run(options: Options) {
     :inherit(inheritance, mending) => record(path, :inheritance(inheritance), mending)
     :strike(Striking { numbers, why }) =>
       print_receipt(register_file.correct(path, :strike(numbers), why))
+    :respell(Spellings { from, to, why }) =>
+      print_receipt(register_file.correct(path, :respell(Respelling { from, to }), why))
     :history => print_history(register_file.load(path))
     :journal => print_journal(register_file.load(path))
     :turns(period) => print_turns(register_file.load(path).history(), period)

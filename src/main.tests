@@ -584,6 +584,8 @@ const thirds = "inherit --from Salim Zahra=1/3 Badr=2/3 --on 2027-02-01"
 
 const both_sales_struck = "strike 2 1 --why 'both sales fell through'"
 
+const salim_respelled = "respell Salim Salem --why 'as the family writes it'"
+
 test "an earlier version's register is corrected, and its journal tells how" with scenarios {
   with_register(() => {
     write_file("falaj.json", earlier_register)
@@ -658,7 +660,7 @@ test "a deal only corrects an entry with both a number and a reason" with scenar
 
 test "a correction that's saved but can't be printed is told on standard error, and in the journal"
     with scenarios {
-  arguments = each(ten_athars, both_sales_struck)
+  arguments = each(ten_athars, both_sales_struck, salim_respelled)
   with_register(() => {
     write_file("falaj.json", earlier_register)
     write_file("twin.json", earlier_register)
@@ -671,7 +673,7 @@ test "a correction that's saved but can't be printed is told on standard error, 
 
 test "whatever fails, a correction and its place in the journal are saved together or not at all"
     with scenarios {
-  arguments = each(ten_athars, both_sales_struck)
+  arguments = each(ten_athars, both_sales_struck, salim_respelled)
   with_register(() => {
     write_file("falaj.json", earlier_register)
     check_all_or_nothing(arguments, reads: ["history", "journal"])
@@ -679,9 +681,116 @@ test "whatever fails, a correction and its place in the journal are saved togeth
 }
 
 test "a correction and another command at once act as if one ran after the other" with scenarios {
+  correction = each(both_sales_struck, salim_respelled)
   other = each(ten_athars, thirds, "sell 2..4 --from Hamad --to Amal --on 2027-03-01", "journal")
   with_register(() => {
     write_file("falaj.json", earlier_register)
-    check_concurrent(both_sales_struck, other)
+    check_concurrent(correction, other)
+  })
+}
+
+// A file from before the journal kept the opening's line. Three of its names are misspelled.
+const misspelled_register = `
+  {
+    "opening": {"founders": ["Salem=40", "Aisha=200", "Khalfan=144"], "first_day": "2027-01-01"},
+    "entries": [
+      {"kind": "sale", "stretch": "0..4", "seller": "Salem", "buyer": "Ahmed",
+        "date": "2027-01-09"},
+      {"kind": "lease", "stretch": "0..2", "owner": "Ahmed", "tenant": "Ahmed Ali",
+        "date": "2027-01-10", "last_day": "2027-04-30"},
+      {"kind": "sale", "stretch": "40..44", "seller": "Aisha", "buyer": "Ahmad",
+        "date": "2027-01-12"},
+      {"kind": "inheritance", "deceased": "Salem", "heirs": ["zahra=1/4", "Badr=3/4"],
+        "date": "2027-01-20"}
+    ],
+    "journal": [
+      {"topic": {"entry": 1}, "lines": ["Entry 1, 2027-01-09: Salem sells athars 0..4 to Ahmed."]},
+      {"topic": {"entry": 2}, "lines": [
+        "Entry 2, 2027-01-10: Ahmed leases athars 0..2 to Ahmed Ali through 2027-04-30."]},
+      {"topic": {"entry": 3}, "lines": [
+        "Entry 3, 2027-01-12: Aisha sells athars 40..44 to Ahmad."]},
+      {"topic": {"entry": 4}, "lines": [
+        "Entry 4, 2027-01-20: the water of Salem passes to zahra (1/4), Badr (3/4)."]}
+    ]
+  }
+  `
+
+// Returns what the three corrections print.
+fn respell_three_names() -> Text {
+  falaj("respell Ahmed Ahmad --why 'as on his deed'")
+    + falaj("respell Salem Salim --why 'as the family writes it'")
+    + falaj("respell zahra Zahra --why 'a capital was missed'")
+}
+
+test "a respelled name is in the turns and traces of past days, and the journal only grows"
+    with scenarios {
+  with_register(() => {
+    write_file("falaj.json", misspelled_register)
+    before = falaj("journal")
+    told = respell_three_names()
+    expect told.lines() == [
+      "Correction 1 (as on his deed):",
+      "  Respelled: Ahmed is now Ahmad.",
+      "Correction 2 (as the family writes it):",
+      "  Respelled: Salem is now Salim.",
+      "Correction 3 (a capital was missed):",
+      "  Respelled: zahra is now Zahra.",
+    ]
+    expect falaj("journal") == before + told
+    expect falaj("turns --on 2027-01-25 --days 1").trim() == """
+      2027-01-25: rotation 4, day 1
+      From     Until    Athars  Holder     Why
+      06:00    07:00    0..2    Ahmed Ali  leased through 2027-04-30, then back to Ahmad (entry 2)
+      07:00    08:00    2..4    Ahmad      bought from Salim on 2027-01-09 (entry 1)
+      08:00    12:30    4..13   Zahra      inherited from Salim on 2027-01-20 (entry 4)
+      12:30    02:00+1  13..40  Badr       inherited from Salim on 2027-01-20 (entry 4)
+      02:00+1  04:00+1  40..44  Ahmad      bought from Aisha on 2027-01-12 (entry 3)
+      04:00+1  06:00+1  44..48  Aisha      founding share
+      """
+    expect falaj("trace 0..6 --on 2027-01-11").trim() == """
+      Athars 0..2, held by Ahmed Ali on 2027-01-11:
+        Ahmed Ali  leased through 2027-04-30, then back to Ahmad (entry 2)
+        Ahmad      bought from Salim on 2027-01-09 (entry 1)
+        Salim      founding share
+
+      Athars 2..4, held by Ahmad on 2027-01-11:
+        Ahmad  bought from Salim on 2027-01-09 (entry 1)
+        Salim  founding share
+
+      Athars 4..6, held by Salim on 2027-01-11:
+        Salim  founding share
+      """
+  })
+}
+
+test "respelling needs a known name, another name, and a reason of one line" with scenarios {
+  with_register(() => {
+    write_file("falaj.json", misspelled_register)
+    _ = respell_three_names()
+    for (arguments, exit_code, complaint) in [
+      ("Ahmed Hamad --why 'a second try'", 1, `there is no "Ahmed"`),
+      ("Badr AISHA --why 'a slip'", 1, `"AISHA" is already written as "Aisha"`),
+      ("Badr Badr --why slip", 1, `"Badr" is already spelled that way`),
+      ("Badr Zahra --why slip", 1, "would be the same person"),
+      ("Badr --why slip", 2, "too few arguments for OLD NEW"),
+      ("Badr ' Bader' --why slip", 2, "must be a name"),
+      ("Badr Bader", 2, "--why is needed"),
+      ("Badr Bader --why ' '", 2, "not blank"),
+      ("Badr Bader --why 'a\nb'", 2, "one line"),
+    ] {
+      check_refused("respell {arguments}", exit_code, complaint)
+    }
+  })
+}
+
+test "joining two spellings says what it moves between heirs" with scenarios {
+  with_three_founders(() => {
+    _ = falaj("sell 40..50 --from Aisha --to Salem --on 2027-01-09")
+    _ = falaj(salims_death)
+    expect falaj("respell Salem Salim --why 'one man'").lines() == [
+      "Correction 1 (one man):",
+      "  Respelled: Salem is now Salim.",
+      "  In entry 2, athars 20..25 now pass to Zahra, not to Badr.",
+    ]
   })
 }
