@@ -72,19 +72,23 @@ pub fn Archive.correct(edit self, correction: Correction, why: Reason) -> Receip
 
   var now = copy @history()
   now.correct(correction)
-  number = @receipts.count(each => each.topic is :correction(_, _)) + 1
+  number = @receipts.count(each => each.topic is :correction(_, _) | :respelling(_, _, _)) + 1
   shifts = shift.of_correction(correction, @history(), now)
   receipt = Receipt.of_correction(number, correction, why, @history(), shifts)
   self = Archive { register: Flat(now), receipts: @journal() + [receipt] }
   receipt
 }
 
-// Gives each entry that has been corrected or struck the number of its latest correction.
-pub fn Archive.latest_corrections(self) -> Map<EntryNumber, Int> {
-  var latest = Map<EntryNumber, Int>()
+// The number of the latest correction to the opening, and to each entry that has had one.
+pub data LatestCorrections { opening: Int? = none, entries: Map<EntryNumber, Int> = Map() }
+
+pub fn Archive.latest_corrections(self) -> LatestCorrections {
+  var latest = LatestCorrections {}
   for receipt in @receipts {
-    :correction(number, entries) = receipt.topic else continue
-    for entry in entries { latest[entry] = number }
+    if receipt.topic is :respelling(number, _, true) { latest.opening = number }
+    if receipt.topic is :correction(number, entries) | :respelling(number, entries, _) {
+      for entry in entries { latest.entries[entry] = number }
+    }
   }
 
   latest
@@ -93,11 +97,14 @@ pub fn Archive.latest_corrections(self) -> Map<EntryNumber, Int> {
 // Finds an entry that's gone with no correction to say so, as only an edit by hand could leave it.
 pub fn Archive.lost_entry(self) -> EntryNumber? {
   entries = @history().entries
+  var corrected = Set<EntryNumber>()
   for receipt in @receipts {
     if receipt.topic is :entry(number) and number > entries.size { return number }
+
+    // A respelling strikes nothing, so it's no excuse.
+    if receipt.topic is :correction(_, numbers) { corrected.extend(numbers) }
   }
 
-  corrected = @latest_corrections()
   for at, each in entries {
     if each is none and not corrected.has(at + 1) { return at + 1 }
   }

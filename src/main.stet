@@ -127,12 +127,15 @@ fn print_receipt(receipt: Receipt) {
 
 fn print_history(archive: Archive) {
   history = archive.history()
-  corrections = archive.latest_corrections()
-  Console.print(wording.opening_line(history.opening))
+  latest = archive.latest_corrections()
+  print_marked(wording.opening_line(history.opening), latest.opening)
   for number in history.numbers_by_date() {
-    mark = if corrections.get(number) is some(latest) { " (correction {latest})" } else { "" }
-    Console.print(wording.entry_line(number, history.entry(number)) + mark)
+    print_marked(wording.entry_line(number, history.entry(number)), latest.entries.get(number))
   }
+}
+
+fn print_marked(line: Str, correction: Int?) {
+  Console.print(if correction is some(number) { "{line} (correction {number})" } else { line })
 }
 
 fn print_journal(archive: Archive) {

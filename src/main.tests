@@ -794,3 +794,39 @@ test "joining two spellings says what it moves between heirs" with scenarios {
     ]
   })
 }
+
+test "history marks each line that a respelling changed with its latest correction" with scenarios {
+  with_register(() => {
+    write_file("falaj.json", misspelled_register)
+    _ = respell_three_names()
+    expect falaj("history").trim() == """
+      Opened 2027-01-01, with these athars: Salim (40), Aisha (200), Khalfan (144). (correction 2)
+      Entry 1, 2027-01-09: Salim sells athars 0..4 to Ahmad. (correction 2)
+      Entry 2, 2027-01-10: Ahmad leases athars 0..2 to Ahmed Ali through 2027-04-30. (correction 1)
+      Entry 3, 2027-01-12: Aisha sells athars 40..44 to Ahmad.
+      Entry 4, 2027-01-20: the water of Salim passes to Zahra (1/4), Badr (3/4). (correction 3)
+      """
+
+    // The other kinds of correction share the numbers, and the marks.
+    _ = falaj("sell 0..5 --from Salim --to Ahmad --on 2027-01-09 --corrects 1 --why five")
+    _ = falaj("strike 4 --why 'he lives'")
+    _ = falaj("respell Khalfan Khalfaan --why 'a long vowel'")
+    expect falaj("history").trim() == """
+      Opened 2027-01-01, with these athars: Salim (40), Aisha (200), Khalfaan (144). (correction 6)
+      Entry 1, 2027-01-09: Salim sells athars 0..5 to Ahmad. (correction 4)
+      Entry 2, 2027-01-10: Ahmad leases athars 0..2 to Ahmed Ali through 2027-04-30. (correction 1)
+      Entry 3, 2027-01-12: Aisha sells athars 40..44 to Ahmad.
+      """
+  })
+}
+
+test "a founder is respelled before there's any entry, and the journal keeps the opening as it was"
+    with scenarios {
+  with_register(() => {
+    opened = falaj("journal")
+    told = falaj(salim_respelled)
+    expect falaj("history")
+      == "Opened 2027-01-01, with these athars: Salem (40), Aisha (344). (correction 1)\n"
+    expect falaj("journal") == opened + told
+  })
+}

@@ -10,7 +10,12 @@ import ./wording
 pub data Receipt { topic: Topic, lines: List<Text> }
   where lines.all(line => line.chars.all(is_printable)), "a line has a control character"
 
-pub type Topic = opening | entry(EntryNumber) | correction(number: Int, entries: List<EntryNumber>)
+// A correction's topic says what it changed. Only a respelling can change the opening.
+pub type Topic =
+  | opening
+  | entry(EntryNumber)
+  | correction(number: Int, entries: List<EntryNumber>)
+  | respelling(number: Int, entries: List<EntryNumber>, changes_opening: Bool)
 
 // It ends with a line for each of these moves, in order.
 pub spec fn Receipt.tells(self, shifts: [Shift]) -> Bool {
@@ -36,13 +41,20 @@ pub fn Receipt.of_correction(
   shifts: [Shift],
 ) -> Receipt {
   lines = wording.correction_lines(number, correction, why, was) + shifts.map(wording.shift_line)
-  Receipt { topic: :correction(number, correction.numbers()), lines }
+  Receipt { topic: Topic.of_correction(number, correction, was), lines }
+}
+
+fn Topic.of_correction(number: Int, correction: Correction, was: Register) -> Topic {
+  :respell(respelling) = correction else return :correction(number, correction.numbers())
+  entries = was.numbers_by_date().filter(each => was.entry(each).people().has(respelling.from))
+  is_founder = was.opening.founders.any(founder => founder.name == respelling.from)
+  :respelling(number, entries, is_founder)
 }
 
 pub fn Topic.outcome(self) -> Text {
   match self {
     :opening => "the register was opened"
     :entry(number) => "entry {number} was recorded"
-    :correction(number, _) => "correction {number} was recorded"
+    :correction(number, _) | :respelling(number, _, _) => "correction {number} was recorded"
   }
 }

@@ -125,3 +125,13 @@ test "two spellings that an earlier version took for two people can be joined, e
   history.correct(respell(from, to))
   expect history == decode(first_format.replace("Hamad", to).replace("Nasser", to)).history()
 }
+
+test "a respelling in the journal doesn't account for an entry that's lost" {
+  var archive = decode(first_format)
+  _ = archive.correct(respell("Nasser", "Nasir"), Reason.read("a slip") else panic("not a reason"))
+  saved = json.encode(archive)
+  expect decode(saved).journal() == archive.journal()
+  expect decode(saved.replace(json.encode(archive.history().entry(2)), "null")) fails Damaged {
+    reason: "entry 2 is missing.",
+  }
+}
