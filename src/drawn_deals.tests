@@ -19,8 +19,8 @@ pub const deal_days = 10
 
 pub fn nth_day(offset: Int) -> Date { day("2027-01-01").plus_days(offset) else panic("not a date") }
 
-pub fn box_on(entries: [Entry?], offset: Int) -> DeedBox {
-  deed_box.replayed(shares_of(founders), entries, nth_day(0).through(nth_day(offset)))
+pub fn box_on(entries: [Entry?], offset: Int, opening: Str = founders) -> DeedBox {
+  deed_box.replayed(shares_of(opening), entries, nth_day(0).through(nth_day(offset)))
 }
 
 pub fn numbered(entries: [Entry?], number: Int) -> Entry {
@@ -184,9 +184,9 @@ test "every refusal, turn and trace is the one that the deeds give" (seed: u64) 
 }
 
 // Compares the turns of every day, and `trace` and `who` on a few.
-pub fn check_reports(edit rng: Rng, entries: [Entry?]) {
+pub fn check_reports(edit rng: Rng, entries: [Entry?], opening: Str = founders) {
   // By the last rotation of these, every lease has ended.
-  boxes = List.filled_by(2 * deal_days + 8, offset => box_on(entries, offset))
+  boxes = List.filled_by(2 * deal_days + 8, offset => box_on(entries, offset, opening))
   var expected = List<Text>()
   for offset, box in boxes {
     expected.append(timetable(box, offset, turns_on(box, offset)))
