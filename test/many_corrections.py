@@ -1,5 +1,5 @@
 #!/usr/bin/env python3
-"""Has the built program, $PROGRAM, correct the first of many generations and strike many leases."""
+"""Has the built program, $PROGRAM, correct the first of many generations, and respell and strike many leases."""
 
 import json
 import os
@@ -31,9 +31,17 @@ before = falaj("journal")
 corrected = falaj("inherit --from Heir0 Heir1=3/4 Cousin0=1/4 --on 2027-01-09 --corrects 1 --why quarters")
 assert corrected.count("now pass to") == GENERATIONS
 
+respelled = falaj("respell Salim Salem --why deed")
+assert respelled == "Correction 2 (deed):\n  Respelled: Salim is now Salem.\n"
+assert falaj("history").count("(correction 2)") == 1 + LEASES
+
+# As one man, the two founders leave all 384 athars, and Heir1's three quarters end at 288.
+joined = falaj("respell Salem Heir0 --why same")
+assert joined.splitlines()[2:] == ["  In entry 1, athars 380..383 now pass to Cousin0, not to Heir1."]
+
 leases = " ".join(str(GENERATIONS + LEASES - n) for n in range(LEASES))
 struck = falaj(f"strike {leases} --why unsigned")
 assert struck.count("Struck:") == LEASES
 
 assert falaj("history").count("Entry") == GENERATIONS
-assert falaj("journal") == before + corrected + struck
+assert falaj("journal") == before + corrected + respelled + joined + struck
