@@ -3,7 +3,7 @@ import format { Flat }
 import json { Json }
 import ./entry { Entry }
 import ./reason { Reason }
-import ./receipt { Receipt }
+import ./receipt { Receipt, mentions_are_changes }
 import ./register { Correction, Register }
 import ./shift
 import ./title { EntryNumber }
@@ -68,6 +68,10 @@ pub fn Archive.correct(edit self, correction: Correction, why: Reason) -> Receip
     result.tells(shift.of_correction(correction, (old self).history(), @history()))
   }
 
+  claim if succeeds and correction is :respell(_) {
+    result.topic.lists_changes((old self).history(), @history())
+  }
+
   claim if fails { identical(self, old self) }
 
   var now = copy @history()
@@ -75,6 +79,10 @@ pub fn Archive.correct(edit self, correction: Correction, why: Reason) -> Receip
   number = @receipts.count(each => each.topic is :correction(_, _) | :respelling(_, _, _)) + 1
   shifts = shift.of_correction(correction, @history(), now)
   receipt = Receipt.of_correction(number, correction, why, @history(), shifts)
+  proof if correction is :respell(respelling) {
+    mentions_are_changes(receipt.topic, respelling, @history(), now)
+  }
+
   self = Archive { register: Flat(now), receipts: @journal() + [receipt] }
   receipt
 }

@@ -1,6 +1,9 @@
 // What the steward is told of something that's recorded. It's kept as the lines that were printed,
 // so that neither a later entry nor a later version's wording can change how it reads.
+part proofs/receipt
+
 import ./entry { Entry }
+import ./name { Name, Respelling }
 import ./reason { Reason, is_printable }
 import ./register { Correction, Opening, Register }
 import ./shift { Shift }
@@ -23,6 +26,26 @@ pub spec fn Receipt.tells(self, shifts: [Shift]) -> Bool {
   first >= 0 and every at, shift in shifts { @lines[first + at] == wording.shift_line(shift) }
 }
 
+// It's a respelling's, and has just the entries that differ, and the opening only if that does.
+pub spec fn Topic.lists_changes(self, was: Register, now: Register) -> Bool {
+  self is :respelling(_, entries, changes_opening)
+    and changes_opening == (now.opening != was.opening)
+    and every number: EntryNumber {
+      (any listed in entries { listed == number }) == (now.standing(number) != was.standing(number))
+    }
+}
+
+// It's a respelling's, and has just the entries that name this person, and the opening if that
+// does.
+spec fn Topic.lists_mentions(self, person: Name, history: Register) -> Bool {
+  self is :respelling(_, entries, changes_opening)
+    and changes_opening == (any founder in history.opening.founders { founder.name == person })
+    and every number: EntryNumber {
+      (any listed in entries { listed == number })
+        == (history.standing(number) is some(entry) and entry.names(person))
+    }
+}
+
 pub fn Receipt.of_opening(opening: Opening) -> Receipt {
   Receipt { topic: :opening, lines: [wording.opening_line(opening)] }
 }
@@ -40,15 +63,19 @@ pub fn Receipt.of_correction(
   was: Register,
   shifts: [Shift],
 ) -> Receipt {
+  claim result.tells(shifts)
+  claim if correction is :respell(respelling) { result.topic.lists_mentions(respelling.from, was) }
+
   lines = wording.correction_lines(number, correction, why, was) + shifts.map(wording.shift_line)
   Receipt { topic: Topic.of_correction(number, correction, was), lines }
 }
 
 fn Topic.of_correction(number: Int, correction: Correction, was: Register) -> Topic {
+  claim if correction is :respell(respelling) { result.lists_mentions(respelling.from, was) }
+
   :respell(respelling) = correction else return :correction(number, correction.numbers())
-  entries = was.numbers_by_date().filter(each => was.entry(each).people().has(respelling.from))
   is_founder = was.opening.founders.any(founder => founder.name == respelling.from)
-  :respelling(number, entries, is_founder)
+  :respelling(number, was.entries_naming(respelling.from), is_founder)
 }
 
 pub fn Topic.outcome(self) -> Text {

@@ -149,6 +149,24 @@ fn Register.people(self) -> List<Name> {
   @opening.founders.map(founder => founder.name) + @entries.flat_map(each => each?.people() else [])
 }
 
+pub fn Register.entries_naming(self, person: Name) -> List<EntryNumber> {
+  claim every number: EntryNumber {
+    result.has(number) == (@standing(number) is some(entry) and entry.names(person))
+  }
+
+  var numbers = List<EntryNumber>()
+  for at, each in @entries {
+    invariant every number: EntryNumber {
+      numbers.has(number)
+        == (number <= at and @standing(number) is some(entry) and entry.names(person))
+    }
+
+    if each is some(entry) and entry.people().has(person) { numbers.push(at + 1) }
+  }
+
+  numbers
+}
+
 // Lists the entries that stand, in the order that they take effect: by date, and then by number.
 pub fn Register.numbers_by_date(self) -> List<EntryNumber> {
   claim @is_in_order(result)
