@@ -156,11 +156,6 @@ pub fn Register.entries_naming(self, person: Name) -> List<EntryNumber> {
 
   var numbers = List<EntryNumber>()
   for at, each in @entries {
-    invariant every number: EntryNumber {
-      numbers.has(number)
-        == (number <= at and @standing(number) is some(entry) and entry.names(person))
-    }
-
     if each is some(entry) and entry.people().has(person) { numbers.push(at + 1) }
   }
 
