@@ -29,8 +29,10 @@
   A new name that isn't exactly a known one is checked against all the names but the old one.
 - Respelling to a known name makes the two one person, with one estate and one death. It's refused if
   any entry would then no longer hold. One that has both spellings, such as a sale from one to the
-  other, never would, and is quoted as it stands. Two founders' shares stay apart in the opening.
-- A correction's refusal quotes the first entry that wouldn't hold, even if that's the corrected one.
+  other, never would, and is quoted as it stands, ahead of any other conflict. Two founders' shares
+  stay apart in the opening.
+- Otherwise a correction's refusal quotes the first entry that wouldn't hold, even if that's the
+  corrected one.
 - A reason is blank if nothing in it can be seen, and can't have a line break of any kind, even at its
   end. It's printed as given, but control characters other than tabs are shown by their codes.
 - `history` leaves out struck entries, and ends each line that a correction changed, even the
@@ -76,4 +78,4 @@
 - Printed clock times are rounded up to the second. The athars beside them are exact.
 - An option that's given twice is refused, so a sale to two buyers takes two entries.
 - A file that can't be read, or whose history doesn't hold, is reported and never overwritten. So is
-  one that has lost an entry without a correction in its journal.
+  one that has lost an entry without a correction in its journal. A respelling doesn't count for that.

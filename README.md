@@ -56,7 +56,8 @@ saved but can't be printed, the code is 0. Standard error then says "entry N was
 ## Putting a mistake right
 
 `sell`, `lease` and `inherit` take `--corrects N --why TEXT`, to replace entry N with any deal.
-`strike N... --why TEXT` strikes out entries, all or none.
+`strike N... --why TEXT` strikes out entries, all or none. `respell OLD NEW --why TEXT` puts NEW for
+OLD throughout the register, the opening included.
 
     $ tmp/main sell 4..8 --from Salim --to Aisha --on 2027-01-05 --corrects 4 --why 'it was four athars'
     Correction 1 (it was four athars):
@@ -66,11 +67,18 @@ saved but can't be printed, the code is 0. Standard error then says "entry N was
     $ tmp/main strike 2 --why 'the lease fell through'
     Correction 2 (the lease fell through):
       Struck: Entry 2, 2027-01-10: Salim leases athars 30..40 to Nasser through 2027-04-30.
+    $ tmp/main respell Salim Salem --why 'as the family writes it'
+    Correction 3 (as the family writes it):
+      Respelled: Salim is now Salem.
 
 A correction is refused if any entry would no longer hold. Otherwise every command then goes by the
-corrected history, on past days too. `history` leaves out struck entries, and ends a corrected one
-with "(correction N)". `journal` prints the opening, and then every entry and correction in the order
-recorded, just as it was printed then.
+corrected history, on past days too. `history` leaves out struck entries, and ends each line that
+changed with its latest "(correction N)". `journal` prints the opening, and then every entry and
+correction in the order recorded, just as it was printed then, old spellings and all.
+
+OLD is matched exactly and whole. If NEW is exactly a name that's already known, the two spellings
+were one person all along. That joins their estates, and any water that then moves between heirs is
+told. An heir's new spelling isn't itself a move.
 
 ## Limits
 
@@ -84,7 +92,9 @@ recorded, just as it was printed then.
   (13 s), and at 300 even `history` took over a minute.
 - Names that differ by a hamza, vowel marks, a tatweel, a yeh, an accent or an apostrophe are
   separate people, so such a slip isn't caught.
-- The opening can't be corrected.
+- The opening's date and athars can't be corrected.
+- Two spellings can't be joined while one entry has both, so that entry has to be corrected or struck
+  first. Once they're joined, `respell` can't part them again.
 - Entries saved before there was a journal appear in it without their moves between heirs. Once this
   version has saved a register, earlier versions can't read it.
 - The calendar only has rotations that lie within the years 0001 to 9999. An opening in the year 0000
@@ -119,11 +129,16 @@ village and on generated deals, and show where the old one rounds.
   another, or a new name with a character that can't be seen.
 - **A correction** replaces or strikes just the entries that it names, and every number stays. The
   replay sees only the entries that result, and each of them holds. A refusal changes nothing, and its
-  reason is true. If that's a conflict, it names the first entry that wouldn't hold.
+  reason is true. If that's a conflict in the replay, it names the first entry that wouldn't hold.
+- **A respelling** is such a correction. It puts the new name wherever the opening or an entry had
+  the old one, and changes no other name, and no athars, share, date or number. So the replay sees the
+  very history that had the name right from the start. Its receipt lists just the entries that
+  changed, and the opening only if that did. If it's refused because an entry has both spellings,
+  that entry does have both.
 - **Moves between heirs.** If an inheritance gave a moment to one heir, and after a new entry or a
   correction gives it to another, then one of the moves that are found covers that moment. Each of
   them names the right inheritance and the right two heirs, for all of its athars, and has a line in
-  the receipt.
+  the receipt, unless it's only a respelling's move from the old spelling to the new.
 - **The journal** gains just the receipt of each entry or correction, at its end. The one that's
   handed over to be saved begins with all of the one that was read.
 - **The turns** fill each day with no gap or overlap. Each has the true holder and title for all of
@@ -137,18 +152,19 @@ village and on generated deals, and show where the old one rounds.
 The proofs stop at those values, before they're put into words or saved. They cover the calls that
 return, so they don't rule out a panic, and they rely on the claims of Stet's own libraries. The
 terms that they use are in src/ledger_terms.stet, src/register_terms.stet, src/estate.stet,
-src/shift.stet and src/receipt.stet, and their lemmas are in src/proofs/.
+src/entry.stet, src/share.stet, src/shift.stet and src/receipt.stet, and their lemmas are in
+src/proofs/.
 
 **Checked on every run:** the whole history is replayed when it's read, and again with any new entry
 or correction before that's saved. No entry may be missing without a correction in the journal. Each
 rotation from Python has to have 8 dates, including the one asked for.
 
 **Only tested:**
-- The printed text, the clock times, and which days are printed. On drawn histories and corrections,
-  each receipt or refusal and all that `turns`, `who`, `trace`, `history` and `journal` print are
-  compared with a plain model (src/deed_box.tests).
-- How corrections are numbered, which reasons are accepted, that a missing or struck entry can't be
-  struck, and the journal's lines for an earlier version's entries.
+- The printed text, the clock times, and which days are printed. On drawn histories, corrections and
+  respellings, each receipt or refusal and all that `turns`, `who`, `trace`, `history` and `journal`
+  print are compared with a plain model (src/deed_box.tests).
+- How corrections are numbered and marked in `history`, which reasons are accepted, that a missing or
+  struck entry can't be struck, and the journal's lines for an earlier version's entries.
 - That every move between heirs is printed, in order and as long as it can be, and that a lease's
   reason mentions its tenant's death.
 - The calendar, and so which 48 athars fall on a date. Reading and writing fractions.
