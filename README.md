@@ -109,66 +109,69 @@ village and on generated deals, and show where the old one rounds.
 
 ## What's proved
 
-- **Fractions** are added, subtracted, multiplied and compared exactly, at any size. They're always
-  in lowest terms, so two are equal just when their values are.
-- **One holder.** The rotation is always cut into parcels with no gap or overlap, however fine the
-  fractions get. At the opening, each founder has exactly their athars, in order.
-- **A sale or a lease** goes through exactly when both people are alive, the giver owns all of that
-  time, and none of it is leased out. It changes just that time, and takes nothing from anyone else.
-- **A lease** leaves the owner as it was, and an inheritance leaves every lease as it was. After a
-  lease's last day, its water's holder is the owner, until it's leased again.
-- **An inheritance** goes through exactly when the deceased owns some water, and nobody that it names
-  has already died. Each heir gets exactly their share of each unbroken stretch, in order. The
-  deceased keeps nothing, and nobody else's water changes.
-- **The replay** takes every entry that isn't struck once, by date and then by number. A history only
-  passes if each entry met those rules on its day, and none is dated before the opening. Recording
-  adds just the new entry, and a refusal leaves the history as it was.
-- **A new entry's conflict** names the first entry that doesn't hold: the new one, or one of a later
-  date. Its reason is true on that day: who owns or has leased which athars, who has died, or who
-  owns nothing. Any other refusal is for a date that's before the opening, a name that matches
-  another, or a new name with a character that can't be seen.
-- **A correction** replaces or strikes just the entries that it names, and every number stays. The
-  replay sees only the entries that result, and each of them holds. A refusal changes nothing, and its
-  reason is true. If that's a conflict in the replay, it names the first entry that wouldn't hold.
-- **A respelling** is such a correction. It puts the new name wherever the opening or an entry had
-  the old one, and changes no other name, and no athars, share, date or number. So the replay sees the
-  very history that had the name right from the start. Its receipt lists just the entries that
-  changed, and the opening only if that did. If it's refused because an entry has both spellings,
-  that entry does have both.
-- **Moves between heirs.** If an inheritance gave a moment to one heir, and after a new entry or a
-  correction gives it to another, then one of the moves that are found covers that moment. Each of
-  them names the right inheritance and the right two heirs, for all of its athars, and has a line in
-  the receipt, unless it's only a respelling's move from the old spelling to the new.
-- **The journal** gains just the receipt of each entry or correction, at its end. The one that's
-  handed over to be saved begins with all of the one that was read.
-- **The turns** fill each day with no gap or overlap. Each has the true holder and title for all of
-  its time, after just the entries that are dated up to that day. `who` picks the one that covers its
-  moment.
-- **A trace** covers all of the stretch, and gives each part its true title and past owners. An owner
-  joins that past exactly when the water changes hands.
-- **Once an entry, a correction or an opening is saved** without an error, the command returns 0, and
-  either writes to standard output successfully or tries standard error.
+These rules are proved of the bookkeeping. Reading a command, wording its answer and saving the file
+are only tested, as listed below. A *receipt* is the lines that an entry or a correction prints.
 
-The proofs stop at those values, before they're put into words or saved. They cover the calls that
-return, so they don't rule out a panic, and they rely on the claims of Stet's own libraries. The
-terms that they use are in src/ledger_terms.stet, src/register_terms.stet, src/estate.stet,
-src/entry.stet, src/share.stet, src/shift.stet and src/receipt.stet, and their lemmas are in
-src/proofs/.
+- **Fractions** are added, subtracted, multiplied and compared exactly, at any size. They're always
+  in lowest terms.
+- **One holder.** Every moment of the rotation has exactly one holder, however fine the fractions
+  get. At the opening, each founder has exactly their athars, in order.
+- **A sale or a lease** holds on its day exactly when both people are alive, the giver owns all of
+  that time, and none of it is leased out. It changes just that time, and takes nothing from anyone
+  else.
+- **A lease** doesn't change the owner, and an inheritance doesn't change a lease. After a lease's
+  last day, the water returns to its owner, until it's leased again.
+- **An inheritance** holds on its day exactly when the deceased owns some water, and nobody that it
+  names has already died. Each heir gets exactly their share of each unbroken stretch, in order. The
+  deceased keeps nothing, and nobody else's water changes.
+- **The history** is replayed by date and then by number, and each entry counts once unless it's
+  struck. It's only used or saved if every entry holds on its day, and none is dated before the
+  opening.
+- **A new entry** is added without changing any other. If it conflicts, the refusal names the first
+  entry that doesn't hold, which is the new one or one of a later date. The reason is true on that
+  day: who owns or has leased which athars, who has died, or who owns nothing.
+- **A correction** replaces or strikes just the entries that it names, and every number stays. If it
+  conflicts, the refusal names the first entry that wouldn't hold, with a true reason.
+- **A respelling** puts the new name wherever the opening or an entry had the old one. It changes no
+  other name, and no athars, share, date or number, so the history is the one that had the name right
+  from the start. It notes just the lines that it changed, for `history` to mark. If it's refused
+  because an entry has both spellings, that entry does have both.
+- **A refusal** changes neither the history nor the journal.
+- **Moves between heirs.** If a new entry or a correction makes an inheritance give a moment to a
+  different heir, the receipt has a line for that move. Each move has the right inheritance, athars
+  and heirs. A respelling leaves out the moves from the old spelling to the new.
+- **The journal** only grows. Each entry or correction adds just its receipt, at the end.
+- **The turns** fill each day with no gap or overlap. Each has the true holder, and the entry that
+  gave them the water, going by just the entries dated up to that day. `who` picks the turn that
+  covers its moment.
+- **A trace** covers all of the stretch, and gives each part its true owner, tenant and past owners.
+  Someone becomes a past owner exactly when the water changes hands.
+- **Once an entry, a correction or an opening is saved** without an error, the command exits with 0.
+  It writes to standard output, or tries standard error if that fails.
+
+The proofs don't rule out the program stopping on an internal error, and they rely on the claims of
+Stet's own libraries. The terms that they use are in src/ledger_terms.stet, src/register_terms.stet,
+src/estate.stet, src/entry.stet, src/share.stet, src/shift.stet and src/receipt.stet, and their
+lemmas are in src/proofs/.
 
 **Checked on every run:** the whole history is replayed when it's read, and again with any new entry
-or correction before that's saved. No entry may be missing without a correction in the journal. Each
-rotation from Python has to have 8 dates, including the one asked for.
+or correction before that's saved. An entry that the journal lists can't be missing, unless it was
+once struck or replaced. Entries aren't otherwise compared with the journal, so an edit by hand goes
+unnoticed if the history still holds. Each rotation from Python has to have 8 dates, including the
+one asked for.
 
 **Only tested:**
-- The printed text, the clock times, and which days are printed. On drawn histories, corrections and
-  respellings, each receipt or refusal and all that `turns`, `who`, `trace`, `history` and `journal`
-  print are compared with a plain model (src/deed_box.tests).
+- That a command records just the deal or correction that was typed, and refuses nothing that the
+  rules allow.
+- All printed text, including the lines for moves, and which days are printed. On drawn histories,
+  corrections and respellings, each receipt or refusal and all that `turns`, `who`, `trace`, `history`
+  and `journal` print are compared with a plain model (src/deed_box.tests).
+- That moves between heirs come in order, each as long as it can be, and that a lease's reason
+  mentions its tenant's death.
 - How corrections are numbered and marked in `history`, which reasons are accepted, that a missing or
   struck entry can't be struck, and the journal's lines for an earlier version's entries.
-- That every move between heirs is printed, in order and as long as it can be, and that a lease's
-  reason mentions its tenant's death.
-- The calendar, and so which 48 athars fall on a date. Reading and writing fractions.
-- Which names match or have an unseen character, and that those are always refused. The proofs take
-  each spelling for a person of its own.
-- That the file is read back as it was saved, and survives a crash, a power cut or two commands at
-  once.
+- Which athars fall on a date, and at what time on the clock. Reading and writing fractions.
+- Which names are refused as slips, or for a character that can't be seen. The proofs take each
+  spelling for a person of its own.
+- That the file gets the change, is read back as it was saved, and survives a crash, a power cut or
+  two commands at once.
