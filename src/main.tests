@@ -830,3 +830,16 @@ test "a founder is respelled before there's any entry, and the journal keeps the
     expect falaj("journal") == opened + told
   })
 }
+
+test "one slip in respell doesn't join two people" with scenarios {
+  with_three_founders(() => {
+    before = saved()
+    expect run_command("respell Salim Aisha --why slip") == CommandResult {
+      exit_code: 1,
+      stderr: `falaj: refused: "Aisha" is already in the register. `
+        + "With --join, \"Salim\" and \"Aisha\" would become one person for good.\n",
+    }
+
+    expect saved() == before
+  })
+}
