@@ -34,6 +34,17 @@ pub fn Register.correct(edit self, correction: Correction) {
     }
   }
 
+  // No respelling makes two people one unasked.
+  claim if succeeds and correction is :respell(respelling) {
+    every first: Name {
+      every second: Name {
+        if (old self).names(first) and (old self).names(second) and first != second {
+          respelling.apply(first) != respelling.apply(second)
+        }
+      }
+    }
+  }
+
   // A refusal tells the truth.
   claim if fails refusal {
     match refusal {
