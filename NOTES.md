@@ -1,9 +1,7 @@
 # Notes
 
 ## Open questions for the owner
-- **Should `respell` join two spellings that are both heirs of one inheritance?** It refuses, since
-  an heir can't be named twice, and adding the shares together could move the other heirs' turns. The
-  steward has to correct that inheritance first.
+None.
 
 ## Rules that must always hold
 1. Every moment of water has exactly one holder, however often a share is divided.
@@ -19,6 +17,7 @@
    right from the start, and the struck ones never recorded.
 9. After a respelling, every turn and trace reads just as if the name had been right from the start.
 10. A respelling changes nobody else's name.
+11. Two people never become one unless the steward asks for it.
 
 ## Other rules
 - An entry takes effect at 06:00 on its date, even in the middle of a rotation. Entries of one date
@@ -27,10 +26,11 @@
   it changes nothing, or names an entry that's missing or struck. No number is ever used again.
 - `respell` is a correction too. It's refused if the old name isn't known, or the new one is the same.
   A new name that isn't exactly a known one is checked against all the names but the old one.
-- Respelling to a known name makes the two one person, with one estate and one death. It's refused if
-  any entry would then no longer hold. One that has both spellings, such as a sale from one to the
-  other, never would, and is quoted as it stands, ahead of any other conflict. Two founders' shares
-  stay apart in the opening.
+- `respell --join` makes two people one, with one estate and one death. A missing or needless `--join`
+  is told ahead of any conflict. A join is refused if any entry would then no longer hold. One that has
+  both spellings, such as a sale from one to the other or an inheritance with both as heirs, never
+  would, and is quoted as it stands, ahead of any other conflict. Two founders' shares stay apart in
+  the opening.
 - Otherwise a correction's refusal quotes the first entry that wouldn't hold, even if that's the
   corrected one.
 - A reason is blank if nothing in it can be seen, and can't have a line break of any kind, even at its

@@ -76,9 +76,10 @@ corrected history, on past days too. `history` leaves out struck entries, and en
 changed with its latest "(correction N)". `journal` prints the opening, and then every entry and
 correction in the order recorded, just as it was printed then, old spellings and all.
 
-OLD is matched exactly and whole. If NEW is exactly a name that's already known, the two spellings
-were one person all along. That joins their estates, and any water that then moves between heirs is
-told. An heir's new spelling isn't itself a move.
+OLD is matched exactly and whole. If NEW is exactly a name that's already known, `respell` needs
+`--join`, which says that the two spellings were one person all along. That joins their estates for
+good, and any water that then moves between heirs is told. An heir's new spelling isn't itself a
+move. `--join` is refused if NEW isn't known.
 
 ## Limits
 
@@ -136,6 +137,8 @@ are only tested, as listed below. A *receipt* is the lines that an entry or a co
   other name, and no athars, share, date or number, so the history is the one that had the name right
   from the start. It notes just the lines that it changed, for `history` to mark. If it's refused
   because an entry has both spellings, that entry does have both.
+- **Two people** only become one by a respelling that asks to join them. A join is only accepted if
+  both names are known.
 - **A refusal** changes neither the history nor the journal.
 - **Moves between heirs.** If a new entry or a correction makes an inheritance give a moment to a
   different heir, the receipt has a line for that move. Each move has the right inheritance, athars

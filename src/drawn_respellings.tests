@@ -16,6 +16,8 @@ fn rewritten(village: Register, from: Str, to: Str) -> Register? {
   json.try_decode<Register>(text)
 }
 
+fn is_known(village: Register, name: Str) -> Bool { rewritten(village, name, "Nobody") != village }
+
 fn founders_of(village: Register) -> Text {
   village.opening.founders.map(founder => "{founder}").join(" ")
 }
@@ -38,7 +40,15 @@ fn refusal_of(command: Str) -> Text {
 
 // Returns what the steward is told. The village only changes if that's a receipt.
 fn try_respelling(edit village: Register, from: Str, to: Str, ordinal: Int) -> List<Text> {
-  command = "respell {from} {to} --why 'a slip'"
+  plain = "respell {from} {to} --why 'a slip'"
+  joining = "{plain} --join"
+  (command, mistaken) = if is_known(village, to) { (joining, plain) } else { (plain, joining) }
+  complaint = refusal_of(mistaken)
+  if is_known(village, from) and from != to {
+    expect complaint.contains("\"{to}\"")
+    expect complaint.ends_with(if is_known(village, to) { "for good." } else { "to join." })
+  }
+
   right = rewritten(village, from, to) else {
     why = refusal_of(command)
     expect why.ends_with("would be the same person.")

@@ -38,7 +38,11 @@ pub fn died(deceased: Str, heirs: Str, date: Str) -> Entry {
 }
 
 pub fn respell(from: Str, to: Str) -> Correction {
-  :respell(Respelling { from: named(from), to: named(to) })
+  :respell(Respelling { from: named(from), to: named(to), is_join: false })
+}
+
+pub fn join(from: Str, to: Str) -> Correction {
+  :respell(Respelling { from: named(from), to: named(to), is_join: true })
 }
 
 // Salim has athars 0..100 and Aisha the rest, from the first day of 2027.

@@ -53,6 +53,7 @@ data Striking {
 data Spellings {
   from: Name,   // the name, exactly as the register has it
   to: Name,     // how it should be written
+  join: Bool,   // NEW is already in the register: make the two one person, for good
   why: Reason,  // the reason, for the journal
 }
 
@@ -95,8 +96,10 @@ fn run(options: Options) {
     :inherit(inheritance, mending) => record(path, :inheritance(inheritance), mending)
     :strike(Striking { numbers, why }) =>
       print_receipt(register_file.correct(path, :strike(numbers), why))
-    :respell(Spellings { from, to, why }) =>
-      print_receipt(register_file.correct(path, :respell(Respelling { from, to }), why))
+    :respell(Spellings { from, to, join, why }) => {
+      respelling = Respelling { from, to, is_join: join }
+      print_receipt(register_file.correct(path, :respell(respelling), why))
+    }
     :history => print_history(register_file.load(path))
     :journal => print_journal(register_file.load(path))
     :turns(period) => print_turns(register_file.load(path).history(), period)

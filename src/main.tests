@@ -717,7 +717,7 @@ const misspelled_register = `
 
 // Returns what the three corrections print.
 fn respell_three_names() -> Text {
-  falaj("respell Ahmed Ahmad --why 'as on his deed'")
+  falaj("respell Ahmed Ahmad --join --why 'as on his deed'")
     + falaj("respell Salem Salim --why 'as the family writes it'")
     + falaj("respell zahra Zahra --why 'a capital was missed'")
 }
@@ -771,7 +771,11 @@ test "respelling needs a known name, another name, and a reason of one line" wit
       ("Ahmed Hamad --why 'a second try'", 1, `there is no "Ahmed"`),
       ("Badr AISHA --why 'a slip'", 1, `"AISHA" is already written as "Aisha"`),
       ("Badr Badr --why slip", 1, `"Badr" is already spelled that way`),
-      ("Badr Zahra --why slip", 1, "would be the same person"),
+      ("Badr Badr --join --why slip", 1, `"Badr" is already spelled that way`),
+      ("Badr Zahra --why slip", 1, "With --join"),
+      ("Badr Zahra --join --why slip", 1, "would be the same person"),
+      ("Badr Bader --join --why slip", 1, `there is no "Bader" in the register to join`),
+      ("Badr AISHA --join --why slip", 1, `there is no "AISHA" in the register to join`),
       ("Badr --why slip", 2, "too few arguments for OLD NEW"),
       ("Badr ' Bader' --why slip", 2, "must be a name"),
       ("Badr Bader", 2, "--why is needed"),
@@ -787,7 +791,7 @@ test "joining two spellings says what it moves between heirs" with scenarios {
   with_three_founders(() => {
     _ = falaj("sell 40..50 --from Aisha --to Salem --on 2027-01-09")
     _ = falaj(salims_death)
-    expect falaj("respell Salem Salim --why 'one man'").lines() == [
+    expect falaj("respell Salem Salim --join --why 'one man'").lines() == [
       "Correction 1 (one man):",
       "  Respelled: Salem is now Salim.",
       "  In entry 2, athars 20..25 now pass to Zahra, not to Badr.",

@@ -38,8 +38,9 @@ pub fn Name.spelled_out(self) -> Text {
   text
 }
 
-// Puts one name for another, which is matched exactly and whole.
-pub data Respelling { from: Name, to: Name }
+// Puts one name for another, which is matched exactly and whole. With `is_join`, the steward says
+// that both are already in the register, and are one person.
+pub data Respelling { from: Name, to: Name, is_join: Bool }
 
 pub fn Respelling.apply(self, person: Name) -> Name {
   claim if person == @from { result == @to } else { result == person }

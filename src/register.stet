@@ -35,6 +35,8 @@ pub type Refusal =
   | unchanged(EntryNumber)
   | unknown_name(Name)
   | same_spelling(Name)
+  | would_join(Respelling)
+  | nobody_to_join(Name)
   | has_both(EntryNumber, Entry)  // The entry has both the old spelling and the new.
 
 // An entry that doesn't hold. `proposed` is the number of the one being recorded, if there is one.

@@ -1,6 +1,6 @@
 import unicode
 import ./fraction { Fraction }
-import ./helpers { day, died, leased, named, register_with, respell, shares_of, sold }
+import ./helpers { day, died, join, leased, named, register_with, respell, shares_of, sold }
 import ./wording
 
 // Records the entries in this order, and says why the last one is refused.
@@ -266,9 +266,10 @@ test "a respelled history is the one that had the name right from the start" {
 }
 
 test "a founder can be respelled, even as another, and keeps the same athars" {
-  right = each("Salem", "Aisha")
+  (right, correction) =
+    each(("Salem", respell("Salim", "Salem")), ("Aisha", join("Salim", "Aisha")))
   var history = register_with([])
-  history.correct(respell("Salim", right))
+  history.correct(correction)
   expect history.opening
     == Opening { founders: shares_of("{right}=100 Aisha=284"), first_day: day("2027-01-01") }
 }
@@ -291,7 +292,8 @@ test "a struck entry's names aren't known, and it doesn't stand in a respelling'
   var history = register_with([june_sale(), sold("8..9", "Salim", "Aisha", "2027-06-01")])
   history.correct(:strike([1, 2]))
   expect history.correct(respell("Hamad", "Hamed")) fails :unknown_name(_)
-  history.correct(respell("Salim", "Aisha"))
+  expect history.correct(join("Salim", "Hamad")) fails :nobody_to_join(_)
+  history.correct(join("Salim", "Aisha"))
   expect history.entries == [none, none]
 }
 
@@ -301,7 +303,7 @@ test "two spellings can't be joined if one entry has both, and the earliest such
     (leased("0..4", "Salim", "Hamad", "2027-02-01", "2027-02-01"), "the owner and the tenant"),
     (died("Aisha", "Hamad=1/3 Badr=1/3 Salim=1/3", "2027-02-01"), "two of those named"),
   )
-  correction = each(respell("Salim", "Hamad"), respell("Hamad", "Salim"))
+  correction = each(join("Salim", "Hamad"), join("Hamad", "Salim"))
   death = died("Salim", "Hamad=1", "2027-07-01")
   expect outcome_of(correction, [death]).ends_with("two of those named would be the same person.")
   expect outcome_of(correction, [death, entry])
@@ -312,13 +314,13 @@ test "two spellings can't be joined if one entry has both, and the earliest such
 test "two spellings can't be joined if one deals or dies after the other has died" {
   later =
     each(sold("100..104", "Aisha", "Hamad", "2027-03-01"), died("Aisha", "Amal=1", "2027-03-01"))
-  expect outcome_of(respell("Salim", "Aisha"), [died("Salim", "Badr=1", "2027-03-01"), later])
+  expect outcome_of(join("Salim", "Aisha"), [died("Salim", "Badr=1", "2027-03-01"), later])
     == "an entry would no longer hold.\n  {wording.entry_line(2, later)}\n"
       + "  But with the correction, on 2027-03-01 Aisha has already died (entry 1)."
 }
 
 test "two estates can't be joined if that undermines an heir's sale" {
-  expect outcome_of(respell("Aisha", "Salim"), [
+  expect outcome_of(join("Aisha", "Salim"), [
     died("Salim", "Zahra=1/2 Badr=1/2", "2027-03-01"),
     sold("50..60", "Badr", "Hamad", "2027-06-01"),
   ]).ends_with("on 2027-06-01 athars 50..60 belong to Zahra (entry 1), not to Badr.")

@@ -28,14 +28,14 @@ pub fn Register.correct(edit self, correction: Correction) {
   }
 
   // The old spelling is gone, and nobody else is lost or brought in.
-  claim if succeeds and correction is :respell(Respelling { from, to }) {
+  claim if succeeds and correction is :respell(Respelling { from, to, .. }) {
     (old self).names(from) and not @names(from) and @names(to) and every person: Name {
       person == from or person == to or @names(person) == (old self).names(person)
     }
   }
 
   // No respelling makes two people one unasked.
-  claim if succeeds and correction is :respell(respelling) {
+  claim if succeeds and correction is :respell(respelling) and not respelling.is_join {
     every first: Name {
       every second: Name {
         if (old self).names(first) and (old self).names(second) and first != second {
@@ -43,6 +43,10 @@ pub fn Register.correct(edit self, correction: Correction) {
         }
       }
     }
+  }
+
+  claim if succeeds and correction is :respell(respelling) {
+    respelling.is_join == (old self).names(respelling.to)
   }
 
   // A refusal tells the truth.
@@ -55,7 +59,16 @@ pub fn Register.correct(edit self, correction: Correction) {
         @standing(number) is some(entry) and correction == :replace(number, entry)
       :unknown_name(name) =>
         correction is :respell(respelling) and respelling.from == name and not @names(name)
-      :same_spelling(name) => correction == :respell(Respelling { from: name, to: name })
+      :same_spelling(name) =>
+        correction is :respell(respelling) and respelling.from == name and respelling.to == name
+      :would_join(respelling) => correction == :respell(respelling)
+        and not respelling.is_join
+        and @names(respelling.from)
+        and @names(respelling.to)
+      :nobody_to_join(name) => correction is :respell(respelling)
+        and respelling.is_join
+        and respelling.to == name
+        and not @names(name)
       :has_both(number, entry) => correction is :respell(respelling)
         and @standing(number) == entry
         and entry.has_both(respelling)
@@ -85,8 +98,12 @@ pub fn Register.correct(edit self, correction: Correction) {
 }
 
 fn Register.check_respelling(self, respelling: Respelling) {
-  if not @people().has(respelling.from) { fail Refusal.unknown_name(respelling.from) }
+  people = @people()
+  if not people.has(respelling.from) { fail Refusal.unknown_name(respelling.from) }
   if respelling.to == respelling.from { fail Refusal.same_spelling(respelling.from) }
+  is_known = people.has(respelling.to)
+  if is_known and not respelling.is_join { fail Refusal.would_join(respelling) }
+  if respelling.is_join and not is_known { fail Refusal.nobody_to_join(respelling.to) }
   for number in @numbers_by_date() {
     if @entry(number).has_both(respelling) { fail Refusal.has_both(number, @entry(number)) }
   }

@@ -1,5 +1,5 @@
 import ./fraction { Fraction }
-import ./helpers { day, died, leased, respell, shares_of, sold }
+import ./helpers { day, died, join, leased, respell, shares_of, sold }
 import ./name { Name }
 import ./share { Share }
 import ./stretch { rotation_end }
@@ -122,7 +122,7 @@ test "two spellings that an earlier version took for two people can be joined, e
   (from, to) = each((twin, "Abu Ali"), ("Abu Ali", twin))
   var history = copy decode(first_format.replace("Hamad", from).replace("Nasser", to)).history()
   expect history.correct(respell(from, "abu ali")) fails :respelled(_, _)
-  history.correct(respell(from, to))
+  history.correct(join(from, to))
   expect history == decode(first_format.replace("Hamad", to).replace("Nasser", to)).history()
 }
 

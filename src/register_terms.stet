@@ -79,6 +79,7 @@ spec fn Register.deserves(self, refusal: Refusal) -> Bool {
     :conflict(conflict) => @first_breaks_at(conflict)
     :undermined(_) | :no_such_entry(_) | :already_struck(_) | :unchanged(_) => false
     :unknown_name(_) | :same_spelling(_) | :has_both(_, _) => false
+    :would_join(_) | :nobody_to_join(_) => false
   }
 }
 

@@ -125,7 +125,9 @@ pub fn of_correction(correction: Correction, was: Register, now: Register) -> Li
 }
 
 fn Shift.is_only_respelled(self, correction: Correction) -> Bool {
-  claim result == (correction == :respell(Respelling { from: @from, to: @to }))
+  claim result == any is_join: Bool {
+    correction == :respell(Respelling { from: @from, to: @to, is_join })
+  }
 
   correction is :respell(respelling) and @from == respelling.from and @to == respelling.to
 }

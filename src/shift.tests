@@ -1,5 +1,5 @@
 import ./entry { Entry }
-import ./helpers { died, register_with, respell, sold }
+import ./helpers { died, join, register_with, respell, sold }
 import ./register { Correction }
 import ./wording
 
@@ -41,14 +41,14 @@ test "water that only leaves or joins an inheritance by a correction isn't a mov
 
 test "an heir's new spelling is a move with --corrects, but not with respell" {
   death = died("Salim", "zahra=1/2 Badr=1/2", "2027-02-01")
-  expect moves(respell("zahra", each("Zahra", "Aisha")), [death]).is_empty()
+  expect moves(each(respell("zahra", "Zahra"), join("zahra", "Aisha")), [death]).is_empty()
   expect moves(respell("Salim", "Salem"), [death]).is_empty()
   expect moves(:replace(1, died("Salim", "Zahra=1/2 Badr=1/2", "2027-02-01")), [death])
     == ["  In entry 1, athars 0..50 now pass to Zahra, not to zahra."]
 }
 
 test "joining two founders moves water between heirs, even if no entry is reworded" {
-  correction = each(respell("Aisha", "Salim"), respell("Salim", "Aisha"))
+  correction = each(join("Aisha", "Salim"), join("Salim", "Aisha"))
   expect moves(correction, [
     died("Salim", "Zahra=1/2 Badr=1/2", "2027-02-01"),
     died("Zahra", "Amal=1/2 Said=1/2", "2027-03-01"),
@@ -60,7 +60,7 @@ test "joining two founders moves water between heirs, even if no entry is reword
 }
 
 test "joining an heir to a neighbor moves water only in their own estate" {
-  expect moves(respell("Aysha", "Aisha"), [
+  expect moves(join("Aysha", "Aisha"), [
     died("Salim", "Zahra=1/2 Aysha=1/2", "2027-02-01"),
     died("Aisha", "Amal=1/2 Said=1/2", "2027-03-01"),
   ]) == ["  In entry 2, athars 217..242 now pass to Said, not to Amal."]

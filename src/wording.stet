@@ -93,6 +93,9 @@ pub fn explain(refusal: Refusal) -> Text {
     :unknown_name(name) => "there is no {quoted(name)} in the register."
     :same_spelling(name) =>
       "{quoted(name)} is already spelled that way, so the correction changes nothing."
+    :would_join(respelling) => "{quoted(respelling.to)} is already in the register. With --join, "
+      + "{quoted(respelling.from)} and {quoted(respelling.to)} would become one person for good."
+    :nobody_to_join(name) => "there is no {quoted(name)} in the register to join."
     :has_both(number, entry) => "an entry would no longer hold.\n  {entry_line(number, entry)}\n"
       + "  But with the correction, {parties(entry)} would be the same person."
   }

@@ -36,7 +36,7 @@ assert respelled == "Correction 2 (deed):\n  Respelled: Salim is now Salem.\n"
 assert falaj("history").count("(correction 2)") == 1 + LEASES
 
 # As one man, the two founders leave all 384 athars, and Heir1's three quarters end at 288.
-joined = falaj("respell Salem Heir0 --why same")
+joined = falaj("respell Salem Heir0 --join --why same")
 assert joined.splitlines()[2:] == ["  In entry 1, athars 380..383 now pass to Cousin0, not to Heir1."]
 
 leases = " ".join(str(GENERATIONS + LEASES - n) for n in range(LEASES))
