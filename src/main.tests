@@ -847,3 +847,25 @@ test "one slip in respell doesn't join two people" with scenarios {
     expect saved() == before
   })
 }
+
+test "a braille blank doesn't make a second person, a name or a reason" with scenarios {
+  with_register(() => {
+    _ = falaj(june_sale)
+    for (buyer, complaint) in [
+      ("Aisha\u{2800}", `"Aisha<U+2800>" is already written as "Aisha".`),
+      ("Badr\u{2800}", `"Badr<U+2800>" has a character that can't be seen.`),
+      ("\u{2800}", `"<U+2800>" has a character that can't be seen.`),
+    ] {
+      check_refused("sell 4..8 --from Salim --to {buyer} --on 2027-01-09", 1, complaint)
+    }
+
+    check_refused("strike 1 --why \u{2800}", 2, "not blank")
+  })
+}
+
+test "a joiner at the end of a name doesn't shut out the plain name" with scenarios {
+  with_register(() => {
+    check_refused(june_sale.replace("Hamad", "Hamad\u{200d}"), 1, "Hamad<U+200D>")
+    _ = falaj(june_sale)
+  })
+}
