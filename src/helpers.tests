@@ -1,5 +1,6 @@
 // Lets tests write values as the steward would type them.
 import time { Date }
+import unicode
 import ./entry { Entry, Inheritance, Lease, Sale }
 import ./name { Name, Respelling }
 import ./register { Correction, Opening, Register }
@@ -54,4 +55,23 @@ pub fn register_with(entries: [Entry]) -> Register {
 
   for each in entries { _ = history.record(each) }
   history
+}
+
+pub fn chars_with(property: Str) -> List<Char> {
+  ranges = unicode.property_ranges(property) else panic("not a property")
+  var chars = List<Char>()
+  for at in 0..ranges.size by 2 {
+    for code in ranges[at]..=ranges[at + 1] {
+      chars.push(Char.of(u32(code)) else panic("not a character"))
+    }
+  }
+
+  chars
+}
+
+// Every character that README.md says can't be seen.
+pub fn unseen_chars() -> List<Char> {
+  var chars = chars_with("Default_Ignorable_Code_Point") + chars_with("Format")
+  chars.append("\u{2800}\u{fff9}\u{fffa}\u{fffb}\u{fffc}\u{1d159}".char_list())
+  Set.of(chars).keys()
 }

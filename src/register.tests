@@ -1,6 +1,8 @@
 import unicode
 import ./fraction { Fraction }
-import ./helpers { day, died, join, leased, named, register_with, respell, shares_of, sold }
+import ./helpers {
+  chars_with, day, died, join, leased, named, register_with, respell, shares_of, sold, unseen_chars,
+}
 import ./wording
 
 // Records the entries in this order, and says why the last one is refused.
@@ -90,21 +92,9 @@ fn is_taken_for(given: Str, known: Str) -> Bool {
   false
 }
 
-fn chars_with(property: Str) -> List<Char> {
-  ranges = unicode.property_ranges(property) else panic("not a property")
-  var chars = List<Char>()
-  for at in 0..ranges.size by 2 {
-    for code in ranges[at]..=ranges[at + 1] {
-      chars.push(Char.of(u32(code)) else panic("not a character"))
-    }
-  }
-
-  chars
-}
-
 test "no space or unseen character makes a second person, wherever it's put" {
   (before, after) = each(("Abdul", "Rahman"), ("عبد", "الله"), ("Abu ", "Ali"), ("Rene", "\u{301}"))
-  for char in chars_with("White_Space") + chars_with("Default_Ignorable_Code_Point") {
+  for char in chars_with("White_Space") + unseen_chars() {
     for spelling in ["{char}{before}{after}", "{before}{char}{after}", "{before}{after}{char}"] {
       if Name.read(spelling) is not none { expect is_taken_for(spelling, "{before}{after}") }
     }
@@ -138,21 +128,32 @@ test "names with other letters or digits are other people" {
   }
 }
 
-fn is_accepted(entry: Entry) -> Bool {
-  _ = register_with([entry]) catch _ { return false }
-  true
+// What's said of the name as a buyer's, a tenant's, an heir's and a founder's, and as a respelling.
+fn outcomes_for(name: Str) -> List<Text> {
+  opening = Opening { founders: shares_of("{name}=384"), first_day: day("2027-01-01") }
+  var opened = "accepted"
+  _ = Register.open(opening) catch refusal { opened = wording.explain(refusal) }
+  [
+    outcome([sold("0..4", "Salim", name, "2027-01-01")]),
+    outcome([leased("0..4", "Salim", name, "2027-01-01", "2027-01-01")]),
+    outcome([died("Salim", "Badr=1/2 {name}=1/2", "2027-01-01")]),
+    opened,
+    outcome_of(respell("Salim", name), []),
+  ]
 }
 
 test "a new name has nothing unseen in it, apart from the joiners that Persian is written with" {
-  for char in chars_with("Default_Ignorable_Code_Point") {
-    if char.is_unsafe_to_print() { continue }  // No Name has one of these.
-    is_joiner = char is '\u{200c}' | '\u{200d}'
-    for (name, is_fit) in [("علی{char}رضا", is_joiner), ("{char}", false)] {
-      expect is_accepted(sold("0..4", "Salim", name, "2027-01-01")) == is_fit
-      expect is_accepted(leased("0..4", "Salim", name, "2027-01-01", "2027-01-01")) == is_fit
-      expect is_accepted(died("Salim", "Badr=1/2 {name}=1/2", "2027-01-01")) == is_fit
-      opening = Opening { founders: shares_of("{name}=384"), first_day: day("2027-01-01") }
-      expect (Register.open(opening) succeeds) == is_fit
+  set_time_limit(120s)
+  (before, after) = each(("علی", "رضا"), ("", "رضا"), ("علی", ""), ("", ""))
+  for char in unseen_chars() {
+    is_fit = char is '\u{200c}' | '\u{200d}' and before != "" and after != ""
+    code = "<U+{Int(char).hex(4).upper_ascii()}>"
+    for said in outcomes_for("{before}{char}{after}") {
+      if is_fit {
+        expect said == "accepted"
+      } else {
+        expect said.contains(code) and said.ends_with("has a character that can't be seen.")
+      }
     }
   }
 }
