@@ -71,9 +71,9 @@ None.
 - A name that's been respelled, or is only in struck entries or replaced wordings, is no longer known.
 - Names that differ by a hamza (أحمد, احمد), vowel marks, a tatweel, a Persian or an Arabic yeh, an
   accent or the shape of an apostrophe are separate people.
-- A new name can't have a character that can't be seen, apart from Persian's zero-width joiners
-  among its letters. When a name is refused, such characters are shown by their codes, as in
-  "Hamad<U+200B>".
+- When a name is refused, the characters in it that can't be seen are shown by their codes, as in
+  "Hamad<U+200B>". Marks of direction, such as U+200F, are among them, so they're refused with exit
+  code 1. A name with a control character is a mistake in the arguments, with exit code 2.
 - "Now" and "today" go by Oman's clock (UTC+4), whatever the computer's time zone.
 - Printed clock times are rounded up to the second. The athars beside them are exact.
 - An option that's given twice is refused, so a sale to two buyers takes two entries.

@@ -93,6 +93,11 @@ move. `--join` is refused if NEW isn't known.
   (13 s), and at 300 even `history` took over a minute.
 - Names that differ by a hamza, vowel marks, a tatweel, a yeh, an accent or an apostrophe are
   separate people, so such a slip isn't caught.
+- A new name can't have a character that can't be seen, and a reason needs more than those. That
+  check goes by a list: Unicode 17's format characters and default-ignorable ones, U+2800, U+FFFC and
+  U+1D159. It doesn't catch any other character that a font leaves blank, or letters that only look
+  alike. Persian's joiners, U+200C and U+200D, are allowed inside a name, but not at either end. A
+  name that's already saved can still be used, and mended by `respell`.
 - The opening's date and athars can't be corrected.
 - Two spellings can't be joined while one entry has both, so that entry has to be corrected or struck
   first. Once they're joined, `respell` can't part them again.

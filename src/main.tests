@@ -869,3 +869,37 @@ test "a joiner at the end of a name doesn't shut out the plain name" with scenar
     _ = falaj(june_sale)
   })
 }
+
+test "a mark of direction in a name is refused by its code, and is never printed" with scenarios {
+  with_register(() => {
+    _ = falaj(june_sale)
+    for arguments in [
+      "sell 4..8 --from Salim --to NAME --on 2027-01-09",
+      "sell 4..8 --from NAME --to Salim --on 2027-01-09 --corrects 1 --why slip",
+      "lease 4..8 --from Salim --to NAME --on 2027-01-09 --through 2027-02-01",
+      "inherit --from Aisha NAME=1 --on 2027-01-09",
+      "respell Salim NAME --why slip",
+      "respell Salim NAME --join --why slip",
+      "respell NAME Salim --why slip",
+      "--register new.json open --on 2027-01-01 NAME=384",
+    ] {
+      check_refused(arguments.replace("NAME", "بدر\u{200f}"), 1, `"بدر<U+200F>"`)
+    }
+  })
+}
+
+test "a name that an earlier version saved with a braille blank is joined to the plain one"
+    with scenarios {
+  with_register(() => {
+    _ = falaj("sell 0..4 --from Salim --to Hamad --on 2027-01-09")
+    _ = falaj("inherit --from Aisha Badr=1 --on 2027-01-10")
+    _ = falaj("respell Salim Salem --why REASON")
+    write_file(
+      "falaj.json",
+      saved().replace("Hamad", "Aisha\u{2800}").replace("REASON", "\u{2800}"),
+    )
+    expect falaj("respell Aisha\u{2800} Aisha --join --why 'a pasted blank'")
+      == "Correction 2 (a pasted blank):\n  Respelled: Aisha\u{2800} is now Aisha.\n"
+    expect falaj("trace 0..4 --on 2027-01-10").contains("held by Badr")
+  })
+}

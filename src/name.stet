@@ -1,14 +1,23 @@
 import unicode
 
-// A person's name. It can be printed as it is, since it has no control characters.
+// A person's name. One that's in a register can be printed as it is. One that was only typed may
+// have a mark of direction, so a refusal has to spell it out.
 pub type Name { spelling: Text }
+
+// Unicode counts the braille blank, the object replacement character and the null notehead as
+// symbols, though they print as nothing.
+pub fn is_unseen(char: Char) -> Bool {
+  unicode.is_default_ignorable(char)
+    or unicode.category(char) is :format
+    or char is '\u{2800}' | '\u{fffc}' | '\u{1d159}'
+}
 
 // Two names have the same key if they differ only in their capitals, their spacing, the forms of
 // their letters, or characters that can't be seen.
 pub fn Name.key(self) -> Text {
   var letters = ""
   for char in unicode.nfkd(@spelling).chars {
-    if not char.is_space() and not unicode.is_default_ignorable(char) { letters.push_char(char) }
+    if not char.is_space() and not is_unseen(char) { letters.push_char(char) }
   }
 
   unicode.name_key(letters)
@@ -18,18 +27,23 @@ pub fn Name.key(self) -> Text {
 // that an entry which was accepted then can still be read.
 pub fn Name.saved_key(self) -> Text { unicode.name_key(@spelling.words().list().join(" ")) }
 
-// Persian needs the zero-width joiners, so a name may have those among its letters.
+// Persian needs the zero-width joiners, so a name may have those, except at its ends.
 pub fn Name.has_unseen_char(self) -> Bool {
-  @key().is_empty() or @spelling.chars.any(char => {
-    unicode.is_default_ignorable(char) and char is not '\u{200c}' | '\u{200d}'
-  })
+  unicode.trim_where(@spelling, is_joiner) != @spelling
+    or @spelling.chars.any(char => is_unseen(char) and not is_joiner(char))
+}
+
+fn is_joiner(char: Char) -> Bool { char is '\u{200c}' | '\u{200d}' }
+
+pub fn Name.is_printable(self) -> Bool {
+  not @spelling.chars.any(char => char.is_unsafe_to_print())
 }
 
 // Writes whatever can't be seen, or looks like a plainer character, by its code: Abu<U+00A0>Ali.
 pub fn Name.spelled_out(self) -> Text {
   var text = ""
   for letter in unicode.graphemes(@spelling) {
-    is_plain = unicode.nfkc(letter) == letter and not letter.chars.any(unicode.is_default_ignorable)
+    is_plain = unicode.nfkc(letter) == letter and not letter.chars.any(is_unseen)
     for char in letter.chars {
       if is_plain or char is ' '..='~' { text.push_char(char) } else { text.add(code_of(char)) }
     }
@@ -59,7 +73,7 @@ pub Name is FromText {
 
   fn read(text: Str) -> Name? {
     if text.is_empty() or unicode.trim(text) != text { return none }
-    if text.chars.any(char => char.is_unsafe_to_print()) { return none }
+    if text.chars.any(char => char.is_unsafe_to_print() and not is_unseen(char)) { return none }
     Name { spelling: text }
   }
 }

@@ -1,4 +1,3 @@
-import unicode
 import ./name
 
 // Why a correction was made, in one line that can be printed as it is.
@@ -17,7 +16,7 @@ pub Reason is FromText {
   misfit = "must be one line, and not blank"
 
   fn read(text: Str) -> Reason? {
-    if text.chars.all(char => char.is_space() or unicode.is_default_ignorable(char)) { return none }
+    if text.chars.all(char => char.is_space() or name.is_unseen(char)) { return none }
     var line = ""
     for char in text.chars {
       if char is '\n'..='\r' | '\u{85}' | '\u{2028}' | '\u{2029}' { return none }

@@ -145,7 +145,7 @@ fn Register.check_spellings(self, key_of: fn(Name) -> Text, settled: Set<Name> =
   }
 }
 
-fn Register.people(self) -> List<Name> {
+pub fn Register.people(self) -> List<Name> {
   claim every person: Name { result.has(person) == @names(person) }
 
   @opening.founders.map(founder => founder.name) + @entries.flat_map(each => each?.people() else [])

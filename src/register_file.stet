@@ -57,6 +57,10 @@ fn decode(contents: [u8]) -> Archive {
   claim if succeeds { result.history().holds() }
 
   archive = json.decode_saved<Archive>(contents) catch e { fail Damaged { reason: "{e}" } }
+  if archive.history().people().first_where(person => not person.is_printable()) is some(person) {
+    fail Damaged { reason: wording.explain(:unseen_char(person)) }
+  }
+
   if archive.lost_entry() is some(number) { fail Damaged { reason: "entry {number} is missing." } }
   archive.history().verify() catch refusal { fail Damaged { reason: wording.explain(refusal) } }
   archive

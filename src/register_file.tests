@@ -1,5 +1,5 @@
 import ./fraction { Fraction }
-import ./helpers { day, died, join, leased, respell, shares_of, sold }
+import ./helpers { day, died, join, leased, respell, shares_of, sold, unseen_chars }
 import ./name { Name }
 import ./share { Share }
 import ./stretch { rotation_end }
@@ -134,4 +134,20 @@ test "a respelling in the journal doesn't account for an entry that's lost" {
   expect decode(saved.replace(json.encode(archive.history().entry(2)), "null")) fails Damaged {
     reason: "entry 2 is missing.",
   }
+}
+
+test "any unseen character that an earlier version saved in a name can be used, and then mended" {
+  set_time_limit(120s)
+  for char in unseen_chars().filter(char => not char.is_unsafe_to_print()) {
+    var history = copy decode(first_format.replace("Hamad", "Hamad{char}")).history()
+    _ = history.record(sold("0..1", "Hamad{char}", "Nasser", "2027-06-02"))
+    history.correct(respell("Hamad{char}", "Hamad"))
+    expect history.entry(4) == sold("0..1", "Hamad", "Nasser", "2027-06-02")
+  }
+}
+
+test "a file with a mark of direction in a name is damaged, and the mark isn't printed" {
+  (name, mark) = (each("Salim", "Hamad", "Nasser", "Badr"), "\u{202e}")
+  expect decode(first_format.replace(name, "{name}{mark}")) fails Damaged { reason }
+    and reason == "\"{name}<U+202E>\" has a character that can't be seen."
 }
