@@ -903,3 +903,15 @@ test "a name that an earlier version saved with a braille blank is joined to the
     expect falaj("trace 0..4 --on 2027-01-10").contains("held by Badr")
   })
 }
+
+test "a spelling that was respelled doesn't come back as a second person" with scenarios {
+  with_register(() => {
+    _ = falaj("sell 0..4 --from Salim --to Ahmed --on 2027-01-09")
+    _ = falaj("respell Ahmed Ahmad --why 'as on his deed'")
+    sale = "sell 4..8 --from Salim --to Ahmed --on 2027-01-10"
+    check_refused(sale, 1, `falaj: refused: "Ahmed" was respelled as "Ahmad" (correction 1).`)
+    expect falaj("respell Ahmad Ahmed --why 'it was right at first'")
+      == "Correction 2 (it was right at first):\n  Respelled: Ahmad is now Ahmed.\n"
+    _ = falaj(sale)
+  })
+}
