@@ -69,6 +69,9 @@ None.
 - A correction may keep a name that only an earlier version would have accepted, even if no other
   entry has it. `respell` may join another spelling to such a name.
 - A name that's been respelled, or is only in struck entries or replaced wordings, is no longer known.
+- A spelling that `respell` replaced is refused for anyone in a deal, even the giver, and ahead of any
+  other refusal. That lasts even if its new spelling is later respelled or struck, and the refusal
+  still quotes what that correction said.
 - Names that differ by a hamza (أحمد, احمد), vowel marks, a tatweel, a Persian or an Arabic yeh, an
   accent or the shape of an apostrophe are separate people.
 - When a name is refused, the characters in it that can't be seen are shown by their codes, as in

@@ -81,6 +81,10 @@ OLD is matched exactly and whole. If NEW is exactly a name that's already known,
 good, and any water that then moves between heirs is told. An heir's new spelling isn't itself a
 move. `--join` is refused if NEW isn't known.
 
+After `respell Ahmed Ahmad`, a sale, lease or inheritance that brings in exactly "Ahmed" is refused,
+even with `--corrects`. A real Ahmed needs a fuller name. `respell` may still take that spelling as
+NEW, which makes it an ordinary name again.
+
 ## Limits
 
 - Time that's leased out can't be sold, and a tenant can't sublet.
@@ -101,8 +105,11 @@ move. `--join` is refused if NEW isn't known.
 - The opening's date and athars can't be corrected.
 - Two spellings can't be joined while one entry has both, so that entry has to be corrected or struck
   first. Once they're joined, `respell` can't part them again.
+- Respellings that an earlier version saved don't count as replaced spellings, so a deal can still
+  bring those back.
 - Entries saved before there was a journal appear in it without their moves between heirs. Once this
-  version has saved a register, earlier versions can't read it.
+  version has saved a register, don't use an earlier one on it. That either can't read it, or forgets
+  the replaced spellings when it saves.
 - The calendar only has rotations that lie within the years 0001 to 9999. An opening in the year 0000
   is refused. One in the last week of 9999 is accepted, though it can never print turns.
 
@@ -144,6 +151,8 @@ are only tested, as listed below. A *receipt* is the lines that an entry or a co
   because an entry has both spellings, that entry does have both.
 - **Two people** only become one by a respelling that asks to join them. A join is only accepted if
   both names are known.
+- **A replaced spelling** isn't brought back by a new or corrected entry, until a respelling takes it
+  up again.
 - **A refusal** changes neither the history nor the journal.
 - **Moves between heirs.** If a new entry or a correction makes an inheritance give a moment to a
   different heir, the receipt has a line for that move. Each move has the right inheritance, athars

@@ -2,14 +2,19 @@
 import format { Flat }
 import json { Json }
 import ./entry { Entry }
+import ./name { Name, Replacement, Respelling }
 import ./reason { Reason }
 import ./receipt { Receipt, mentions_are_changes }
-import ./register { Correction, Register }
+import ./register { Correction, Refusal, Register }
 import ./shift
 import ./title { EntryNumber }
 
 // The register's fields are at the top of the file, where they were before there was a journal.
-pub type Archive { register: Flat<Register>, receipts: List<Receipt> = [] }
+pub type Archive {
+  register: Flat<Register>,
+  receipts: List<Receipt> = [],
+  replaced_spellings: Map<Name, Replacement> = Map(),  // No deal may bring one of these back.
+}
 
 pub Archive is Json {
   is_saved = true
@@ -49,12 +54,17 @@ pub fn Archive.record(edit self, entry: Entry) -> Receipt {
     result.tells(shift.between((old self).history(), @history()))
   }
 
+  claim if succeeds {
+    not (old self).is_undone_by(entry) and @replaced_spellings == old @replaced_spellings
+  }
+
   claim if fails { identical(self, old self) }
 
+  @check_spellings(entry)
   var now = copy @history()
   number = now.record(entry)
   receipt = Receipt.of_entry(number, entry, shift.between(@history(), now))
-  self = Archive { register: Flat(now), receipts: @journal() + [receipt] }
+  self = Archive { ..self, register: Flat(now), receipts: @journal() + [receipt] }
   receipt
 }
 
@@ -72,8 +82,23 @@ pub fn Archive.correct(edit self, correction: Correction, why: Reason) -> Receip
     result.topic.lists_changes((old self).history(), @history())
   }
 
+  claim if succeeds and correction is :replace(_, entry) { not (old self).is_undone_by(entry) }
+
+  // A spelling stays replaced until a respelling takes it up again.
+  claim if succeeds {
+    every person: Name {
+      now = @replaced_spellings.get(person)
+      match correction {
+        :respell(respelling) if person == respelling.from => now?.spelling == respelling.to
+        :respell(respelling) if person == respelling.to => now is none
+        else => now == (old @replaced_spellings).get(person)
+      }
+    }
+  }
+
   claim if fails { identical(self, old self) }
 
+  if correction is :replace(_, entry) { @check_spellings(entry) }
   var now = copy @history()
   now.correct(correction)
   number = @receipts.count(each => each.topic is :correction(_, _) | :respelling(_, _, _)) + 1
@@ -83,8 +108,29 @@ pub fn Archive.correct(edit self, correction: Correction, why: Reason) -> Receip
     mentions_are_changes(receipt.topic, respelling, @history(), now)
   }
 
-  self = Archive { register: Flat(now), receipts: @journal() + [receipt] }
+  self = Archive { ..self, register: Flat(now), receipts: @journal() + [receipt] }
+  if correction is :respell(Respelling { from, to, .. }) {
+    @replaced_spellings[from] = Replacement { spelling: to, correction: number }
+    _ = @replaced_spellings.swap_remove(to)
+  }
+
   receipt
+}
+
+// The entry would bring back a spelling that was replaced.
+spec fn Archive.is_undone_by(self, entry: Entry) -> Bool {
+  any person: Name {
+    entry.names(person) and @replaced_spellings.has(person) and not @history().names(person)
+  }
+}
+
+fn Archive.check_spellings(self, entry: Entry) {
+  claim fails == @is_undone_by(entry)
+
+  for person in entry.people() {
+    replacement = @replaced_spellings.get(person) else continue
+    if not @history().people().has(person) { fail Refusal.replaced(person, replacement) }
+  }
 }
 
 // The number of the latest correction to the opening, and to each entry that has had one.

@@ -915,3 +915,13 @@ test "a spelling that was respelled doesn't come back as a second person" with s
     _ = falaj(sale)
   })
 }
+
+test "a replaced spelling is refused for the giver too, ahead of its likeness to a known name"
+    with scenarios {
+  with_register(() => {
+    _ = falaj("respell Salim SALIM --why capitals")
+    for arguments in [june_sale, salims_death] {
+      check_refused(arguments, 1, `"Salim" was respelled as "SALIM" (correction 1).`)
+    }
+  })
+}

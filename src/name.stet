@@ -62,6 +62,9 @@ pub fn Respelling.apply(self, person: Name) -> Name {
   if person == @from { @to } else { person }
 }
 
+// What a correction put in the place of a spelling.
+pub data Replacement { spelling: Name, correction: Int }
+
 pub fn code_of(char: Char) -> Text { "<U+{Int(char).hex(4).upper_ascii()}>" }
 
 pub Name is Shown {

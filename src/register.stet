@@ -6,7 +6,7 @@ import json { Json }
 import time { Date }
 import ./entry { Entry }
 import ./ledger { Ledger, Obstacle }
-import ./name { Name, Respelling }
+import ./name { Name, Replacement, Respelling }
 import ./parcels { Parcels }
 import ./share { Share }
 import ./stretch { rotation_end }
@@ -28,6 +28,7 @@ pub type Refusal =
   | before_opening(first_day: Date)
   | respelled(given: Name, known: Name)
   | unseen_char(Name)
+  | replaced(given: Name, Replacement)
   | conflict(Conflict)
   | undermined(Conflict)  // This and the rest only refuse a correction.
   | no_such_entry(EntryNumber)

@@ -73,7 +73,7 @@ pub fn Register.correct(edit self, correction: Correction) {
         and @standing(number) == entry
         and entry.has_both(respelling)
       :undermined(conflict) => @corrected(correction).first_breaks_at(conflict)
-      :conflict(_) => false
+      :conflict(_) | :replaced(_, _) => false
       :before_opening(_) | :respelled(_, _) | :unseen_char(_) =>
         @corrected(correction).deserves(refusal)
     }

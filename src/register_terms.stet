@@ -63,7 +63,7 @@ spec fn Register.first_breaks_at(self, conflict: Conflict) -> Bool {
   }
 }
 
-spec fn Register.names(self, person: Name) -> Bool {
+pub spec fn Register.names(self, person: Name) -> Bool {
   (any founder in @opening.founders { founder.name == person })
     or any each in @entries { each is some(entry) and entry.names(person) }
 }
@@ -79,7 +79,7 @@ spec fn Register.deserves(self, refusal: Refusal) -> Bool {
     :conflict(conflict) => @first_breaks_at(conflict)
     :undermined(_) | :no_such_entry(_) | :already_struck(_) | :unchanged(_) => false
     :unknown_name(_) | :same_spelling(_) | :has_both(_, _) => false
-    :would_join(_) | :nobody_to_join(_) => false
+    :would_join(_) | :nobody_to_join(_) | :replaced(_, _) => false
   }
 }
 
