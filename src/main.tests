@@ -925,3 +925,16 @@ test "a replaced spelling is refused for the giver too, ahead of its likeness to
     }
   })
 }
+
+fn past_the_calendar(date: Str) -> Text {
+  "falaj: the calendar has no rotation for {date}: it ends after the year 9999\n"
+}
+
+test "a day whose rotation runs past the year 9999 is explained in plain words" with scenarios {
+  with_register(() => {
+    for arguments in ["turns --on 9999-12-31 --days 1", "who --on 9999-12-31 --at 07:00"] {
+      expect run_command(arguments)
+        == CommandResult { exit_code: 2, stderr: past_the_calendar("9999-12-31") }
+    }
+  })
+}
