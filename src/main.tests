@@ -485,8 +485,14 @@ test "turns prints each day that the calendar has, and fails just when it's aske
         result = run_command("turns --on 9999-12-{32 - spare_days - left} --days {days}")
         expect result.stdout.count("rotation") == min(days, left)
         expect result.exit_code == if days <= left { 0 } else { 2 }
-        expect result.stderr.is_empty() == (days <= left)
+        missed = if spare_days == 0 { "9999-12-31" } else { "9999-12-{32 - spare_days}" }
+        expect result.stderr == if days <= left { "" } else { past_the_calendar(missed) }
       }
+    }
+
+    for day in 32 - spare_days..32 {
+      expect run_command("who --on 9999-12-{day} --at 06:00")
+        == CommandResult { exit_code: 2, stderr: past_the_calendar("9999-12-{day}") }
     }
   })
 }
