@@ -41,6 +41,8 @@ None.
   the opening's. An entry from before there was a journal has its own line there, but no moves.
 - An opening in the year 0000 is refused with exit code 2, and writes no file. A register that an
   earlier version opened in that year can still be used, apart from `turns` and `who`.
+- When the calendar has no rotation for a day, the complaint names the water day. So for `who` before
+  06:00, that's the date before the one that was typed.
 - A lease includes all of its last water day, until 06:00 the next morning.
 - Time that's leased out can't be sold or sublet: one has to own it and have the use of it.
 - Someone who owns no water has no inheritance, even if they're a tenant.

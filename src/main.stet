@@ -153,7 +153,7 @@ fn print_turns(history: Register, period: Period) {
   var replay = Replay(history), date = period.on else water_clock.now().date
   for days_printed in 0..period.days {
     if days_printed > 0 {
-      date = date.plus_days(1) else fail NoRotation { date, reason: "it ends after the year 9999" }
+      date = date.plus_days(1) else fail NoRotation.past_the_end(date)
     }
 
     replay.advance_to(date)

@@ -7,4 +7,7 @@ from stet import Rotation
 def rotation_on(first_day, day):
     calendar = Calendar(first_day)
     number = calendar.rotation_on(day)
-    return Rotation(number, calendar.dates(number))
+    try:
+        return Rotation(number, calendar.dates(number))
+    except OverflowError:
+        return None

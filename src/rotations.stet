@@ -8,7 +8,8 @@ import ./stretch { Stretch, day_athars, rotation_days }
 pub data Rotation { number: Int, dates: List<Date> }
 
 pub port OldCalendar {
-  rotation_on(first_day: Date, day: Date) readonly -> Rotation fails glue.LibraryError
+  // Returns none if the rotation would end after the year 9999.
+  rotation_on(first_day: Date, day: Date) readonly -> Rotation? fails glue.LibraryError
 }
 
 pub type DayIndex = Int where 0 <= it < rotation_days
@@ -18,14 +19,19 @@ pub data WaterDay { date: Date, rotation: Int, index: DayIndex }
 
 pub data NoRotation { date: Date, reason: Text }
 
+pub fn NoRotation.past_the_end(date: Date) -> NoRotation {
+  NoRotation { date, reason: "it ends after the year 9999" }
+}
+
 pub fn water_day(first_day: Date, date: Date) -> WaterDay {
   claim if succeeds { result.date == date }
 
   check_years(first_day, date)
-  rotation = OldCalendar.rotation_on(first_day, date) catch e {
+  answer = OldCalendar.rotation_on(first_day, date) catch e {
     fail NoRotation { date, reason: e.message }
   }
 
+  rotation = answer else fail NoRotation.past_the_end(date)
   if rotation.dates.size != rotation_days {
     fail NoRotation { date, reason: "it has the wrong number of days" }
   }
