@@ -7,7 +7,9 @@ fn after(entries: [Entry]) -> Ledger {
 }
 
 fn Ledger.holders(self, date: Str) -> Text {
-  @parcels.list.map(parcel => "{parcel.stretch} {parcel.title.holder_on(day(date))}").join(", ")
+  @parcels.overlapping(athars("0..384"))
+    .map(parcel => "{parcel.stretch} {parcel.title.holder_on(day(date))}")
+    .join(", ")
 }
 
 fn winter_lease() -> Entry {

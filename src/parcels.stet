@@ -1,6 +1,7 @@
 // The rotation, cut into parcels. All of a parcel has the same title and the same past.
 part proofs/parcels
 
+import ./block_list { BlockList }
 import ./fraction { Fraction, less }
 import ./ratio
 import ./share { Share }
@@ -10,8 +11,8 @@ import ./title { Grant, Ownership, Title }
 // `past_owners` begins with the founder.
 pub data Parcel { stretch: Stretch, title: Title, past_owners: List<Ownership> = [] }
 
-pub type Parcels { pub readonly list: List<Parcel> }
-  claim fill_rotation(@list)
+pub type Parcels { list: BlockList<Parcel> }
+  claim fill_rotation(@list.items)
 
 // The parcels lie end to end, from the rotation's start to its end.
 spec fn fill_rotation(list: [Parcel]) -> Bool {
@@ -22,7 +23,9 @@ spec fn fill_rotation(list: [Parcel]) -> Bool {
 }
 
 // The parcel that a moment of the rotation is in, for claims.
-pub spec fn Parcels.parcel_at(self, moment: Fraction) -> Parcel { @list[index_at(@list, moment)] }
+pub spec fn Parcels.parcel_at(self, moment: Fraction) -> Parcel {
+  @list.items[index_at(@list.items, moment)]
+}
 
 pub spec fn Parcels.title_at(self, moment: Fraction) -> Title { @parcel_at(moment).title }
 
@@ -53,7 +56,7 @@ spec fn index_at(list: [Parcel], moment: Fraction) -> Int {
 pub proof fn one_parcel_for_each_moment(parcels: Parcels, moment: Fraction) {
   require less(moment, rotation_end)
 
-  spec list = parcels.list
+  spec list = parcels.list.items
   claim any parcel in list {
     parcel.stretch.covers(moment) and parcel.title == parcels.title_at(moment)
   }
@@ -77,40 +80,41 @@ spec fn Parcel.is_founded_by(self, founder: Share) -> Bool {
 // Lays the founders' shares end to end. Returns none unless they fill the rotation exactly.
 pub fn Parcels.founded(founders: [Share]) -> Parcels? {
   claim if result is some(parcels) {
-    parcels.list.size == founders.size
-      and every at, parcel in parcels.list { parcel.is_founded_by(founders[at]) }
+    parcels.list.items.size == founders.size
+      and every at, parcel in parcels.list.items { parcel.is_founded_by(founders[at]) }
   }
 
-  var list = List<Parcel>(), start = Fraction.whole(0)
+  var list = BlockList<Parcel>(), start = Fraction.whole(0)
   for done, founder in founders {
-    invariant list.size == done and every at, parcel in list { parcel.is_founded_by(founders[at]) }
+    invariant list.size == done
+    invariant every at, parcel in list.items { parcel.is_founded_by(founders[at]) }
 
-    invariant if list.is_empty() {
+    invariant if done == 0 {
       start.is_zero()
     } else {
-      list[0].stretch.start.is_zero() and list[list.size - 1].stretch.end == start
+      list.items[0].stretch.start.is_zero() and list.items[done - 1].stretch.end == start
     }
 
-    invariant every i in 1..list.size { list[i - 1].stretch.end == list[i].stretch.start }
+    invariant every i in 1..done { list.items[i - 1].stretch.end == list.items[i].stretch.start }
 
     stretch = try Stretch.of(start, start.plus(founder.amount))
     proof ratio.minus_undoes_plus(stretch.end.value(), start.value(), founder.amount.value())
     start = stretch.end
     ownership = Ownership { owner: founder.name, entry: none }
-    list.push(Parcel { stretch, title: Title { ownership } })
+    list.insert(done, Parcel { stretch, title: Title { ownership } })
   }
 
-  if list.is_empty() or start != rotation_end { none } else { Parcels { list } }
+  if list.size == 0 or start != rotation_end { none } else { Parcels { list } }
 }
 
 // Returns the parcels that share a moment with the stretch.
-pub fn Parcels.overlapping(self, stretch: Stretch) -> [Parcel] {
+pub fn Parcels.overlapping(self, stretch: Stretch) -> List<read Parcel> {
   claim every moment: Fraction {
     if stretch.covers(moment) {
       any parcel in result { parcel.title == @title_at(moment) }
     }
   } by {
-    prove @list[index_at(@list, moment)].stretch.covers(moment)
+    prove @list.items[index_at(@list.items, moment)].stretch.covers(moment)
   }
 
   claim every moment: Fraction {
@@ -118,11 +122,11 @@ pub fn Parcels.overlapping(self, stretch: Stretch) -> [Parcel] {
       if parcel.stretch.covers(moment) { parcel.title == @title_at(moment) }
     }
   } by {
-    locate(@list, moment)
+    locate(@list.items, moment)
   }
 
   (first, end) = @overlap(stretch)
-  @list[first..end]
+  List.filled_by(end - first, at => @list.item(first + at))
 }
 
 // A stretch whose parcels all look the same in some view of them.
@@ -154,7 +158,8 @@ pub fn Parcels.runs<View: Equal + Copy>(
         and if from == end {
           last.stretch.end == stretch.end
         } else {
-          last.stretch.end == @list[from].stretch.start and last.seen != view(@list[from])
+          last.stretch.end == @list.items[from].stretch.start
+            and last.seen != view(@list.items[from])
         }
     }
 
@@ -169,23 +174,23 @@ pub fn Parcels.runs<View: Equal + Copy>(
       }
     }
 
-    seen = view(@list[from])
+    seen = view(@list.item(from))
     var until = from + 1
-    while until < end and view(@list[until]) == seen {
+    while until < end and view(@list.item(until)) == seen {
       decreases end - until
-      invariant from < until <= end and every i in from..until { view(@list[i]) == seen }
+      invariant from < until <= end and every i in from..until { view(@list.items[i]) == seen }
 
       until += 1
     }
 
     part = Stretch(
-      if from == first { stretch.start } else { @list[from].stretch.start },
-      if until == end { stretch.end } else { @list[until].stretch.start },
+      if from == first { stretch.start } else { @list.item(from).stretch.start },
+      if until == end { stretch.end } else { @list.item(until).stretch.start },
     )
     prove every moment: Fraction {
       if part.covers(moment) { view(@parcel_at(moment)) == seen }
     } by {
-      locate_between(@list, from, until, moment)
+      locate_between(@list.items, from, until, moment)
     }
 
     runs.push(Run { stretch: part, seen })
@@ -197,22 +202,22 @@ pub fn Parcels.runs<View: Equal + Copy>(
 
 fn Parcels.overlap(self, stretch: Stretch) -> (Int, Int) {
   claim 0 <= result.0 <= @list.size and 0 <= result.1 <= @list.size
-  claim every i, parcel in @list {
+  claim every i, parcel in @list.items {
     (result.0 <= i < result.1) == parcel.stretch.overlaps(stretch)
   }
 
   var end = @count_ended_by(stretch.end)
-  if end < @list.size and @list[end].stretch.start.is_below(stretch.end) { end += 1 }
+  if end < @list.size and @list.item(end).stretch.start.is_below(stretch.end) { end += 1 }
   (@count_ended_by(stretch.start), end)
 }
 
 fn Parcels.count_ended_by(self, moment: Fraction) -> Int {
   claim 0 <= result <= @list.size
-  claim every i, parcel in @list { (i >= result) == less(moment, parcel.stretch.end) }
+  claim every i, parcel in @list.items { (i >= result) == less(moment, parcel.stretch.end) }
 
-  proof all_in_order(@list)
+  proof all_in_order(@list.items)
   count = @list.partition_point(parcel => not moment.is_below(parcel.stretch.end))
-  prove count == 0 or not less(moment, @list[count - 1].stretch.end)
+  prove count == 0 or not less(moment, @list.items[count - 1].stretch.end)
   count
 }
 
@@ -234,14 +239,14 @@ pub fn Parcels.grant(edit self, stretch: Stretch, grant: Grant) {
   @cut_at(stretch.start)
   @cut_at(stretch.end)
   (first, end) = @overlap(stretch)
-  spec before = @list
+  spec before = @list.items
   for at in first..end {
     // No boundary moves, and only the parcels that the loop has passed have a new title.
-    invariant @list.size == before.size and every i, parcel in @list {
+    invariant @list.size == before.size and every i, parcel in @list.items {
       if first <= i < at { parcel.has_accepted(before[i], grant) } else { parcel == before[i] }
     }
 
-    @list[at].accept(grant)
+    @list.change(at, (edit parcel) => parcel.accept(grant))
   }
 
   prove every moment: Fraction {
@@ -272,7 +277,7 @@ fn Parcel.accept(edit self, grant: Grant) {
 }
 
 spec fn Parcels.is_cut_at(self, moment: Fraction) -> Bool {
-  every parcel in @list { not parcel.stretch.straddles(moment) }
+  every parcel in @list.items { not parcel.stretch.straddles(moment) }
 }
 
 // Splits the parcel that `cut` is inside, if there is one. No moment's title or past changes.
@@ -290,29 +295,30 @@ fn Parcels.cut_at(edit self, cut: Fraction) {
   }
 
   at = @count_ended_by(cut)
-  if at == @list.size or not @list[at].stretch.start.is_below(cut) { return }
+  if at == @list.size or not @list.item(at).stretch.start.is_below(cut) { return }
 
-  later = Parcel { ..@list[at], stretch: Stretch(cut, @list[at].stretch.end) }
-  @list[at].stretch = Stretch(@list[at].stretch.start, cut)
+  earlier = Stretch(@list.item(at).stretch.start, cut)
+  later = Parcel { ..@list.item(at), stretch: Stretch(cut, @list.item(at).stretch.end) }
+  @list.change(at, (edit parcel) => parcel.stretch = earlier)
   @list.insert(at + 1, later)
 
   prove every moment: Fraction {
     if (old self).is_cut_at(moment) { @is_cut_at(moment) }
   } by {
-    prove not (old @list)[at].stretch.straddles(moment)
+    prove not (old @list.items)[at].stretch.straddles(moment)
   }
 
-  prove fill_rotation(@list)
+  prove fill_rotation(@list.items)
   prove every moment: Fraction {
     if less(moment, rotation_end) {
       @title_at(moment) == (old self).title_at(moment)
         and @past_at(moment) == (old self).past_at(moment)
     }
   } by {
-    locate(old @list, moment)
-    locate(@list, moment)
-    was = index_at(old @list, moment)
+    locate(old @list.items, moment)
+    locate(@list.items, moment)
+    was = index_at(old @list.items, moment)
     now = if was < at or (was == at and less(moment, cut)) { was } else { was + 1 }
-    prove @list[now].stretch.covers(moment)
+    prove @list.items[now].stretch.covers(moment)
   }
 }

@@ -31,16 +31,18 @@ proof fn in_order(list: [Parcel], i: Int, j: Int) {
 
 proof fn overlap_has_both_ends(parcels: Parcels, stretch: Stretch, first: Int, end: Int) {
   require 0 <= first <= parcels.list.size, 0 <= end <= parcels.list.size
-  require every i, parcel in parcels.list { (first <= i < end) == parcel.stretch.overlaps(stretch) }
+  require every i, parcel in parcels.list.items {
+    (first <= i < end) == parcel.stretch.overlaps(stretch)
+  }
 
   claim first < end
-  claim not less(stretch.start, parcels.list[first].stretch.start)
-  claim not less(parcels.list[end - 1].stretch.end, stretch.end)
+  claim not less(stretch.start, parcels.list.items[first].stretch.start)
+  claim not less(parcels.list.items[end - 1].stretch.end, stretch.end)
 
-  prove parcels.list[index_at(parcels.list, stretch.start)].stretch.overlaps(stretch)
+  prove parcels.list.items[index_at(parcels.list.items, stretch.start)].stretch.overlaps(stretch)
 
   if end < parcels.list.size {
-    next = parcels.list[end].stretch
+    next = parcels.list.items[end].stretch
     prove less(stretch.start, next.end)
   }
 }
