@@ -72,31 +72,7 @@ pub fn holdings(parcels: Parcels, person: Name) -> List<Stretch> {
     every i in 0..j { not less(result[j].start, result[i].end) }
   }
 
-  rotation = Stretch(Fraction.whole(0), rotation_end)
-  runs = parcels.runs(rotation, parcel => parcel.title.owner() == person)
-  spec pieces = runs.map(run => run.stretch)
-  proof stretch.all_in_order(rotation, pieces)
-  prove every at, run in runs {
-    if run.seen { is_holding(parcels, person, run.stretch) }
-  } by {
-    prove at == runs.size - 1 or not owns(parcels, person, runs[at + 1].stretch.start)
-    lies_between_others(
-      parcels,
-      person,
-      run.stretch,
-      if at == 0 { none } else { runs[at - 1].stretch },
-    )
-  }
-
-  prove every moment: Fraction {
-    if owns(parcels, person, moment) {
-      any run in runs { run.seen and run.stretch.covers(moment) }
-    }
-  } by {
-    rotation.one_piece_for_each_moment(pieces, moment)
-  }
-
-  owned = runs.filter(run => run.seen).map(run => run.stretch)
+  owned = parcels.owned_by(person)
   proof has_every_holding(parcels, person, owned)
   owned
 }

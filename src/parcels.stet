@@ -1,17 +1,20 @@
 // The rotation, cut into parcels. All of a parcel has the same title and the same past.
 part proofs/parcels
 
+import ./acquisitions { Acquisitions }
 import ./block_list { BlockList }
 import ./fraction { Fraction, less }
+import ./name { Name }
 import ./ratio
 import ./share { Share }
+import ./span { Span }
 import ./stretch { Stretch, rotation_end }
-import ./title { Grant, Ownership, Title }
+import ./title { EntryNumber, Grant, Ownership, Title }
 
 // `past_owners` begins with the founder.
 pub data Parcel { stretch: Stretch, title: Title, past_owners: List<Ownership> = [] }
 
-pub type Parcels { list: BlockList<Parcel> }
+pub type Parcels { list: BlockList<Parcel>, acquisitions: Acquisitions }
   claim fill_rotation(@list.items)
 
 // The parcels lie end to end, from the rotation's start to its end.
@@ -84,7 +87,7 @@ pub fn Parcels.founded(founders: [Share]) -> Parcels? {
       and every at, parcel in parcels.list.items { parcel.is_founded_by(founders[at]) }
   }
 
-  var list = BlockList<Parcel>(), start = Fraction.whole(0)
+  var list = BlockList<Parcel>(), acquisitions = Acquisitions(), start = Fraction.whole(0)
   for done, founder in founders {
     invariant list.size == done
     invariant every at, parcel in list.items { parcel.is_founded_by(founders[at]) }
@@ -101,10 +104,11 @@ pub fn Parcels.founded(founders: [Share]) -> Parcels? {
     proof ratio.minus_undoes_plus(stretch.end.value(), start.value(), founder.amount.value())
     start = stretch.end
     ownership = Ownership { owner: founder.name, entry: none }
+    acquisitions.add(ownership, stretch)
     list.insert(done, Parcel { stretch, title: Title { ownership } })
   }
 
-  if list.size == 0 or start != rotation_end { none } else { Parcels { list } }
+  if list.size == 0 or start != rotation_end { none } else { Parcels { list, acquisitions } }
 }
 
 // Returns the parcels that share a moment with the stretch.
@@ -128,6 +132,21 @@ pub fn Parcels.overlapping(self, stretch: Stretch) -> List<read Parcel> {
   (first, end) = @overlap(stretch)
   List.filled_by(end - first, at => @list.item(first + at))
 }
+
+// Returns each unbroken stretch that the person owns, in order.
+pub fn Parcels.owned_by(self, person: Name) -> List<Stretch> {
+  candidates = @acquisitions.of_owner(person).map(stretch => {
+    (first, end) = @overlap(stretch)
+    Span { first, end }
+  })
+
+  span
+    .runs_among(candidates, at => @list.item(at).title.owner() == person)
+    .map(run => Stretch(@list.item(run.first).stretch.start, @list.item(run.end - 1).stretch.end))
+}
+
+// Returns the stretches whose ownership the entry granted, in the order that it granted them.
+pub fn Parcels.granted_by(self, number: EntryNumber) -> [Stretch] { @acquisitions.of_entry(number) }
 
 // A stretch whose parcels all look the same in some view of them.
 pub data Run<View> { stretch: Stretch, seen: View }
@@ -238,6 +257,7 @@ pub fn Parcels.grant(edit self, stretch: Stretch, grant: Grant) {
 
   @cut_at(stretch.start)
   @cut_at(stretch.end)
+  if grant is :ownership(ownership) { @acquisitions.add(ownership, stretch) }
   (first, end) = @overlap(stretch)
   spec before = @list.items
   for at in first..end {

@@ -143,8 +143,10 @@ fn within(inheritance: EntryNumber, before: Parcels, after: Parcels) -> List<Shi
     shift.inheritance == inheritance and shift.is_true_of(before, after)
   }
 
-  rotation = Stretch(Fraction.whole(0), rotation_end)
-  portions = before.runs(rotation, parcel => heir(parcel.title, inheritance))
+  portions = before.granted_by(inheritance).flat_map(piece => {
+    before.runs(piece, parcel => heir(parcel.title, inheritance))
+  })
+
   var shifts = List<Shift>()
   for at, portion in portions {
     invariant every shift in shifts {
@@ -162,14 +164,6 @@ fn within(inheritance: EntryNumber, before: Parcels, after: Parcels) -> List<Shi
     if portion.seen is some(from) {
       shifts.append(lost_by(from, portion.stretch, inheritance, after))
     }
-  }
-
-  prove every moment: Fraction {
-    if less(moment, rotation_end) {
-      any portion in portions { portion.stretch.covers(moment) }
-    }
-  } by {
-    rotation.one_piece_for_each_moment(portions.map(portion => portion.stretch), moment)
   }
 
   shifts

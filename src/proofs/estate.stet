@@ -1,29 +1,5 @@
 part of estate
 
-// A stretch of the person's is a holding if whatever comes before and after it is someone else's.
-proof fn lies_between_others(parcels: Parcels, person: Name, stretch: Stretch, before: Stretch?) {
-  require owns_all(parcels, person, stretch), not owns(parcels, person, stretch.end)
-  require if before is some(earlier) {
-    earlier.end == stretch.start and every moment: Fraction {
-      if earlier.covers(moment) { not owns(parcels, person, moment) }
-    }
-  } else {
-    stretch.start.is_zero()
-  }
-
-  claim is_holding(parcels, person, stretch)
-
-  prove every other: Stretch {
-    if owns_all(parcels, person, other) and other.overlaps(stretch) {
-      not less(other.start, stretch.start) and not less(stretch.end, other.end)
-    }
-  } by {
-    if before is some(earlier) {
-      prove not other.covers(earlier.start) and not earlier.covers(other.start)
-    }
-  }
-}
-
 proof fn has_every_holding(parcels: Parcels, person: Name, owned: [Stretch]) {
   require every holding in owned { is_holding(parcels, person, holding) }
   require every moment: Fraction {
