@@ -112,7 +112,19 @@ pub proof fn sum_is_not_less(total: Fraction, a: Fraction, b: Fraction) {
 pub fn Fraction.is_below(self, other: Fraction) -> Bool {
   claim result == less(self, other)
 
+  if small_product(@numerator, other.denominator) is some(left)
+      and small_product(other.numerator, @denominator) is some(right) {
+    return left < right
+  }
+
   @numerator.mul(other.denominator).compare(other.numerator.mul(@denominator)) < 0
+}
+
+// Every search compares fractions. Most are small, and this doesn't allocate.
+fn small_product(first: Nat, second: Nat) -> i128? {
+  claim if result is some(product) { product == first.value() * second.value() }
+
+  i128(try Int.of(try first.to_u64())) * i128(try Int.of(try second.to_u64()))
 }
 
 pub spec fn exact_sum(fractions: [Fraction]) -> Ratio {

@@ -64,3 +64,15 @@ test "nothing is lost by a hundred divisions into sevenths" {
   expect not kept.is_zero() and sum(given).plus(kept) == Fraction.whole(1)
   expect Fraction.read("{kept}") == kept
 }
+
+test "fractions are compared exactly on either side of a word's limit" {
+  near = [
+    "9223372036854775806", "9223372036854775807", "9223372036854775808", "18446744073709551616",
+  ]
+  for i, first in near {
+    for j, second in near {
+      (x, y) = (Fraction.read("1+1/{first}"), Fraction.read("1+1/{second}"))
+      expect x is some(a) and y is some(b) and a.is_below(b) == (i > j)
+    }
+  }
+}

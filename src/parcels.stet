@@ -255,10 +255,9 @@ pub fn Parcels.grant(edit self, stretch: Stretch, grant: Grant) {
     }
   }
 
-  @cut_at(stretch.start)
-  @cut_at(stretch.end)
+  first = @cut_at(stretch.start)
+  end = @cut_at(stretch.end)
   if grant is :ownership(ownership) { @acquisitions.add(ownership, stretch) }
-  (first, end) = @overlap(stretch)
   spec before = @list.items
   for at in first..end {
     // No boundary moves, and only the parcels that the loop has passed have a new title.
@@ -292,8 +291,10 @@ spec fn Parcel.has_accepted(self, before: Parcel, grant: Grant) -> Bool {
 fn Parcel.accept(edit self, grant: Grant) {
   claim @has_accepted(old self, grant)
 
-  if grant is :ownership(_) { @past_owners.push(@title.ownership) }
-  @title = @title.after(grant)
+  match grant {
+    :ownership(ownership) => @past_owners.push(replace(edit @title.ownership, ownership))
+    :tenancy(tenancy) => @title.latest_tenancy = tenancy
+  }
 }
 
 spec fn Parcels.is_cut_at(self, moment: Fraction) -> Bool {
@@ -301,7 +302,8 @@ spec fn Parcels.is_cut_at(self, moment: Fraction) -> Bool {
 }
 
 // Splits the parcel that `cut` is inside, if there is one. No moment's title or past changes.
-fn Parcels.cut_at(edit self, cut: Fraction) {
+// Returns how many parcels come before the cut.
+fn Parcels.cut_at(edit self, cut: Fraction) -> Int {
   claim @is_cut_at(cut)
   claim every moment: Fraction {
     if (old self).is_cut_at(moment) { @is_cut_at(moment) }
@@ -315,7 +317,7 @@ fn Parcels.cut_at(edit self, cut: Fraction) {
   }
 
   at = @count_ended_by(cut)
-  if at == @list.size or not @list.item(at).stretch.start.is_below(cut) { return }
+  if at == @list.size or not @list.item(at).stretch.start.is_below(cut) { return at }
 
   earlier = Stretch(@list.item(at).stretch.start, cut)
   later = Parcel { ..@list.item(at), stretch: Stretch(cut, @list.item(at).stretch.end) }
@@ -341,4 +343,6 @@ fn Parcels.cut_at(edit self, cut: Fraction) {
     now = if was < at or (was == at and less(moment, cut)) { was } else { was + 1 }
     prove @list.items[now].stretch.covers(moment)
   }
+
+  at + 1
 }

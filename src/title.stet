@@ -47,7 +47,7 @@ pub fn Title.holder_on(self, date: Date) -> Name {
 
 pub type Grant = ownership(Ownership) | tenancy(Tenancy)
 
-pub fn Title.after(self, grant: Grant) -> Title {
+pub spec fn Title.after(self, grant: Grant) -> Title {
   match grant {
     :ownership(ownership) => Title { ..self, ownership }
     :tenancy(tenancy) => Title { ..self, latest_tenancy: tenancy }
