@@ -21,7 +21,28 @@ pub fn Acquisitions.of_entry(self, number: EntryNumber) -> [Stretch] {
   if @by_entry.get(number) is some(stretches) { stretches } else { [] }
 }
 
+// The moment can be found by this owner, and by this entry.
+pub spec fn Acquisitions.have(self, ownership: Ownership, moment: Fraction) -> Bool {
+  opaque
+  (any stretch in @of_owner(ownership.owner) { stretch.covers(moment) })
+    and if ownership.entry is some(number) {
+      any stretch in @of_entry(number) { stretch.covers(moment) }
+    } else {
+      true
+    }
+}
+
 pub fn Acquisitions.add(edit self, ownership: Ownership, stretch: Stretch) {
+  claim every moment: Fraction {
+    if stretch.covers(moment) { @have(ownership, moment) }
+  }
+
+  claim every other: Ownership {
+    every moment: Fraction {
+      if (old self).have(other, moment) { @have(other, moment) }
+    }
+  }
+
   @by_owner.get_or_insert(ownership.owner, []).push(stretch)
   if ownership.entry is some(number) { @by_entry.get_or_insert(number, []).push(stretch) }
 }

@@ -73,6 +73,10 @@ pub fn holdings(parcels: Parcels, person: Name) -> List<Stretch> {
   }
 
   owned = parcels.owned_by(person)
+  prove every at, holding in owned { is_holding(parcels, person, holding) } by {
+    lies_between_gaps(parcels, person, owned, at)
+  }
+
   proof has_every_holding(parcels, person, owned)
   owned
 }

@@ -24,7 +24,7 @@ pub type Obstacle =
 // Returns none unless the founders' shares fill the rotation exactly.
 pub fn Ledger.founded(founders: [Share]) -> Ledger? {
   claim if result is some(ledger) {
-    ledger.parcels == Parcels.founded(founders) and ledger.deaths.is_empty()
+    identical(some(ledger.parcels), Parcels.founded(founders)) and ledger.deaths.is_empty()
   }
 
   Ledger { parcels: try Parcels.founded(founders) }

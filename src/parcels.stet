@@ -16,6 +16,17 @@ pub data Parcel { stretch: Stretch, title: Title, past_owners: List<Ownership> =
 
 pub type Parcels { list: BlockList<Parcel>, acquisitions: Acquisitions }
   claim fill_rotation(@list.items)
+  claim is_indexed(@list.items, @acquisitions)
+
+// Every moment can be found by its present owner, and by the entry that gave it to them.
+spec fn is_indexed(list: [Parcel], acquisitions: Acquisitions) -> Bool {
+  opaque
+  every parcel in list {
+    every moment: Fraction {
+      if parcel.stretch.covers(moment) { acquisitions.have(parcel.title.ownership, moment) }
+    }
+  }
+}
 
 // The parcels lie end to end, from the rotation's start to its end.
 spec fn fill_rotation(list: [Parcel]) -> Bool {
@@ -92,6 +103,8 @@ pub fn Parcels.founded(founders: [Share]) -> Parcels? {
     invariant list.size == done
     invariant every at, parcel in list.items { parcel.is_founded_by(founders[at]) }
 
+    invariant is_indexed(list.items, acquisitions)
+
     invariant if done == 0 {
       start.is_zero()
     } else {
@@ -130,23 +143,99 @@ pub fn Parcels.overlapping(self, stretch: Stretch) -> List<read Parcel> {
   }
 
   (first, end) = @overlap(stretch)
-  List.filled_by(end - first, at => @list.item(first + at))
+  found = List.filled_by(end - first, at => @list.item(first + at))
+  prove every i in first..end { found[i - first] == @list.items[i] }
+  found
 }
 
 // Returns each unbroken stretch that the person owns, in order.
 pub fn Parcels.owned_by(self, person: Name) -> List<Stretch> {
-  candidates = @acquisitions.of_owner(person).map(stretch => {
+  claim stretch.are_apart(result)
+  claim every moment: Fraction {
+    (any owned in result { owned.covers(moment) })
+      == (less(moment, rotation_end) and @title_at(moment).ownership.owner == person)
+  }
+
+  acquired = @acquisitions.of_owner(person)
+  candidates = acquired.map(stretch => {
     (first, end) = @overlap(stretch)
     Span { first, end }
   })
 
-  span
-    .runs_among(candidates, at => @list.item(at).title.owner() == person)
-    .map(run => Stretch(@list.item(run.first).stretch.start, @list.item(run.end - 1).stretch.end))
+  prove every i, parcel in @list.items {
+    if parcel.title.ownership.owner == person { span.includes(candidates, i) }
+  } by {
+    prove parcel.stretch.covers(parcel.stretch.start)
+    prove @acquisitions.have(parcel.title.ownership, parcel.stretch.start)
+    at = acquired.find_where(stretch => stretch.covers(parcel.stretch.start)) else 0
+    prove acquired[at].overlaps(parcel.stretch) and candidates[at].has(i)
+  }
+
+  runs = span.runs_among(candidates, at => @list.item(at).title.owner() == person)
+  prove every at: Int {
+    span.includes(runs, at)
+      == (0 <= at < @list.size and @list.items[at].title.ownership.owner == person)
+  }
+
+  @stretches_of(runs)
+}
+
+fn Parcels.stretches_of(self, runs: [Span]) -> List<Stretch> {
+  proved require span.are_apart(runs)
+
+  claim stretch.are_apart(result)
+  claim every moment: Fraction {
+    (any each in result { each.covers(moment) })
+      == (less(moment, rotation_end) and span.includes(runs, index_at(@list.items, moment)))
+  }
+
+  stretches = runs.map(run => @stretch_of(run))
+  prove every j in 0..runs.size {
+    every i in 0..j { less(stretches[i].end, stretches[j].start) }
+  } by {
+    prove runs[i].end < runs[j].first
+    in_order(@list.items, runs[i].end, runs[j].first)
+    gap = @list.items[runs[i].end].stretch
+    prove stretches[i].end == gap.start and less(gap.start, gap.end)
+    prove not less(stretches[j].start, gap.end)
+  }
+
+  stretches
+}
+
+fn Parcels.stretch_of(self, run: Span) -> Stretch {
+  require run.first < run.end <= @list.size
+
+  claim result.start == @list.items[run.first].stretch.start
+  claim result.end == @list.items[run.end - 1].stretch.end
+  claim every moment: Fraction {
+    result.covers(moment) == (less(moment, rotation_end) and run.has(index_at(@list.items, moment)))
+  } by {
+    all_in_order(@list.items)
+    locate(@list.items, moment)
+    at = index_at(@list.items, moment)
+    if less(moment, rotation_end) {
+      prove @list.items[at].stretch.covers(moment)
+      prove (at < run.first) == less(moment, result.start)
+      prove (at < run.end) == less(moment, result.end)
+    }
+  }
+
+  Stretch(@list.item(run.first).stretch.start, @list.item(run.end - 1).stretch.end)
 }
 
 // Returns the stretches whose ownership the entry granted, in the order that it granted them.
-pub fn Parcels.granted_by(self, number: EntryNumber) -> [Stretch] { @acquisitions.of_entry(number) }
+pub fn Parcels.granted_by(self, number: EntryNumber) -> [Stretch] {
+  claim every moment: Fraction {
+    if less(moment, rotation_end) and @title_at(moment).ownership.entry == number {
+      any granted in result { granted.covers(moment) }
+    }
+  } by {
+    locate(@list.items, moment)
+  }
+
+  @acquisitions.of_entry(number)
+}
 
 // A stretch whose parcels all look the same in some view of them.
 pub data Run<View> { stretch: Stretch, seen: View }
@@ -230,9 +319,14 @@ fn Parcels.overlap(self, stretch: Stretch) -> (Int, Int) {
   (@count_ended_by(stretch.start), end)
 }
 
+// Just the first `count` parcels end at or before the moment.
+spec fn Parcels.have_ended_by(self, count: Int, moment: Fraction) -> Bool {
+  0 <= count <= @list.size
+    and every i, parcel in @list.items { (i >= count) == less(moment, parcel.stretch.end) }
+}
+
 fn Parcels.count_ended_by(self, moment: Fraction) -> Int {
-  claim 0 <= result <= @list.size
-  claim every i, parcel in @list.items { (i >= result) == less(moment, parcel.stretch.end) }
+  claim @have_ended_by(result, moment)
 
   proof all_in_order(@list.items)
   count = @list.partition_point(parcel => not moment.is_below(parcel.stretch.end))
@@ -257,15 +351,39 @@ pub fn Parcels.grant(edit self, stretch: Stretch, grant: Grant) {
 
   first = @cut_at(stretch.start)
   end = @cut_at(stretch.end)
-  if grant is :ownership(ownership) { @acquisitions.add(ownership, stretch) }
   spec before = @list.items
+  prove every i, parcel in before {
+    every moment: Fraction {
+      if parcel.stretch.covers(moment) { (first <= i < end) == stretch.covers(moment) }
+    }
+  } by {
+    inside_or_outside(parcel.stretch, stretch, moment)
+  }
+
+  if grant is :ownership(ownership) { @acquisitions.add(ownership, stretch) }
+  prove is_indexed(before, @acquisitions)
   for at in first..end {
     // No boundary moves, and only the parcels that the loop has passed have a new title.
     invariant @list.size == before.size and every i, parcel in @list.items {
       if first <= i < at { parcel.has_accepted(before[i], grant) } else { parcel == before[i] }
     }
 
-    @list.change(at, (edit parcel) => parcel.accept(grant))
+    accept_at(edit @list, at, grant)
+  }
+
+  prove every parcel in @list.items {
+    every moment: Fraction {
+      if parcel.stretch.covers(moment) { @acquisitions.have(parcel.title.ownership, moment) }
+    }
+  } by {
+    prove every i in 0..before.size {
+      if before[i].stretch.covers(moment) {
+        @acquisitions.have(@list.items[i].title.ownership, moment)
+      }
+    } by {
+      prove @acquisitions.have(before[i].title.ownership, moment)
+      prove (first <= i < end) == stretch.covers(moment)
+    }
   }
 
   prove every moment: Fraction {
@@ -277,8 +395,19 @@ pub fn Parcels.grant(edit self, stretch: Stretch, grant: Grant) {
   } by {
     locate(before, moment)
     index = index_at(before, moment)
-    inside_or_outside(before[index].stretch, stretch, moment)
+    prove (first <= index < end) == stretch.covers(moment)
+    locate(@list.items, moment)
+    prove index_at(@list.items, moment) == index
   }
+}
+
+fn accept_at(edit list: BlockList<Parcel>, at: Int, grant: Grant) {
+  claim list.size == old list.size and every i, parcel in list.items {
+    was = (old list.items)[i]
+    if i == at { parcel.has_accepted(was, grant) } else { parcel == was }
+  }
+
+  list.change(at, (edit parcel) => parcel.accept(grant))
 }
 
 spec fn Parcel.has_accepted(self, before: Parcel, grant: Grant) -> Bool {
@@ -304,7 +433,15 @@ spec fn Parcels.is_cut_at(self, moment: Fraction) -> Bool {
 // Splits the parcel that `cut` is inside, if there is one. No moment's title or past changes.
 // Returns how many parcels come before the cut.
 fn Parcels.cut_at(edit self, cut: Fraction) -> Int {
-  claim @is_cut_at(cut)
+  claim @is_cut_at(cut) and @have_ended_by(result, cut)
+  claim every moment: Fraction {
+    every count: Int {
+      if less(moment, cut) and (old self).have_ended_by(count, moment) {
+        @have_ended_by(count, moment)
+      }
+    }
+  }
+
   claim every moment: Fraction {
     if (old self).is_cut_at(moment) { @is_cut_at(moment) }
   }
@@ -342,6 +479,16 @@ fn Parcels.cut_at(edit self, cut: Fraction) -> Int {
     was = index_at(old @list.items, moment)
     now = if was < at or (was == at and less(moment, cut)) { was } else { was + 1 }
     prove @list.items[now].stretch.covers(moment)
+  }
+
+  prove every moment: Fraction {
+    every count: Int {
+      if less(moment, cut) and (old self).have_ended_by(count, moment) {
+        @have_ended_by(count, moment)
+      }
+    }
+  } by {
+    prove less(moment, (old @list.items)[at].stretch.end) and count <= at
   }
 
   at + 1

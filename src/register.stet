@@ -261,7 +261,9 @@ pub fn Replay.advance_to(edit self, date: Date) {
 // further, it begins again from the opening.
 pub fn Replay.stop_after(edit self, number: EntryNumber) {
   claim @register == old @register
-  claim if succeeds { @register.parcels_after(number) == @ledger.parcels }
+  claim if succeeds {
+    identical(@register.parcels_after(number), some(@ledger.parcels))
+  }
 
   if @applied > 0 and @register.rank(number) < @register.rank(@order[@applied - 1]) {
     self = Replay(@register)

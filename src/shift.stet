@@ -3,7 +3,7 @@ part proofs/shift
 
 import ./fraction { Fraction, less }
 import ./name { Name, Respelling }
-import ./parcels { Parcels }
+import ./parcels { Parcels, Run }
 import ./register { Correction, Register, Replay }
 import ./stretch { Stretch, rotation_end }
 import ./title { EntryNumber, Title }
@@ -143,10 +143,7 @@ fn within(inheritance: EntryNumber, before: Parcels, after: Parcels) -> List<Shi
     shift.inheritance == inheritance and shift.is_true_of(before, after)
   }
 
-  portions = before.granted_by(inheritance).flat_map(piece => {
-    before.runs(piece, parcel => heir(parcel.title, inheritance))
-  })
-
+  portions = portions_of(inheritance, before)
   var shifts = List<Shift>()
   for at, portion in portions {
     invariant every shift in shifts {
@@ -167,6 +164,50 @@ fn within(inheritance: EntryNumber, before: Parcels, after: Parcels) -> List<Shi
   }
 
   shifts
+}
+
+// Cuts all that the inheritance gave into stretches that each went to one heir.
+fn portions_of(inheritance: EntryNumber, parcels: Parcels) -> List<Run<Name?>> {
+  claim every portion in result { is_portion(portion, inheritance, parcels) }
+  claim every moment: Fraction {
+    if less(moment, rotation_end) and parcels.title_at(moment).ownership.entry == inheritance {
+      any portion in result { portion.stretch.covers(moment) }
+    }
+  }
+
+  pieces = parcels.granted_by(inheritance)
+  var portions = List<Run<Name?>>()
+  for at, piece in pieces {
+    invariant every portion in portions { is_portion(portion, inheritance, parcels) }
+    invariant every i in 0..at {
+      every moment: Fraction {
+        if pieces[i].covers(moment) {
+          any portion in portions { portion.stretch.covers(moment) }
+        }
+      }
+    }
+
+    runs = parcels.runs(piece, parcel => heir(parcel.title, inheritance))
+    prove every moment: Fraction {
+      if piece.covers(moment) {
+        any run in runs { run.stretch.covers(moment) }
+      }
+    } by {
+      piece.one_piece_for_each_moment(runs.map(run => run.stretch), moment)
+    }
+
+    portions.append(runs)
+  }
+
+  portions
+}
+
+spec fn is_portion(portion: Run<Name?>, inheritance: EntryNumber, parcels: Parcels) -> Bool {
+  every moment: Fraction {
+    if portion.stretch.covers(moment) {
+      heir(parcels.title_at(moment), inheritance) == portion.seen
+    }
+  }
 }
 
 // Returns the parts of an heir's former portion that the inheritance now gives to others.

@@ -52,6 +52,13 @@ pub spec fn Stretch.is_filled_by(self, pieces: [Stretch]) -> Bool {
     and every i in 1..pieces.size { pieces[i - 1].end == pieces[i].start }
 }
 
+// The stretches are in order, with a gap after each.
+pub spec fn are_apart(stretches: [Stretch]) -> Bool {
+  every j in 0..stretches.size {
+    every i in 0..j { less(stretches[i].end, stretches[j].start) }
+  }
+}
+
 // Pieces that fill a stretch have no gap and no overlap.
 pub proof fn Stretch.one_piece_for_each_moment(self, pieces: [Stretch], moment: Fraction) {
   require @is_filled_by(pieces)

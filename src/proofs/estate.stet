@@ -1,5 +1,31 @@
 part of estate
 
+// If all of an estate is in stretches with gaps between them, each of those is a holding.
+proof fn lies_between_gaps(parcels: Parcels, person: Name, owned: [Stretch], at: Int) {
+  require 0 <= at < owned.size, stretch.are_apart(owned)
+  require every moment: Fraction {
+    owns(parcels, person, moment) == any each in owned { each.covers(moment) }
+  }
+
+  claim is_holding(parcels, person, owned[at])
+
+  prove every each in owned { not owns(parcels, person, each.end) }
+  prove every other: Stretch {
+    if owns_all(parcels, person, other) and other.overlaps(owned[at]) {
+      not less(other.start, owned[at].start) and not less(owned[at].end, other.end)
+    }
+  } by {
+    prove other.covers(other.start) and owns(parcels, person, other.start)
+    prove not other.covers(owned[at].end)
+    earlier = owned.find_where(each => each.covers(other.start)) else 0
+    prove owned[earlier].covers(other.start) and not other.covers(owned[earlier].end)
+    prove not less(owned[earlier].end, other.end)
+    prove earlier >= at or less(owned[earlier].end, owned[at].start)
+    prove earlier <= at or less(owned[at].end, owned[earlier].start)
+    prove earlier == at
+  }
+}
+
 proof fn has_every_holding(parcels: Parcels, person: Name, owned: [Stretch]) {
   require every holding in owned { is_holding(parcels, person, holding) }
   require every moment: Fraction {

@@ -37,7 +37,8 @@ pub proof fn alike_until_they_part(was: Register, now: Register, at: Int) {
   require now.opening == was.opening, at >= 0, now.begins_like(was, at + 1)
   require was.is_in_order(was.numbers_by_date()), now.is_in_order(now.numbers_by_date())
 
-  claim now.parcels_after(now.numbers_by_date()[at]) == was.parcels_after(now.numbers_by_date()[at])
+  spec number = now.numbers_by_date()[at]
+  claim identical(now.parcels_after(number), was.parcels_after(number))
 
   old_order = was.numbers_by_date()
   order = now.numbers_by_date()

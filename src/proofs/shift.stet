@@ -9,7 +9,8 @@ proof fn tells_of_histories(
   after: Parcels,
 ) {
   require is_inheritance(was, number), is_inheritance(now, number)
-  require was.parcels_after(number) == before, now.parcels_after(number) == after
+  require identical(was.parcels_after(number), some(before))
+  require identical(now.parcels_after(number), some(after))
   require tell_all(shifts, number, before, after)
   require every shift in shifts {
     shift.inheritance == number and shift.is_true_of(before, after)
