@@ -100,11 +100,9 @@ pub fn Parcels.founded(founders: [Share]) -> Parcels? {
 
   var list = BlockList<Parcel>(), acquisitions = Acquisitions(), start = Fraction.whole(0)
   for done, founder in founders {
-    invariant list.size == done
+    // There's a parcel for each founder so far, and they lie end to end.
+    invariant list.size == done and is_indexed(list.items, acquisitions)
     invariant every at, parcel in list.items { parcel.is_founded_by(founders[at]) }
-
-    invariant is_indexed(list.items, acquisitions)
-
     invariant if done == 0 {
       start.is_zero()
     } else {
@@ -165,18 +163,10 @@ pub fn Parcels.owned_by(self, person: Name) -> List<Stretch> {
   prove every i, parcel in @list.items {
     if parcel.title.ownership.owner == person { span.includes(candidates, i) }
   } by {
-    prove parcel.stretch.covers(parcel.stretch.start)
     prove @acquisitions.have(parcel.title.ownership, parcel.stretch.start)
-    at = acquired.find_where(stretch => stretch.covers(parcel.stretch.start)) else 0
-    prove acquired[at].overlaps(parcel.stretch) and candidates[at].has(i)
   }
 
   runs = span.runs_among(candidates, at => @list.item(at).title.owner() == person)
-  prove every at: Int {
-    span.includes(runs, at)
-      == (0 <= at < @list.size and @list.items[at].title.ownership.owner == person)
-  }
-
   @stretches_of(runs)
 }
 
@@ -193,7 +183,6 @@ fn Parcels.stretches_of(self, runs: [Span]) -> List<Stretch> {
   prove every j in 0..runs.size {
     every i in 0..j { less(stretches[i].end, stretches[j].start) }
   } by {
-    prove runs[i].end < runs[j].first
     in_order(@list.items, runs[i].end, runs[j].first)
     gap = @list.items[runs[i].end].stretch
     prove stretches[i].end == gap.start and less(gap.start, gap.end)
@@ -214,11 +203,7 @@ fn Parcels.stretch_of(self, run: Span) -> Stretch {
     all_in_order(@list.items)
     locate(@list.items, moment)
     at = index_at(@list.items, moment)
-    if less(moment, rotation_end) {
-      prove @list.items[at].stretch.covers(moment)
-      prove (at < run.first) == less(moment, result.start)
-      prove (at < run.end) == less(moment, result.end)
-    }
+    if less(moment, rotation_end) { prove (at < run.first) == less(moment, result.start) }
   }
 
   Stretch(@list.item(run.first).stretch.start, @list.item(run.end - 1).stretch.end)
@@ -361,7 +346,6 @@ pub fn Parcels.grant(edit self, stretch: Stretch, grant: Grant) {
   }
 
   if grant is :ownership(ownership) { @acquisitions.add(ownership, stretch) }
-  prove is_indexed(before, @acquisitions)
   for at in first..end {
     // No boundary moves, and only the parcels that the loop has passed have a new title.
     invariant @list.size == before.size and every i, parcel in @list.items {
@@ -374,15 +358,6 @@ pub fn Parcels.grant(edit self, stretch: Stretch, grant: Grant) {
   prove every parcel in @list.items {
     every moment: Fraction {
       if parcel.stretch.covers(moment) { @acquisitions.have(parcel.title.ownership, moment) }
-    }
-  } by {
-    prove every i in 0..before.size {
-      if before[i].stretch.covers(moment) {
-        @acquisitions.have(@list.items[i].title.ownership, moment)
-      }
-    } by {
-      prove @acquisitions.have(before[i].title.ownership, moment)
-      prove (first <= i < end) == stretch.covers(moment)
     }
   }
 

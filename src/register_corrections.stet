@@ -94,6 +94,7 @@ pub fn Register.correct(edit self, correction: Correction) {
   proposed = @corrected(correction)
   proposed.check_new_names(settled: Set.of(@people()))
   proposed.verify() catch :conflict(conflict) { fail Refusal.undermined(conflict) }
+  proof if correction is :respell(respelling) { keeps_other_names(self, proposed, respelling) }
   self = proposed
 }
 

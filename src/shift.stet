@@ -101,7 +101,6 @@ pub fn between(was: Register, now: Register) -> List<Shift> {
       before.stop_after(number)
       after.stop_after(number)
       moved = within(number, before.ledger.parcels, after.ledger.parcels)
-      proof tells_of_histories(moved, number, was, now, before.ledger.parcels, after.ledger.parcels)
       proof both_still_tell(shifts, moved, was, now)
       shifts.append(moved)
     }
@@ -178,7 +177,6 @@ fn portions_of(inheritance: EntryNumber, parcels: Parcels) -> List<Run<Name?>> {
   pieces = parcels.granted_by(inheritance)
   var portions = List<Run<Name?>>()
   for at, piece in pieces {
-    invariant every portion in portions { is_portion(portion, inheritance, parcels) }
     invariant every i in 0..at {
       every moment: Fraction {
         if pieces[i].covers(moment) {

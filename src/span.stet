@@ -25,14 +25,9 @@ pub fn runs_among(take candidates: List<Span>, passes: fn(Int) -> Bool) -> List<
   candidates.sort_by_int(candidate => candidate.first)
   var runs = List<Span>(), next = 0
   for done, candidate in candidates {
-    invariant are_apart(runs) and every run in runs { run.end <= next }
-    invariant every earlier in candidates[..done] { earlier.end <= next }
-    invariant every at: Int {
-      includes(runs, at) == (at < next and includes(candidates, at) and passes(at))
-    }
-
     next = max(next, candidate.first)
     while next < candidate.end {
+      // The runs are right for every position before `next`.
       invariant next >= candidate.first
         and are_apart(runs)
         and every run in runs { run.end <= next }

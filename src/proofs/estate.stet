@@ -15,13 +15,9 @@ proof fn lies_between_gaps(parcels: Parcels, person: Name, owned: [Stretch], at:
       not less(other.start, owned[at].start) and not less(owned[at].end, other.end)
     }
   } by {
-    prove other.covers(other.start) and owns(parcels, person, other.start)
-    prove not other.covers(owned[at].end)
     earlier = owned.find_where(each => each.covers(other.start)) else 0
     prove owned[earlier].covers(other.start) and not other.covers(owned[earlier].end)
     prove not less(owned[earlier].end, other.end)
-    prove earlier >= at or less(owned[earlier].end, owned[at].start)
-    prove earlier <= at or less(owned[at].end, owned[earlier].start)
     prove earlier == at
   }
 }

@@ -82,3 +82,19 @@ proof fn same_ledger(was: Register, now: Register, numbers: [EntryNumber]) {
 
   if numbers.size > 0 { same_ledger(was, now, numbers[..numbers.size - 1]) }
 }
+
+proof fn keeps_other_names(was: Register, now: Register, respelling: Respelling) {
+  require now.is_corrected(was, :respell(respelling))
+
+  claim every person: Name {
+    person == respelling.from or person == respelling.to or now.names(person) == was.names(person)
+  } by {
+    prove every at, each in was.entries {
+      if each is some(entry) and now.entries[at] is some(respelled) {
+        person == respelling.from
+          or person == respelling.to
+          or respelled.names(person) == entry.names(person)
+      }
+    }
+  }
+}
