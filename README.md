@@ -92,9 +92,10 @@ NEW, which makes it an ordinary name again.
   recorded, and their lease won't mention it.
 - A death that would undermine a deal recorded ahead is refused. The inheritance has to be dated on
   or after that deal's first day.
-- Every heir takes a part of each stretch, which multiplies the turns. With 96 owners and four heirs
-  each time, 150 inheritances made about 10,000 turns in a rotation (0.5 s to print), 200 made 52,000
-  (13 s), and at 300 even `history` took over a minute.
+- Every heir takes a part of each stretch, which multiplies the turns. Time and memory grow about in
+  step with those. Four generations of widows and sons from 96 founders make 124,000 turns in a
+  rotation, and `who` took 2 s and 200 MB. Five make 746,000, and it took 12 s and 1.2 GB. A late entry
+  or a correction can take twice as much.
 - Names that differ by a hamza, vowel marks, a tatweel, a yeh, an accent or an apostrophe are
   separate people, so such a slip isn't caught.
 - A new name can't have a character that can't be seen, and a reason needs more than those. That
@@ -149,8 +150,8 @@ are only tested, as listed below. A *receipt* is the lines that an entry or a co
   other name, and no athars, share, date or number, so the history is the one that had the name right
   from the start. It notes just the lines that it changed, for `history` to mark. If it's refused
   because an entry has both spellings, that entry does have both.
-- **Two people** only become one by a respelling that asks to join them. A join is only accepted if
-  both names are known.
+- **A join.** A respelling only makes two people one if it asks to join them. One that asks is only
+  accepted if both names are known.
 - **A replaced spelling** isn't brought back by a new or corrected entry, until a respelling takes it
   up again.
 - **A refusal** changes neither the history nor the journal.
@@ -187,6 +188,8 @@ one asked for.
   mentions its tenant's death.
 - How corrections are numbered and marked in `history`, which reasons are accepted, that a missing or
   struck entry can't be struck, and the journal's lines for an earlier version's entries.
+- Which correction is named when a replaced spelling is refused.
+- That the time grows in step with the turns (test/four_generations.py and test/pace.py).
 - Which athars fall on a date, and at what time on the clock. Reading and writing fractions.
 - Which names are refused as slips, or for a character that can't be seen. The proofs take each
   spelling for a person of its own.
