@@ -43,7 +43,8 @@ test "any name and any fraction are read back as they were saved" (
   above: u64,
   below: u64,
 ) {
-  name = Name.read(each(spelling, `a"b\c`, "A=1/2", "بدر بن سالم", "\u{feff}")) else return
+  name =
+    Name.read(each(spelling, `a"b\c`, "A=1/2", "بدر بن سالم", "\u{feff}", "\u{200e}")) else return
   amount = Fraction.read("{above}1/{max(above, below)}2") else panic("not a fraction")
   founders: List<Share> = [
     Share { name, amount },
@@ -53,8 +54,14 @@ test "any name and any fraction are read back as they were saved" (
 
   // It starts from a file, since that may have names which a new register would refuse.
   saved = `{"opening": {"first_day": "2027-01-01", "founders": FOUNDERS}, "entries": []}`
-  archive = decode(saved.replace("FOUNDERS", json.encode(founders)))
-  expect decode(encode(archive)).history().opening == opening
+  file = saved.replace("FOUNDERS", json.encode(founders))
+  if "{name}".chars.any(char => char.is_unsafe_to_print()) {
+    // No version has saved a mark of direction.
+    expect decode(file) fails Damaged { .. }
+    expect Register.open(opening) fails :unseen_char(_)
+  } else {
+    expect decode(encode(decode(file))).history().opening == opening
+  }
 }
 
 test "a name with an unseen character, which an earlier version accepted, can still be used" {
