@@ -944,3 +944,82 @@ test "a day whose rotation runs past the year 9999 is explained in plain words" 
     }
   })
 }
+
+test "a hyphen for a space makes another person" with scenarios {
+  with_three_founders(() => {
+    _ = falaj("sell 0..4 --from Salim --to Al-Harthi --on 2027-06-01")
+    expect falaj("sell 4..8 --from Salim --to 'Al Harthi' --on 2027-06-01")
+      == "Entry 2, 2027-06-01: Salim sells athars 4..8 to Al Harthi.\n"
+  })
+}
+
+// Salim's tenant is one of his heirs.
+fn record_a_tenant_heir() {
+  _ = falaj("lease 0..10 --from Salim --to Badr --on 2027-01-10 --through 2027-04-30")
+  _ = falaj("inherit --from Salim Badr=1/7 Zahra=6/7 --on 2027-02-01")
+}
+
+test "an heir who is also the tenant can't sell until the lease ends, and then holds as an heir"
+    with scenarios {
+  with_three_founders(() => {
+    record_a_tenant_heir()
+    check_refused(
+      "sell 0..4 --from Badr --to Hamad --on 2027-03-01",
+      1,
+      "on 2027-03-01 athars 0..4 are leased to Badr through 2027-04-30 (entry 1).",
+    )
+    expect falaj("turns --on 2027-05-01 --days 1").trim() == """
+      2027-05-01: rotation 16, day 1
+      From      Until     Athars     Holder  Why
+      06:00     08:51:26  0..5+5/7   Badr    inherited from Salim on 2027-02-01 (entry 2)
+      08:51:26  02:00+1   5+5/7..40  Zahra   inherited from Salim on 2027-02-01 (entry 2)
+      02:00+1   06:00+1   40..48     Aisha   founding share
+      """
+  })
+}
+
+test "a sale on the day of a death is refused once the inheritance is in" with scenarios {
+  with_three_founders(() => {
+    record_a_tenant_heir()
+    check_refused(
+      "sell 20..24 --from Salim --to Hamad --on 2027-02-01",
+      1,
+      "on 2027-02-01 Salim has already died (entry 2).",
+    )
+  })
+}
+
+test "a lease is accepted even if its athars never flow during it" with scenarios {
+  with_three_founders(() => {
+    expect falaj("lease 40..44 --from Aisha --to Nasser --on 2027-01-02 --through 2027-01-08")
+      == "Entry 1, 2027-01-02: Aisha leases athars 40..44 to Nasser through 2027-01-08.\n"
+    expect not falaj("turns --on 2027-01-01 --days 16").contains("Nasser")
+  })
+}
+
+test "two heirs of one inheritance can't be joined" with scenarios {
+  with_three_founders(() => {
+    record_a_tenant_heir()
+    check_refused(
+      "respell Badr Zahra --join --why 'one person'",
+      1,
+      "two of those named would be the same person",
+    )
+  })
+}
+
+test "--join may be given twice, since it takes no value" with scenarios {
+  with_register(() => {
+    expect falaj("respell Salim Aisha --join --join --why 'one person'")
+      == "Correction 1 (one person):\n  Respelled: Salim is now Aisha.\n"
+  })
+}
+
+test "a file whose history doesn't hold is reported with the entry that's in the way"
+    with scenarios {
+  with_register(() => {
+    _ = falaj(june_sale)
+    write_file("falaj.json", saved().replace(`"0..4"`, `"0..41"`))
+    check_refused("history", 2, "athars 40..41 belong to Aisha (founding share), not to Salim")
+  })
+}
