@@ -81,9 +81,9 @@ OLD is matched exactly and whole. If NEW is exactly a name that's already known,
 good, and any water that then moves between heirs is told. An heir's new spelling isn't itself a
 move. `--join` is refused if NEW isn't known.
 
-After `respell Ahmed Ahmad`, a sale, lease or inheritance that brings in exactly "Ahmed" is refused,
-even with `--corrects`. A real Ahmed needs a fuller name. `respell` may still take that spelling as
-NEW, which makes it an ordinary name again.
+`respell Ahmed Ahmad` *retires* the spelling "Ahmed". A sale, lease or inheritance that brings in
+exactly that is then refused, even with `--corrects`, so a real Ahmed needs a fuller name. `respell`
+may still take that spelling as NEW, which makes it an ordinary name again.
 
 ## Limits
 
@@ -106,11 +106,11 @@ NEW, which makes it an ordinary name again.
 - The opening's date and athars can't be corrected.
 - Two spellings can't be joined while one entry has both, so that entry has to be corrected or struck
   first. Once they're joined, `respell` can't part them again.
-- Respellings that an earlier version saved don't count as replaced spellings, so a deal can still
+- Respellings that an earlier version saved don't count as retired spellings, so a deal can still
   bring those back.
 - Entries saved before there was a journal appear in it without their moves between heirs. Once this
   version has saved a register, don't use an earlier one on it. That either can't read it, or forgets
-  the replaced spellings when it saves.
+  the retired spellings when it saves.
 - The calendar only has rotations that lie within the years 0001 to 9999. An opening in the year 0000
   is refused. One in the last week of 9999 is accepted, though it can never print turns.
 
@@ -152,7 +152,7 @@ are only tested, as listed below. A *receipt* is the lines that an entry or a co
   because an entry has both spellings, that entry does have both.
 - **A join.** A respelling only makes two people one if it asks to join them. One that asks is only
   accepted if both names are known.
-- **A replaced spelling** isn't brought back by a new or corrected entry, until a respelling takes it
+- **A retired spelling** isn't brought back by a new or corrected entry, until a respelling takes it
   up again.
 - **A refusal** changes neither the history nor the journal.
 - **Moves between heirs.** If a new entry or a correction makes an inheritance give a moment to a
@@ -188,10 +188,10 @@ one asked for.
   mentions its tenant's death.
 - How corrections are numbered and marked in `history`, which reasons are accepted, that a missing or
   struck entry can't be struck, and the journal's lines for an earlier version's entries.
-- Which correction is named when a replaced spelling is refused.
+- Which correction is named when a retired spelling is refused.
 - That the time grows in step with the turns (test/four_generations.py and test/pace.py).
 - Which athars fall on a date, and at what time on the clock. Reading and writing fractions.
-- Which names are refused as slips, or for a character that can't be seen. The proofs take each
+- Which names are refused as near matches, or for a character that can't be seen. The proofs take each
   spelling for a person of its own.
 - That the file gets the change, is read back as it was saved, and survives a crash, a power cut or
   two commands at once.

@@ -2,7 +2,7 @@
 import format { Flat }
 import json { Json }
 import ./entry { Entry }
-import ./name { Name, Replacement, Respelling }
+import ./name { Name, Respelling, Retirement }
 import ./reason { Reason }
 import ./receipt { Receipt, mentions_are_changes }
 import ./register { Correction, Refusal, Register }
@@ -13,12 +13,13 @@ import ./title { EntryNumber }
 pub type Archive {
   register: Flat<Register>,
   receipts: List<Receipt> = [],
-  replaced_spellings: Map<Name, Replacement> = Map(),  // No deal may bring one of these back.
+  retired_spellings: Map<Name, Retirement> = Map(),  // No deal may bring one of these back.
 }
 
 pub Archive is Json {
   is_saved = true
   receipts as "journal"
+  retired_spellings as "replaced_spellings"
 }
 
 pub fn Archive.new(take history: Register) -> Archive { Archive { register: Flat(history) } }
@@ -55,12 +56,12 @@ pub fn Archive.record(edit self, entry: Entry) -> Receipt {
   }
 
   claim if succeeds {
-    not (old self).is_undone_by(entry) and @replaced_spellings == old @replaced_spellings
+    not (old self).is_undone_by(entry) and @retired_spellings == old @retired_spellings
   }
 
   claim if fails { identical(self, old self) }
 
-  @check_spellings(entry)
+  @check_retired_spellings(entry)
   var now = copy @history()
   number = now.record(entry)
   receipt = Receipt.of_entry(number, entry, shift.between(@history(), now))
@@ -84,21 +85,21 @@ pub fn Archive.correct(edit self, correction: Correction, why: Reason) -> Receip
 
   claim if succeeds and correction is :replace(_, entry) { not (old self).is_undone_by(entry) }
 
-  // A spelling stays replaced until a respelling takes it up again.
+  // A spelling stays retired until a respelling takes it up again.
   claim if succeeds {
     every person: Name {
-      now = @replaced_spellings.get(person)
+      now = @retired_spellings.get(person)
       match correction {
         :respell(respelling) if person == respelling.from => now?.spelling == respelling.to
         :respell(respelling) if person == respelling.to => now is none
-        else => now == (old @replaced_spellings).get(person)
+        else => now == (old @retired_spellings).get(person)
       }
     }
   }
 
   claim if fails { identical(self, old self) }
 
-  if correction is :replace(_, entry) { @check_spellings(entry) }
+  if correction is :replace(_, entry) { @check_retired_spellings(entry) }
   var now = copy @history()
   now.correct(correction)
   number = @receipts.count(each => each.topic is :correction(_, _) | :respelling(_, _, _)) + 1
@@ -110,26 +111,28 @@ pub fn Archive.correct(edit self, correction: Correction, why: Reason) -> Receip
 
   self = Archive { ..self, register: Flat(now), receipts: @journal() + [receipt] }
   if correction is :respell(Respelling { from, to, .. }) {
-    @replaced_spellings[from] = Replacement { spelling: to, correction: number }
-    _ = @replaced_spellings.swap_remove(to)
+    @retired_spellings[from] = Retirement { spelling: to, correction: number }
+    _ = @retired_spellings.swap_remove(to)
   }
 
   receipt
 }
 
-// The entry would bring back a spelling that was replaced.
+// The entry would bring back a spelling that `respell` took away.
 spec fn Archive.is_undone_by(self, entry: Entry) -> Bool {
   any person: Name {
-    entry.names(person) and @replaced_spellings.has(person) and not @history().names(person)
+    entry.names(person) and @retired_spellings.has(person) and not @history().names(person)
   }
 }
 
-fn Archive.check_spellings(self, entry: Entry) {
+// The history only has a retired spelling if the file was edited by hand. That name is let by,
+// since the entry doesn't bring it back, and its owner would otherwise be unable to deal.
+fn Archive.check_retired_spellings(self, entry: Entry) {
   claim fails == @is_undone_by(entry)
 
   for person in entry.people() {
-    replacement = @replaced_spellings.get(person) else continue
-    if not @history().people().has(person) { fail Refusal.replaced(person, replacement) }
+    retirement = @retired_spellings.get(person) else continue
+    if not @history().people().has(person) { fail Refusal.retired(person, retirement) }
   }
 }
 

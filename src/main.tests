@@ -922,13 +922,21 @@ test "a spelling that was respelled doesn't come back as a second person" with s
   })
 }
 
-test "a replaced spelling is refused for the giver too, ahead of its likeness to a known name"
+test "a retired spelling is refused for the giver too, ahead of its likeness to a known name"
     with scenarios {
   with_register(() => {
     _ = falaj("respell Salim SALIM --why capitals")
     for arguments in [june_sale, salims_death] {
       check_refused(arguments, 1, `"Salim" was respelled as "SALIM" (correction 1).`)
     }
+  })
+}
+
+test "a retired spelling that was put back by hand can still deal" with scenarios {
+  with_register(() => {
+    _ = falaj(salim_respelled)
+    write_file("falaj.json", saved().replace("Salem=40", "Salim=40"))
+    expect saved().contains("replaced_spellings") and falaj(june_sale).starts_with("Entry 1,")
   })
 }
 

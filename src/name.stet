@@ -1,7 +1,8 @@
 import unicode
 
 // A person's name. One that's in a register can be printed as it is. One that was only typed may
-// have a mark of direction, so a refusal has to spell it out.
+// have a mark of direction, so a refusal has to spell it out. register_names.stet lists the checks
+// that a name goes through.
 pub type Name { spelling: Text }
 
 // Unicode counts the braille blank, the object replacement character and the null notehead as
@@ -12,8 +13,8 @@ pub fn is_unseen(char: Char) -> Bool {
     or char is '\u{2800}' | '\u{fffc}' | '\u{1d159}'
 }
 
-// Two names have the same key if they differ only in their capitals, their spacing, the forms of
-// their letters, or characters that can't be seen.
+// Two names have the same key, and are a *near match*, if they differ only in their capitals, their
+// spacing, the forms of their letters, or characters that can't be seen.
 pub fn Name.key(self) -> Text {
   var letters = ""
   for char in unicode.nfkd(@spelling).chars {
@@ -35,7 +36,7 @@ pub fn Name.has_unseen_char(self) -> Bool {
 
 fn is_joiner(char: Char) -> Bool { char is '\u{200c}' | '\u{200d}' }
 
-pub fn Name.is_printable(self) -> Bool {
+pub fn Name.is_safe_to_print(self) -> Bool {
   not @spelling.chars.any(char => char.is_unsafe_to_print())
 }
 
@@ -62,8 +63,8 @@ pub fn Respelling.apply(self, person: Name) -> Name {
   if person == @from { @to } else { person }
 }
 
-// What a correction put in the place of a spelling.
-pub data Replacement { spelling: Name, correction: Int }
+// A respelling *retires* the old spelling. This is what it put in its place, and its number.
+pub data Retirement { spelling: Name, correction: Int }
 
 pub fn code_of(char: Char) -> Text { "<U+{Int(char).hex(4).upper_ascii()}>" }
 

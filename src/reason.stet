@@ -4,7 +4,7 @@ import ./name
 pub type Reason { line: Text }
 
 // A terminal wouldn't act on it, except to space the line or to order Arabic beside other writing.
-pub fn is_printable(char: Char) -> Bool {
+pub fn is_fit_for_journal(char: Char) -> Bool {
   char is '\t' | '\u{61c}' | '\u{200e}' | '\u{200f}' or not char.is_unsafe_to_print()
 }
 
@@ -20,7 +20,7 @@ pub Reason is FromText {
     var line = ""
     for char in text.chars {
       if char is '\n'..='\r' | '\u{85}' | '\u{2028}' | '\u{2029}' { return none }
-      if is_printable(char) { line.push_char(char) } else { line.add(name.code_of(char)) }
+      if is_fit_for_journal(char) { line.push_char(char) } else { line.add(name.code_of(char)) }
     }
 
     Reason { line }

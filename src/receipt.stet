@@ -4,14 +4,14 @@ part proofs/receipt
 
 import ./entry { Entry }
 import ./name { Name, Respelling }
-import ./reason { Reason, is_printable }
+import ./reason { Reason, is_fit_for_journal }
 import ./register { Correction, Opening, Register }
 import ./shift { Shift }
 import ./title { EntryNumber }
 import ./wording
 
 pub data Receipt { topic: Topic, lines: List<Text> }
-  where lines.all(line => line.chars.all(is_printable)), "a line has a control character"
+  where lines.all(line => line.chars.all(is_fit_for_journal)), "a line has a control character"
 
 // A correction's topic says what it changed. Only a respelling can change the opening.
 pub type Topic =

@@ -1,12 +1,12 @@
 // The whole history. No balance is ever stored: who holds what is found by replaying the entries.
-part register_corrections, register_terms, proofs/register
+part register_corrections, register_names, register_terms, proofs/register
 
 import cli
 import json { Json }
 import time { Date }
 import ./entry { Entry }
 import ./ledger { Ledger, Obstacle }
-import ./name { Name, Replacement, Respelling }
+import ./name { Name, Respelling, Retirement }
 import ./parcels { Parcels }
 import ./share { Share }
 import ./stretch { rotation_end }
@@ -26,9 +26,9 @@ pub Register is Json
 
 pub type Refusal =
   | before_opening(first_day: Date)
-  | respelled(given: Name, known: Name)
+  | near_match(given: Name, known: Name)
   | unseen_char(Name)
-  | replaced(given: Name, Replacement)
+  | retired(given: Name, Retirement)
   | conflict(Conflict)
   | undermined(Conflict)  // This and the rest only refuse a correction.
   | no_such_entry(EntryNumber)
@@ -72,9 +72,9 @@ pub fn Register.record(edit self, entry: Entry) -> EntryNumber {
   // A refusal tells the truth about the history as it would have been.
   claim if fails refusal { @extended(entry).deserves(refusal) }
 
-  // A name is only refused if this entry brings it in, and as a slip only if it matches another.
+  // A name is only refused if this entry brings it in, and as a near match only if it is one.
   claim if fails :unseen_char(given) { not @names(given) }
-  claim if fails :respelled(given, known) {
+  claim if fails :near_match(given, known) {
     (given.key() == known.key() and not @names(given)) or given.saved_key() == known.saved_key()
   }
 
@@ -109,41 +109,11 @@ fn Register.extended(self, entry: Entry) -> Register {
 pub fn Register.verify(self) {
   claim if succeeds { @holds() }
   claim if fails refusal { refusal is not :unseen_char(_) and @deserves(refusal) }
-  claim if fails :respelled(given, known) { given.saved_key() == known.saved_key() }
+  claim if fails :near_match(given, known) { given.saved_key() == known.saved_key() }
 
-  @check_spellings(person => person.saved_key())
+  @check_saved_names()
   var replay = Replay(self)
   if replay.order.last() is some(latest) { replay.advance_to(@entry(latest).date()) }
-}
-
-// It's too late to refuse the names that are `settled`.
-fn Register.check_new_names(self, settled: Set<Name>) {
-  claim if fails refusal { refusal is not :conflict(_) and @deserves(refusal) }
-  claim if fails :unseen_char(given) { not settled.has(given) }
-  claim if fails :respelled(given, known) { given.key() == known.key() and not settled.has(given) }
-
-  @check_spellings(person => person.key(), settled)
-  for person in @people() {
-    if not settled.has(person) and person.has_unseen_char() { fail Refusal.unseen_char(person) }
-  }
-}
-
-// "salim" beside "Salim" is far likelier to be a slip than a second person.
-fn Register.check_spellings(self, key_of: fn(Name) -> Text, settled: Set<Name> = Set()) {
-  claim if fails refusal { refusal is :respelled(_, _) and @deserves(refusal) }
-  claim if fails :respelled(given, known) {
-    key_of(given) == key_of(known) and not settled.has(given)
-  }
-
-  // A correction can put a new name ahead of the settled one that it matches.
-  var people = @people(), spellings = Map<Text, Name>()
-  people.sort_by_int(person => if settled.has(person) { 0 } else { 1 })
-  for person in people {
-    invariant every key, name in spellings { key_of(name) == key and @names(name) }
-
-    known = spellings.get_or_insert(key_of(person), person)
-    if known != person and not settled.has(person) { fail Refusal.respelled(person, known) }
-  }
 }
 
 pub fn Register.people(self) -> List<Name> {

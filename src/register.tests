@@ -68,25 +68,25 @@ test "a name keeps its spelling" {
 }
 
 test "a no-break or a wide space doesn't make a second person" {
-  (respelled, shown) = each(
+  (variant, shown) = each(
     ("Abu\u{a0}Ali", "Abu<U+00A0>Ali"),
     ("Abu \u{2003}Ali", "Abu <U+2003>Ali"),
     ("abu  ali", "abu  ali"),
   )
   expect outcome([
     sold("0..4", "Salim", "Abu Ali", "2027-01-01"),
-    sold("4..8", "Salim", respelled, "2027-01-01"),
+    sold("4..8", "Salim", variant, "2027-01-01"),
   ]) == "\"{shown}\" is already written as \"Abu Ali\"."
 
   founders =
-    ["Abu Ali", respelled].map(name => Share { name: named(name), amount: Fraction.whole(192) })
-  expect Register.open(Opening { founders, first_day: day("2027-01-01") }) fails :respelled(_, _)
+    ["Abu Ali", variant].map(name => Share { name: named(name), amount: Fraction.whole(192) })
+  expect Register.open(Opening { founders, first_day: day("2027-01-01") }) fails :near_match(_, _)
 }
 
 fn is_taken_for(given: Str, known: Str) -> Bool {
   var history = register_with([sold("0..4", "Salim", known, "2027-01-01")])
   _ = history.record(sold("4..8", "Salim", given, "2027-01-01")) catch refusal {
-    return refusal == :respelled(named(given), named(known))
+    return refusal == :near_match(named(given), named(known))
   }
 
   false
@@ -171,7 +171,7 @@ test "a reader can always tell the two spellings in a refusal apart" {
     for other in [unicode.nfd("{given}"), unicode.nfkc("{given}"), "AbuAli"] {
       known = named(other)
       if known != given {
-        expect as_seen(:respelled(given, known)) != as_seen(:respelled(known, given))
+        expect as_seen(:near_match(given, known)) != as_seen(:near_match(known, given))
       }
     }
   }

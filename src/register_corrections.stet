@@ -73,14 +73,14 @@ pub fn Register.correct(edit self, correction: Correction) {
         and @standing(number) == entry
         and entry.has_both(respelling)
       :undermined(conflict) => @corrected(correction).first_breaks_at(conflict)
-      :conflict(_) | :replaced(_, _) => false
-      :before_opening(_) | :respelled(_, _) | :unseen_char(_) =>
+      :conflict(_) | :retired(_, _) => false
+      :before_opening(_) | :near_match(_, _) | :unseen_char(_) =>
         @corrected(correction).deserves(refusal)
     }
   }
 
   claim if fails :unseen_char(given) { not @names(given) }
-  claim if fails :respelled(given, known) {
+  claim if fails :near_match(given, known) {
     (given.key() == known.key() and not @names(given)) or given.saved_key() == known.saved_key()
   }
 

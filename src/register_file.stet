@@ -57,7 +57,8 @@ fn decode(contents: [u8]) -> Archive {
   claim if succeeds { result.history().holds() }
 
   archive = json.decode_saved<Archive>(contents) catch e { fail Damaged { reason: "{e}" } }
-  if archive.history().people().first_where(person => not person.is_printable()) is some(person) {
+  if archive.history().people().first_where(person => not person.is_safe_to_print())
+      is some(person) {
     fail Damaged { reason: wording.explain(:unseen_char(person)) }
   }
 

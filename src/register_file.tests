@@ -128,7 +128,7 @@ test "two spellings that an earlier version took for two people can be joined, e
   twin = each("AbuAli", "Abu Ali\u{200b}")
   (from, to) = each((twin, "Abu Ali"), ("Abu Ali", twin))
   var history = copy decode(first_format.replace("Hamad", from).replace("Nasser", to)).history()
-  expect history.correct(respell(from, "abu ali")) fails :respelled(_, _)
+  expect history.correct(respell(from, "abu ali")) fails :near_match(_, _)
   history.correct(join(from, to))
   expect history == decode(first_format.replace("Hamad", to).replace("Nasser", to)).history()
 }

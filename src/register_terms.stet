@@ -74,12 +74,12 @@ spec fn Register.deserves(self, refusal: Refusal) -> Bool {
     :before_opening(first_day) => first_day == @opening.first_day and any each in @entries {
       each is some(entry) and entry.date().day_number() < first_day.day_number()
     }
-    :respelled(given, known) => given != known and @names(given) and @names(known)
+    :near_match(given, known) => given != known and @names(given) and @names(known)
     :unseen_char(given) => @names(given) and given.has_unseen_char()
     :conflict(conflict) => @first_breaks_at(conflict)
     :undermined(_) | :no_such_entry(_) | :already_struck(_) | :unchanged(_) => false
     :unknown_name(_) | :same_spelling(_) | :has_both(_, _) => false
-    :would_join(_) | :nobody_to_join(_) | :replaced(_, _) => false
+    :would_join(_) | :nobody_to_join(_) | :retired(_, _) => false
   }
 }
 

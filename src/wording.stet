@@ -1,7 +1,7 @@
 // Entries, titles and refusals, in the steward's words.
 import ./entry { Entry }
 import ./ledger { Ledger, Obstacle }
-import ./name { Name, Replacement }
+import ./name { Name, Retirement }
 import ./reason { Reason }
 import ./register { Conflict, Correction, Opening, Refusal, Register }
 import ./share { Share }
@@ -71,9 +71,9 @@ pub fn lease_terms(standing: Ledger, tenancy: Tenancy, owner: Name) -> Text {
 pub fn explain(refusal: Refusal) -> Text {
   match refusal {
     :before_opening(first_day) => "the register only begins on {first_day}."
-    :respelled(given, known) => "{quoted(given)} is already written as {quoted(known)}."
+    :near_match(given, known) => "{quoted(given)} is already written as {quoted(known)}."
     :unseen_char(given) => "{quoted(given)} has a character that can't be seen."
-    :replaced(given, Replacement { spelling, correction }) =>
+    :retired(given, Retirement { spelling, correction }) =>
       "{quoted(given)} was respelled as {quoted(spelling)} (correction {correction})."
     :conflict(Conflict { number, entry, obstacle, proposed }) => {
       reason = "on {entry.date()} {obstacle_text(obstacle, proposed)}."
