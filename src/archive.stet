@@ -76,46 +76,61 @@ pub fn Archive.correct(edit self, correction: Correction, why: Reason) -> Receip
 
   claim if succeeds { @journal() == (old self).journal() + [result] }
   claim if succeeds {
-    result.tells(shift.of_correction(correction, (old self).history(), @history()))
-  }
-
-  claim if succeeds and correction is :respell(_) {
-    result.topic.lists_changes((old self).history(), @history())
+    result.tells(shift.between((old self).history(), @history()))
   }
 
   claim if succeeds and correction is :replace(_, entry) { not (old self).is_undone_by(entry) }
-
-  // A spelling stays retired until a respelling takes it up again.
-  claim if succeeds {
-    every person: Name {
-      now = @retired_spellings.get(person)
-      match correction {
-        :respell(respelling) if person == respelling.from => now?.spelling == respelling.to
-        :respell(respelling) if person == respelling.to => now is none
-        else => now == (old @retired_spellings).get(person)
-      }
-    }
-  }
-
+  claim if succeeds { @retired_spellings == old @retired_spellings }
   claim if fails { identical(self, old self) }
 
   if correction is :replace(_, entry) { @check_retired_spellings(entry) }
   var now = copy @history()
   now.correct(correction)
-  number = @receipts.count(each => each.topic is :correction(_, _) | :respelling(_, _, _)) + 1
-  shifts = shift.of_correction(correction, @history(), now)
-  receipt = Receipt.of_correction(number, correction, why, @history(), shifts)
-  proof if correction is :respell(respelling) {
-    mentions_are_changes(receipt.topic, respelling, @history(), now)
-  }
-
+  shifts = shift.between(@history(), now)
+  receipt = Receipt.of_correction(@next_correction(), correction, why, @history(), shifts)
   self = Archive { ..self, register: Flat(now), receipts: @journal() + [receipt] }
-  if correction is :respell(Respelling { from, to, .. }) {
-    @retired_spellings[from] = Retirement { spelling: to, correction: number }
-    _ = @retired_spellings.swap_remove(to)
+  receipt
+}
+
+pub fn Archive.respell(edit self, respelling: Respelling, why: Reason) -> Receipt {
+  claim if succeeds {
+    @history().holds() and @history().is_respelled((old self).history(), respelling)
   }
 
+  claim if succeeds { @journal() == (old self).journal() + [result] }
+  claim if succeeds {
+    result.tells(shift.of_respelling(respelling, (old self).history(), @history()))
+      and result.topic.lists_changes((old self).history(), @history())
+  }
+
+  // A spelling stays retired until a respelling takes it up again.
+  claim if succeeds {
+    @retired_spellings.get(respelling.from)?.spelling == respelling.to
+      and not @retired_spellings.has(respelling.to)
+      and every person: Name {
+        person == respelling.from
+          or person == respelling.to
+          or @retired_spellings.get(person) == (old @retired_spellings).get(person)
+      }
+  }
+
+  claim if fails { identical(self, old self) }
+
+  var now = copy @history()
+  now.respell(respelling)
+  number = @next_correction()
+  shifts = shift.of_respelling(respelling, @history(), now)
+  receipt = Receipt.of_respelling(number, respelling, why, @history(), shifts)
+  proof mentions_are_changes(receipt.topic, respelling, @history(), now)
+  self = Archive { ..self, register: Flat(now), receipts: @journal() + [receipt] }
+  @retired_spellings[respelling.from] = Retirement { spelling: respelling.to, correction: number }
+  _ = @retired_spellings.swap_remove(respelling.to)
   receipt
+}
+
+// Respellings are numbered along with the other corrections.
+fn Archive.next_correction(self) -> Int {
+  @receipts.count(each => each.topic is :correction(_, _) | :respelling(_, _, _)) + 1
 }
 
 // The entry would bring back a spelling that `respell` took away.

@@ -3,7 +3,7 @@ import time { Date }
 import unicode
 import ./entry { Entry, Inheritance, Lease, Sale }
 import ./name { Name, Respelling }
-import ./register { Correction, Opening, Register }
+import ./register { Opening, Register }
 import ./share { Share }
 import ./stretch { Stretch }
 
@@ -38,12 +38,12 @@ pub fn died(deceased: Str, heirs: Str, date: Str) -> Entry {
   :inheritance(Inheritance { deceased: named(deceased), heirs: shares_of(heirs), date: day(date) })
 }
 
-pub fn respell(from: Str, to: Str) -> Correction {
-  :respell(Respelling { from: named(from), to: named(to), is_join: false })
+pub fn respelling(from: Str, to: Str) -> Respelling {
+  Respelling { from: named(from), to: named(to), is_join: false }
 }
 
-pub fn join(from: Str, to: Str) -> Correction {
-  :respell(Respelling { from: named(from), to: named(to), is_join: true })
+pub fn joining(from: Str, to: Str) -> Respelling {
+  Respelling { from: named(from), to: named(to), is_join: true }
 }
 
 // Salim has athars 0..100 and Aisha the rest, from the first day of 2027.

@@ -96,10 +96,8 @@ fn run(options: Options) {
     :inherit(inheritance, mending) => record(path, :inheritance(inheritance), mending)
     :strike(Striking { numbers, why }) =>
       print_receipt(register_file.correct(path, :strike(numbers), why))
-    :respell(Spellings { from, to, join, why }) => {
-      respelling = Respelling { from, to, is_join: join }
-      print_receipt(register_file.correct(path, :respell(respelling), why))
-    }
+    :respell(Spellings { from, to, join, why }) =>
+      print_receipt(register_file.respell(path, Respelling { from, to, is_join: join }, why))
     :history => print_history(register_file.load(path))
     :journal => print_journal(register_file.load(path))
     :turns(period) => print_turns(register_file.load(path).history(), period)
@@ -199,8 +197,12 @@ fn main() -> u8 {
     Console.print never called and (io.write_stdout returned _ or io.print_error called)
   }
 
-  claim if register_file.correct returned _ { result == 0 }
+  claim if register_file.correct returned _ or register_file.respell returned _ { result == 0 }
   claim after register_file.correct(_, _, _) returned _ {
+    Console.print never called and (io.write_stdout returned _ or io.print_error called)
+  }
+
+  claim after register_file.respell(_, _, _) returned _ {
     Console.print never called and (io.write_stdout returned _ or io.print_error called)
   }
 

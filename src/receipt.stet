@@ -64,18 +64,24 @@ pub fn Receipt.of_correction(
   shifts: [Shift],
 ) -> Receipt {
   claim result.tells(shifts)
-  claim if correction is :respell(respelling) { result.topic.lists_mentions(respelling.from, was) }
 
   lines = wording.correction_lines(number, correction, why, was) + shifts.map(wording.shift_line)
-  Receipt { topic: Topic.of_correction(number, correction, was), lines }
+  Receipt { topic: :correction(number, correction.numbers()), lines }
 }
 
-fn Topic.of_correction(number: Int, correction: Correction, was: Register) -> Topic {
-  claim if correction is :respell(respelling) { result.lists_mentions(respelling.from, was) }
+// `was` is the history before the respelling.
+pub fn Receipt.of_respelling(
+  number: Int,
+  respelling: Respelling,
+  why: Reason,
+  was: Register,
+  shifts: [Shift],
+) -> Receipt {
+  claim result.tells(shifts) and result.topic.lists_mentions(respelling.from, was)
 
-  :respell(respelling) = correction else return :correction(number, correction.numbers())
   is_founder = was.opening.founders.any(founder => founder.name == respelling.from)
-  :respelling(number, was.entries_naming(respelling.from), is_founder)
+  lines = wording.respelling_lines(number, respelling, why) + shifts.map(wording.shift_line)
+  Receipt { topic: :respelling(number, was.entries_naming(respelling.from), is_founder), lines }
 }
 
 pub fn Topic.outcome(self) -> Text {

@@ -1,5 +1,5 @@
 // The whole history. No balance is ever stored: who holds what is found by replaying the entries.
-part register_corrections, register_names, register_terms, proofs/register
+part register_corrections, register_names, register_respellings, register_terms, proofs/register
 
 import cli
 import json { Json }
@@ -70,12 +70,8 @@ pub fn Register.record(edit self, entry: Entry) -> EntryNumber {
   claim if fails { self == old self }
 
   // A refusal tells the truth about the history as it would have been.
-  claim if fails refusal { @extended(entry).deserves(refusal) }
-
-  // A name is only refused if this entry brings it in, and as a near match only if it is one.
-  claim if fails :unseen_char(given) { not @names(given) }
-  claim if fails :near_match(given, known) {
-    (given.key() == known.key() and not @names(given)) or given.saved_key() == known.saved_key()
+  claim if fails refusal {
+    @extended(entry).deserves(refusal) and @spares_known_names(refusal)
   }
 
   // It blames the new entry or one of a later date, and never one that held before it.

@@ -1,7 +1,8 @@
 import unicode
 import ./fraction { Fraction }
 import ./helpers {
-  chars_with, day, died, join, leased, named, register_with, respell, shares_of, sold, unseen_chars,
+  chars_with, day, died, joining, leased, named, register_with, respelling, shares_of, sold,
+  unseen_chars,
 }
 import ./wording
 
@@ -138,7 +139,7 @@ fn outcomes_for(name: Str) -> List<Text> {
     outcome([leased("0..4", "Salim", name, "2027-01-01", "2027-01-01")]),
     outcome([died("Salim", "Badr=1/2 {name}=1/2", "2027-01-01")]),
     opened,
-    outcome_of(respell("Salim", name), []),
+    respelling_outcome(respelling("Salim", name), []),
   ]
 }
 
@@ -178,7 +179,7 @@ test "a reader can always tell the two spellings in a refusal apart" {
 }
 
 // Says why the correction of these entries is refused.
-fn outcome_of(correction: Correction, entries: [Entry]) -> Text {
+fn correction_outcome(correction: Correction, entries: [Entry]) -> Text {
   var history = register_with(entries)
   history.correct(correction) catch refusal {
     expect history == register_with(entries)
@@ -191,7 +192,7 @@ fn outcome_of(correction: Correction, entries: [Entry]) -> Text {
 fn resale() -> Entry { sold("0..2", "Hamad", "Zahra", "2027-06-01") }
 
 test "entries that depend on each other can only be struck together" {
-  expect outcome_of(:strike([1]), [june_sale(), resale()])
+  expect correction_outcome(:strike([1]), [june_sale(), resale()])
     == "an entry would no longer hold.\n"
       + "  Entry 2, 2027-06-01: Hamad sells athars 0..2 to Zahra.\n"
       + "  But with the correction, on 2027-06-01 athars 0..2 belong to Salim (founding share), "
@@ -204,8 +205,9 @@ test "entries that depend on each other can only be struck together" {
 
 test "a corrected entry takes effect before those of its date with higher numbers" {
   entries = [sold("9..10", "Salim", "Badr", "2027-07-01"), june_sale()]
-  expect outcome_of(:replace(1, resale()), entries).contains("Entry 1, 2027-06-01: Hamad sells")
-  expect outcome_of(:replace(1, june_sale()), entries)
+  expect correction_outcome(:replace(1, resale()), entries)
+    .contains("Entry 1, 2027-06-01: Hamad sells")
+  expect correction_outcome(:replace(1, june_sale()), entries)
     .ends_with("athars 0..4 belong to Hamad (entry 1), not to Salim.")
 }
 
@@ -230,10 +232,10 @@ test "striking an inheritance undoes the death, and frees the heirs' names" {
 test "a name can be respelled unless the opening or another entry has it" {
   slip = sold("0..4", "Salim", "hamad", "2027-06-01")
   other = sold("8..9", "Salim", "hamad", "2027-06-01")
-  expect outcome_of(:replace(1, june_sale()), [slip]) == "accepted"
+  expect correction_outcome(:replace(1, june_sale()), [slip]) == "accepted"
   taken = `"Hamad" is already written as "hamad".`
-  expect outcome_of(:replace(1, june_sale()), [slip, other]) == taken
-  expect outcome_of(:replace(2, june_sale()), [other, slip]) == taken
+  expect correction_outcome(:replace(1, june_sale()), [slip, other]) == taken
+  expect correction_outcome(:replace(2, june_sale()), [other, slip]) == taken
 }
 
 test "a correction's names and date are checked as a new entry's are" {
@@ -242,8 +244,19 @@ test "a correction's names and date are checked as a new entry's are" {
     ("Hamad\u{200b}", "2027-06-01", `"Hamad<U+200B>" has a character that can't be seen.`),
     ("Hamad", "2026-12-31", "the register only begins on 2027-01-01."),
   ] {
-    expect outcome_of(:replace(1, sold("0..4", "Salim", buyer, date)), [june_sale()]) == why
+    expect correction_outcome(:replace(1, sold("0..4", "Salim", buyer, date)), [june_sale()]) == why
   }
+}
+
+// Says why the respelling is refused, after these entries.
+fn respelling_outcome(change: Respelling, entries: [Entry]) -> Text {
+  var history = register_with(entries)
+  history.respell(change) catch refusal {
+    expect history == register_with(entries)
+    return wording.explain(refusal)
+  }
+
+  "accepted"
 }
 
 // The person has every part that an entry can give, beside someone with a longer name.
@@ -261,16 +274,16 @@ fn life_of(person: Str) -> List<Entry> {
 test "a respelled history is the one that had the name right from the start" {
   right = each("Ahmad", "AHMED", "أحمد")
   var history = register_with(life_of("Ahmed"))
-  history.correct(respell("Ahmed", right))
+  history.respell(respelling("Ahmed", right))
   expect history == register_with(life_of(right))
-  expect history.correct(respell("Ahmed", "Hamad")) fails :unknown_name(_)
+  expect history.respell(respelling("Ahmed", "Hamad")) fails :unknown_name(_)
 }
 
 test "a founder can be respelled, even as another, and keeps the same athars" {
-  (right, correction) =
-    each(("Salem", respell("Salim", "Salem")), ("Aisha", join("Salim", "Aisha")))
+  (right, change) =
+    each(("Salem", respelling("Salim", "Salem")), ("Aisha", joining("Salim", "Aisha")))
   var history = register_with([])
-  history.correct(correction)
+  history.respell(change)
   expect history.opening
     == Opening { founders: shares_of("{right}=100 Aisha=284"), first_day: day("2027-01-01") }
 }
@@ -285,16 +298,16 @@ test "the old spelling has to be known exactly, and the new one is checked as an
     ("Salim", "Ha mad", `"Ha mad" is already written as "Hamad".`),
     ("Hamad", "Hamad\u{200b}", `"Hamad<U+200B>" has a character that can't be seen.`),
   ] {
-    expect outcome_of(respell(from, to), [june_sale()]) == why
+    expect respelling_outcome(respelling(from, to), [june_sale()]) == why
   }
 }
 
 test "a struck entry's names aren't known, and it doesn't stand in a respelling's way" {
   var history = register_with([june_sale(), sold("8..9", "Salim", "Aisha", "2027-06-01")])
   history.correct(:strike([1, 2]))
-  expect history.correct(respell("Hamad", "Hamed")) fails :unknown_name(_)
-  expect history.correct(join("Salim", "Hamad")) fails :nobody_to_join(_)
-  history.correct(join("Salim", "Aisha"))
+  expect history.respell(respelling("Hamad", "Hamed")) fails :unknown_name(_)
+  expect history.respell(joining("Salim", "Hamad")) fails :nobody_to_join(_)
+  history.respell(joining("Salim", "Aisha"))
   expect history.entries == [none, none]
 }
 
@@ -304,10 +317,10 @@ test "two spellings can't be joined if one entry has both, and the earliest such
     (leased("0..4", "Salim", "Hamad", "2027-02-01", "2027-02-01"), "the owner and the tenant"),
     (died("Aisha", "Hamad=1/3 Badr=1/3 Salim=1/3", "2027-02-01"), "two of those named"),
   )
-  correction = each(join("Salim", "Hamad"), join("Hamad", "Salim"))
+  join = each(joining("Salim", "Hamad"), joining("Hamad", "Salim"))
   death = died("Salim", "Hamad=1", "2027-07-01")
-  expect outcome_of(correction, [death]).ends_with("two of those named would be the same person.")
-  expect outcome_of(correction, [death, entry])
+  expect respelling_outcome(join, [death]).ends_with("two of those named would be the same person.")
+  expect respelling_outcome(join, [death, entry])
     == "an entry would no longer hold.\n  {wording.entry_line(2, entry)}\n"
       + "  But with the correction, {who} would be the same person."
 }
@@ -315,13 +328,16 @@ test "two spellings can't be joined if one entry has both, and the earliest such
 test "two spellings can't be joined if one deals or dies after the other has died" {
   later =
     each(sold("100..104", "Aisha", "Hamad", "2027-03-01"), died("Aisha", "Amal=1", "2027-03-01"))
-  expect outcome_of(join("Salim", "Aisha"), [died("Salim", "Badr=1", "2027-03-01"), later])
+  expect respelling_outcome(joining("Salim", "Aisha"), [
+    died("Salim", "Badr=1", "2027-03-01"),
+    later,
+  ])
     == "an entry would no longer hold.\n  {wording.entry_line(2, later)}\n"
       + "  But with the correction, on 2027-03-01 Aisha has already died (entry 1)."
 }
 
 test "two estates can't be joined if that undermines an heir's sale" {
-  expect outcome_of(join("Aisha", "Salim"), [
+  expect respelling_outcome(joining("Aisha", "Salim"), [
     died("Salim", "Zahra=1/2 Badr=1/2", "2027-03-01"),
     sold("50..60", "Badr", "Hamad", "2027-06-01"),
   ]).ends_with("on 2027-06-01 athars 50..60 belong to Zahra (entry 1), not to Badr.")

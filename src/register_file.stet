@@ -3,6 +3,7 @@ import io
 import json
 import ./archive { Archive }
 import ./entry { Entry }
+import ./name { Respelling }
 import ./reason { Reason }
 import ./receipt { Receipt }
 import ./register { Correction, Opening, Refusal, Register }
@@ -26,6 +27,10 @@ pub fn record(path: Path, entry: Entry) -> Receipt {
 
 pub fn correct(path: Path, correction: Correction, why: Reason) -> Receipt {
   update(path, (edit archive) => archive.correct(correction, why))
+}
+
+pub fn respell(path: Path, respelling: Respelling, why: Reason) -> Receipt {
+  update(path, (edit archive) => archive.respell(respelling, why))
 }
 
 // Runs take turns here, so each change is checked against all that were recorded before it.

@@ -1,5 +1,5 @@
 import ./fraction { Fraction }
-import ./helpers { day, died, join, leased, respell, shares_of, sold, unseen_chars }
+import ./helpers { day, died, joining, leased, respelling, shares_of, sold, unseen_chars }
 import ./name { Name }
 import ./share { Share }
 import ./stretch { rotation_end }
@@ -128,14 +128,17 @@ test "two spellings that an earlier version took for two people can be joined, e
   twin = each("AbuAli", "Abu Ali\u{200b}")
   (from, to) = each((twin, "Abu Ali"), ("Abu Ali", twin))
   var history = copy decode(first_format.replace("Hamad", from).replace("Nasser", to)).history()
-  expect history.correct(respell(from, "abu ali")) fails :near_match(_, _)
-  history.correct(join(from, to))
+  expect history.respell(respelling(from, "abu ali")) fails :near_match(_, _)
+  history.respell(joining(from, to))
   expect history == decode(first_format.replace("Hamad", to).replace("Nasser", to)).history()
 }
 
 test "a respelling in the journal doesn't account for an entry that's lost" {
   var archive = decode(first_format)
-  _ = archive.correct(respell("Nasser", "Nasir"), Reason.read("a slip") else panic("not a reason"))
+  _ = archive.respell(
+    respelling("Nasser", "Nasir"),
+    Reason.read("a slip") else panic("not a reason"),
+  )
   saved = json.encode(archive)
   expect decode(saved).journal() == archive.journal()
   expect decode(saved.replace(json.encode(archive.history().entry(2)), "null")) fails Damaged {
@@ -148,7 +151,7 @@ test "any unseen character that an earlier version saved in a name can be used, 
   for char in unseen_chars().filter(char => not char.is_unsafe_to_print()) {
     var history = copy decode(first_format.replace("Hamad", "Hamad{char}")).history()
     _ = history.record(sold("0..1", "Hamad{char}", "Nasser", "2027-06-02"))
-    history.correct(respell("Hamad{char}", "Hamad"))
+    history.respell(respelling("Hamad{char}", "Hamad"))
     expect history.entry(4) == sold("0..1", "Hamad", "Nasser", "2027-06-02")
   }
 }

@@ -83,6 +83,25 @@ spec fn Register.deserves(self, refusal: Refusal) -> Bool {
   }
 }
 
+// A name is only refused if it's new to this history, or is a near match that no version allowed.
+spec fn Register.spares_known_names(self, refusal: Refusal) -> Bool {
+  match refusal {
+    :unseen_char(given) => not @names(given)
+    :near_match(given, known) =>
+      (given.key() == known.key() and not @names(given)) or given.saved_key() == known.saved_key()
+    else => true
+  }
+}
+
+// The refusal is true of the history that a correction proposes in this one's place.
+spec fn Register.cannot_become(self, proposed: Register, refusal: Refusal) -> Bool {
+  match refusal {
+    :undermined(conflict) => proposed.first_breaks_at(conflict)
+    :conflict(_) => false
+    else => proposed.deserves(refusal) and @spares_known_names(refusal)
+  }
+}
+
 // This is the ledger after all the entries that are dated on or before this day, and no others.
 pub spec fn Register.stands_as(self, standing: Ledger, date: Date) -> Bool {
   due = @numbers_by_date().filter(number => @day_of(number) <= date.day_number())
@@ -106,17 +125,9 @@ pub spec fn Register.begins_like(self, other: Register, count: Int) -> Bool {
   }
 }
 
-// This is `was` with just the correction's entries replaced or struck, or just its name respelled.
-// Every number is kept.
+// This is `was` with just the correction's entries replaced or struck. Every number is kept.
 pub spec fn Register.is_corrected(self, was: Register, correction: Correction) -> Bool {
-  has_its_opening = if correction is :respell(respelling) {
-    @opening.first_day == was.opening.first_day
-      and share.are_respelled(@opening.founders, was.opening.founders, respelling)
-  } else {
-    @opening == was.opening
-  }
-
-  has_its_opening and @entries.size == was.entries.size and every at, each in @entries {
+  @opening == was.opening and @entries.size == was.entries.size and every at, each in @entries {
     match correction {
       :replace(number, entry) => each
         == if number == at + 1 { some(entry) } else { was.entries[at] }
@@ -125,11 +136,20 @@ pub spec fn Register.is_corrected(self, was: Register, correction: Correction) -
       } else {
         each == was.entries[at]
       }
-      :respell(respelling) => if was.entries[at] is some(entry) {
+    }
+  }
+}
+
+// This is `was` with just the one name respelled. Every number is kept.
+pub spec fn Register.is_respelled(self, was: Register, respelling: Respelling) -> Bool {
+  @opening.first_day == was.opening.first_day
+    and share.are_respelled(@opening.founders, was.opening.founders, respelling)
+    and @entries.size == was.entries.size
+    and every at, each in @entries {
+      if was.entries[at] is some(entry) {
         each is some(now) and now.is_respelled(entry, respelling)
       } else {
         each is none
       }
     }
-  }
 }

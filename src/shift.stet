@@ -4,7 +4,7 @@ part proofs/shift
 import ./fraction { Fraction, less }
 import ./name { Name, Respelling }
 import ./parcels { Parcels, Run }
-import ./register { Correction, Register, Replay }
+import ./register { Register, Replay }
 import ./stretch { Stretch, rotation_end }
 import ./title { EntryNumber, Title }
 
@@ -112,23 +112,15 @@ pub fn between(was: Register, now: Register) -> List<Shift> {
 }
 
 // Water that `respell` passes from an heir's old spelling to the new one hasn't changed hands.
-pub fn of_correction(correction: Correction, was: Register, now: Register) -> List<Shift> {
+pub fn of_respelling(respelling: Respelling, was: Register, now: Register) -> List<Shift> {
   claim if succeeds {
     every shift: Shift {
-      result.has(shift)
-        == (between(was, now).has(shift) and not shift.is_only_respelled(correction))
+      is_only_respelled = shift.from == respelling.from and shift.to == respelling.to
+      result.has(shift) == (between(was, now).has(shift) and not is_only_respelled)
     }
   }
 
-  between(was, now).filter(shift => not shift.is_only_respelled(correction))
-}
-
-fn Shift.is_only_respelled(self, correction: Correction) -> Bool {
-  claim result == any is_join: Bool {
-    correction == :respell(Respelling { from: @from, to: @to, is_join })
-  }
-
-  correction is :respell(respelling) and @from == respelling.from and @to == respelling.to
+  between(was, now).filter(shift => shift.from != respelling.from or shift.to != respelling.to)
 }
 
 fn is_inheritance(history: Register, number: EntryNumber) -> Bool {

@@ -1,12 +1,18 @@
 import ./entry { Entry }
-import ./helpers { died, join, register_with, respell, sold }
+import ./helpers { died, joining, register_with, respelling, sold }
 import ./register { Correction }
 import ./wording
 
 fn moves(correction: Correction, entries: [Entry]) -> List<Text> {
   var now = register_with(entries)
   now.correct(correction)
-  of_correction(correction, register_with(entries), now).map(wording.shift_line)
+  between(register_with(entries), now).map(wording.shift_line)
+}
+
+fn respelling_moves(change: Respelling, entries: [Entry]) -> List<Text> {
+  var now = register_with(entries)
+  now.respell(change)
+  of_respelling(change, register_with(entries), now).map(wording.shift_line)
 }
 
 test "an inheritance that's dated past another is compared with itself, in either direction" {
@@ -41,15 +47,16 @@ test "water that only leaves or joins an inheritance by a correction isn't a mov
 
 test "an heir's new spelling is a move with --corrects, but not with respell" {
   death = died("Salim", "zahra=1/2 Badr=1/2", "2027-02-01")
-  expect moves(each(respell("zahra", "Zahra"), join("zahra", "Aisha")), [death]).is_empty()
-  expect moves(respell("Salim", "Salem"), [death]).is_empty()
+  expect respelling_moves(each(respelling("zahra", "Zahra"), joining("zahra", "Aisha")), [death])
+    .is_empty()
+  expect respelling_moves(respelling("Salim", "Salem"), [death]).is_empty()
   expect moves(:replace(1, died("Salim", "Zahra=1/2 Badr=1/2", "2027-02-01")), [death])
     == ["  In entry 1, athars 0..50 now pass to Zahra, not to zahra."]
 }
 
 test "joining two founders moves water between heirs, even if no entry is reworded" {
-  correction = each(join("Aisha", "Salim"), join("Salim", "Aisha"))
-  expect moves(correction, [
+  join = each(joining("Aisha", "Salim"), joining("Salim", "Aisha"))
+  expect respelling_moves(join, [
     died("Salim", "Zahra=1/2 Badr=1/2", "2027-02-01"),
     died("Zahra", "Amal=1/2 Said=1/2", "2027-03-01"),
   ])
@@ -60,7 +67,7 @@ test "joining two founders moves water between heirs, even if no entry is reword
 }
 
 test "joining an heir to a neighbor moves water only in their own estate" {
-  expect moves(join("Aysha", "Aisha"), [
+  expect respelling_moves(joining("Aysha", "Aisha"), [
     died("Salim", "Zahra=1/2 Aysha=1/2", "2027-02-01"),
     died("Aisha", "Amal=1/2 Said=1/2", "2027-03-01"),
   ]) == ["  In entry 2, athars 217..242 now pass to Said, not to Amal."]

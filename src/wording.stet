@@ -1,7 +1,7 @@
 // Entries, titles and refusals, in the steward's words.
 import ./entry { Entry }
 import ./ledger { Ledger, Obstacle }
-import ./name { Name, Retirement }
+import ./name { Name, Respelling, Retirement }
 import ./reason { Reason }
 import ./register { Conflict, Correction, Opening, Refusal, Register }
 import ./share { Share }
@@ -41,11 +41,16 @@ pub fn correction_lines(
     ]
     :strike(_) =>
       correction.numbers().map(struck => "  Struck: {entry_line(struck, was.entry(struck))}")
-    :respell(respelling) => ["  Respelled: {respelling.from} is now {respelling.to}."]
   }
 
-  ["Correction {number} ({why}):"] + changes
+  [correction_heading(number, why)] + changes
 }
+
+pub fn respelling_lines(number: Int, respelling: Respelling, why: Reason) -> List<Text> {
+  [correction_heading(number, why), "  Respelled: {respelling.from} is now {respelling.to}."]
+}
+
+fn correction_heading(number: Int, why: Reason) -> Text { "Correction {number} ({why}):" }
 
 pub fn shift_line(shift: Shift) -> Text {
   "  In entry {shift.inheritance}, athars {shift.stretch} now pass to {shift.to}, not to {shift.from}."

@@ -7,7 +7,7 @@ pub proof fn mentions_are_changes(
   was: Register,
   now: Register,
 ) {
-  require respelling.from != respelling.to, now.is_corrected(was, :respell(respelling))
+  require respelling.from != respelling.to, now.is_respelled(was, respelling)
   require topic.lists_mentions(respelling.from, was)
 
   claim topic.lists_changes(was, now)

@@ -84,7 +84,7 @@ proof fn same_ledger(was: Register, now: Register, numbers: [EntryNumber]) {
 }
 
 proof fn keeps_other_names(was: Register, now: Register, respelling: Respelling) {
-  require now.is_corrected(was, :respell(respelling))
+  require now.is_respelled(was, respelling)
 
   claim every person: Name {
     person == respelling.from or person == respelling.to or now.names(person) == was.names(person)
