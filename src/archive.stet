@@ -2,10 +2,10 @@
 import format { Flat }
 import json { Json }
 import ./entry { Entry }
-import ./name { Name, Respelling, Retirement }
+import ./name { Name, Respelling, RetiredSpelling, Retirement }
 import ./reason { Reason }
 import ./receipt { Receipt, mentions_are_changes }
-import ./register { Correction, Refusal, Register }
+import ./register { Correction, Register }
 import ./shift
 import ./title { EntryNumber }
 
@@ -147,7 +147,7 @@ fn Archive.check_retired_spellings(self, entry: Entry) {
 
   for person in entry.people() {
     retirement = @retired_spellings.get(person) else continue
-    if not @history().people().has(person) { fail Refusal.retired(person, retirement) }
+    if not @history().people().has(person) { fail RetiredSpelling { given: person, retirement } }
   }
 }
 

@@ -220,8 +220,8 @@ test "every kind of refusal is drawn, and is explained as the deeds explain it" 
       (deal, _) = draw_deal(edit rng, history.entries)
       expected = refusal(history.entries + [some(deal)])
       _ = history.record(deal) catch refused {
-        expect expected == wording.explain(refused)
-        reasons.push(wording.explain(refused))
+        expect expected == wording.history_refusal(refused)
+        reasons.push(wording.history_refusal(refused))
         continue
       }
 

@@ -6,10 +6,12 @@ import time { Date, TimeOfDay }
 import ./archive { Archive }
 import ./entry { Entry, Inheritance, Lease, Sale }
 import ./lineage
-import ./name { Name, Respelling }
+import ./name { Name, Respelling, RetiredSpelling }
 import ./reason { Reason }
 import ./receipt { Receipt }
-import ./register { Opening, Refusal, Register, Replay }
+import ./register {
+  CorrectionRefusal, HistoryRefusal, Opening, Register, Replay, RespellingRefusal,
+}
 import ./register_file { Damaged }
 import ./rotations { NoRotation }
 import ./schedule
@@ -213,7 +215,10 @@ fn main() -> u8 {
   options = cli.read<Options>("falaj", reject_repeats: true) catch e { return cli.report(e) }
   run(options) catch failure {
     return match failure {
-      Refusal(refusal) => report(1, "refused: {wording.explain(refusal)}")
+      HistoryRefusal(refusal) => refuse(wording.history_refusal(refusal))
+      CorrectionRefusal(refusal) => refuse(wording.correction_refusal(refusal))
+      RespellingRefusal(refusal) => refuse(wording.respelling_refusal(refusal))
+      RetiredSpelling(refusal) => refuse(wording.retired_spelling(refusal))
       Damaged(damage) => report(2, "the register is damaged: {damage.reason}")
       NoRotation(gap) => report(2, "the calendar has no rotation for {gap.date}: {gap.reason}")
       io.Error(error) => report(2, "{error.unquoted()}")
@@ -222,6 +227,8 @@ fn main() -> u8 {
 
   0
 }
+
+fn refuse(why: Str) -> u8 { report(1, "refused: {why}") }
 
 fn report(exit_code: u8, message: Str) -> u8 {
   io.print_error("falaj: {message}")

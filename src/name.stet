@@ -66,6 +66,9 @@ pub fn Respelling.apply(self, person: Name) -> Name {
 // A respelling *retires* the old spelling. This is what it put in its place, and its number.
 pub data Retirement { spelling: Name, correction: Int }
 
+// Refuses a deal that would bring a retired spelling back.
+pub data RetiredSpelling { given: Name, retirement: Retirement }
+
 pub fn code_of(char: Char) -> Text { "<U+{Int(char).hex(4).upper_ascii()}>" }
 
 pub Name is Shown {

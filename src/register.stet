@@ -6,7 +6,7 @@ import json { Json }
 import time { Date }
 import ./entry { Entry }
 import ./ledger { Ledger, Obstacle }
-import ./name { Name, Respelling, Retirement }
+import ./name { Name, Respelling }
 import ./parcels { Parcels }
 import ./share { Share }
 import ./stretch { rotation_end }
@@ -24,29 +24,24 @@ pub type Register { pub readonly opening: Opening, pub readonly entries: List<En
 
 pub Register is Json
 
-pub type Refusal =
+// What's wrong with a history, whatever change would lead to it. A correction and a respelling each
+// have refusals of their own too.
+pub type HistoryRefusal =
   | before_opening(first_day: Date)
   | near_match(given: Name, known: Name)
   | unseen_char(Name)
-  | retired(given: Name, Retirement)
   | conflict(Conflict)
-  | undermined(Conflict)  // This and the rest only refuse a correction.
-  | no_such_entry(EntryNumber)
-  | already_struck(EntryNumber)
-  | unchanged(EntryNumber)
-  | unknown_name(Name)
-  | same_spelling(Name)
-  | would_join(Respelling)
-  | nobody_to_join(Name)
-  | has_both(EntryNumber, Entry)  // The entry has both the old spelling and the new.
 
-// An entry that doesn't hold. `proposed` is the number of the one being recorded, if there is one.
+// An entry that doesn't hold.
 pub data Conflict {
   number: EntryNumber,
   entry: Entry,
   obstacle: Obstacle,
-  proposed: EntryNumber? = none,
+  cause: Cause = :as_saved,
 }
+
+// The change that brings a conflict about, unless the history was saved with it.
+pub type Cause = as_saved | new_entry(EntryNumber) | correction
 
 pub fn Register.open(take opening: Opening) -> Register {
   claim if succeeds {
@@ -76,7 +71,8 @@ pub fn Register.record(edit self, entry: Entry) -> EntryNumber {
 
   // It blames the new entry or one of a later date, and never one that held before it.
   claim if fails :conflict(conflict) {
-    conflict.proposed == @entries.size + 1
+    conflict.cause is :new_entry(number)
+      and number == @entries.size + 1
       and if @holds() {
         conflict.number == @entries.size + 1 or conflict.entry.date().is_after(entry.date())
       } else {
@@ -88,7 +84,7 @@ pub fn Register.record(edit self, entry: Entry) -> EntryNumber {
   proposed.check_new_names(settled: Set.of(@people()))
   proposed.verify() catch :conflict(conflict) {
     proof if @holds() { blames_no_earlier_entry(self, proposed, entry, conflict) }
-    fail Refusal.conflict(Conflict { ..conflict, proposed: proposed.entries.size })
+    fail HistoryRefusal.conflict(Conflict { ..conflict, cause: :new_entry(proposed.entries.size) })
   }
 
   self = proposed
@@ -243,12 +239,12 @@ fn Replay.apply_next(edit self) {
   due = @register.entry(next)
   @register.opening.check_reaches(due.date())
   @ledger.apply(due, next) catch obstacle {
-    fail Refusal.conflict(Conflict { number: next, entry: due, obstacle })
+    fail HistoryRefusal.conflict(Conflict { number: next, entry: due, obstacle })
   }
 
   @applied += 1
 }
 
 fn Opening.check_reaches(self, date: Date) {
-  if date.is_before(@first_day) { fail Refusal.before_opening(@first_day) }
+  if date.is_before(@first_day) { fail HistoryRefusal.before_opening(@first_day) }
 }

@@ -9,7 +9,9 @@ import ./wording
 // Records the entries in this order, and says why the last one is refused.
 fn outcome(entries: [Entry]) -> Text {
   var history = register_with(entries[..entries.size - 1])
-  _ = history.record(entries[entries.size - 1]) catch refusal { return wording.explain(refusal) }
+  _ = history.record(entries[entries.size - 1]) catch refusal {
+    return wording.history_refusal(refusal)
+  }
 
   "accepted"
 }
@@ -133,7 +135,7 @@ test "names with other letters or digits are other people" {
 fn outcomes_for(name: Str) -> List<Text> {
   opening = Opening { founders: shares_of("{name}=384"), first_day: day("2027-01-01") }
   var opened = "accepted"
-  _ = Register.open(opening) catch refusal { opened = wording.explain(refusal) }
+  _ = Register.open(opening) catch refusal { opened = wording.history_refusal(refusal) }
   [
     outcome([sold("0..4", "Salim", name, "2027-01-01")]),
     outcome([leased("0..4", "Salim", name, "2027-01-01", "2027-01-01")]),
@@ -160,8 +162,8 @@ test "a new name has nothing unseen in it, apart from the joiners that Persian i
 }
 
 // What a reader can make out of a refusal.
-fn as_seen(refusal: Refusal) -> List<Char> {
-  unicode.nfkc(wording.explain(refusal))
+fn as_seen(refusal: HistoryRefusal) -> List<Char> {
+  unicode.nfkc(wording.history_refusal(refusal))
     .char_list()
     .filter(char => { not unicode.is_default_ignorable(char) })
 }
@@ -181,9 +183,12 @@ test "a reader can always tell the two spellings in a refusal apart" {
 // Says why the correction of these entries is refused.
 fn correction_outcome(correction: Correction, entries: [Entry]) -> Text {
   var history = register_with(entries)
-  history.correct(correction) catch refusal {
+  history.correct(correction) catch failure {
     expect history == register_with(entries)
-    return wording.explain(refusal)
+    return match failure {
+      HistoryRefusal(refusal) => wording.history_refusal(refusal)
+      CorrectionRefusal(refusal) => wording.correction_refusal(refusal)
+    }
   }
 
   "accepted"
@@ -251,9 +256,12 @@ test "a correction's names and date are checked as a new entry's are" {
 // Says why the respelling is refused, after these entries.
 fn respelling_outcome(change: Respelling, entries: [Entry]) -> Text {
   var history = register_with(entries)
-  history.respell(change) catch refusal {
+  history.respell(change) catch failure {
     expect history == register_with(entries)
-    return wording.explain(refusal)
+    return match failure {
+      HistoryRefusal(refusal) => wording.history_refusal(refusal)
+      RespellingRefusal(refusal) => wording.respelling_refusal(refusal)
+    }
   }
 
   "accepted"

@@ -4,6 +4,11 @@ part of register
 
 pub type Correction = replace(EntryNumber, Entry) | strike(List<EntryNumber>)
 
+pub type CorrectionRefusal =
+  | no_such_entry(EntryNumber)
+  | already_struck(EntryNumber)
+  | unchanged(EntryNumber)
+
 // The entries that it replaces or strikes, in order of number.
 pub fn Correction.numbers(self) -> List<EntryNumber> {
   match self {
@@ -17,7 +22,8 @@ fn Correction.replacement(self) -> Entry? {
 }
 
 // Makes all of the correction or none of it. Only the history that results has to hold.
-pub fn Register.correct(edit self, correction: Correction) {
+pub fn Register.correct(edit self, correction: Correction)
+    fails CorrectionRefusal | HistoryRefusal {
   claim if succeeds { @is_corrected(old self, correction) and @holds() }
   claim if fails { self == old self }
 
@@ -27,21 +33,21 @@ pub fn Register.correct(edit self, correction: Correction) {
   }
 
   // A refusal tells the truth.
-  claim if fails refusal {
+  claim if fails HistoryRefusal(refusal) { @cannot_become(@corrected(correction), refusal) }
+  claim if fails CorrectionRefusal(refusal) {
     match refusal {
       :no_such_entry(number) => correction.numbers().has(number) and number > @entries.size
       :already_struck(number) =>
         correction.numbers().has(number) and number <= @entries.size and @standing(number) is none
       :unchanged(number) =>
         @standing(number) is some(entry) and correction == :replace(number, entry)
-      else => @cannot_become(@corrected(correction), refusal)
     }
   }
 
   for number in correction.numbers() {
-    if number > @entries.size { fail Refusal.no_such_entry(number) }
-    if @entries[number - 1] is none { fail Refusal.already_struck(number) }
-    if @entries[number - 1] == correction.replacement() { fail Refusal.unchanged(number) }
+    if number > @entries.size { fail CorrectionRefusal.no_such_entry(number) }
+    if @entries[number - 1] is none { fail CorrectionRefusal.already_struck(number) }
+    if @entries[number - 1] == correction.replacement() { fail CorrectionRefusal.unchanged(number) }
   }
 
   proposed = @corrected(correction)
@@ -60,10 +66,13 @@ fn Register.corrected(self, correction: Correction) -> Register {
   Register { opening: @opening, entries }
 }
 
+// The history that any correction leads to, even a respelling, has to pass this.
 fn Register.check_can_become(self, proposed: Register) {
   claim if succeeds { proposed.holds() }
   claim if fails refusal { @cannot_become(proposed, refusal) }
 
   proposed.check_new_names(settled: Set.of(@people()))
-  proposed.verify() catch :conflict(conflict) { fail Refusal.undermined(conflict) }
+  proposed.verify() catch :conflict(conflict) {
+    fail HistoryRefusal.conflict(Conflict { ..conflict, cause: :correction })
+  }
 }

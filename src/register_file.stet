@@ -6,7 +6,7 @@ import ./entry { Entry }
 import ./name { Respelling }
 import ./reason { Reason }
 import ./receipt { Receipt }
-import ./register { Correction, Opening, Refusal, Register }
+import ./register { Correction, Opening, Register }
 import ./wording
 
 pub data Damaged { reason: Text }
@@ -34,7 +34,7 @@ pub fn respell(path: Path, respelling: Respelling, why: Reason) -> Receipt {
 }
 
 // Runs take turns here, so each change is checked against all that were recorded before it.
-fn update(path: Path, change: pure fn(edit Archive) -> Receipt fails Refusal) -> Receipt {
+fn update<E>(path: Path, change: pure fn(edit Archive) -> Receipt fails E) -> Receipt {
   // The journal that's saved begins with all of the one that was read.
   claim before encode(now) {
     last decode returned was and now.journal().starts_with(was.journal())
@@ -64,10 +64,13 @@ fn decode(contents: [u8]) -> Archive {
   archive = json.decode_saved<Archive>(contents) catch e { fail Damaged { reason: "{e}" } }
   if archive.history().people().first_where(person => not person.is_safe_to_print())
       is some(person) {
-    fail Damaged { reason: wording.explain(:unseen_char(person)) }
+    fail Damaged { reason: wording.history_refusal(:unseen_char(person)) }
   }
 
   if archive.lost_entry() is some(number) { fail Damaged { reason: "entry {number} is missing." } }
-  archive.history().verify() catch refusal { fail Damaged { reason: wording.explain(refusal) } }
+  archive.history().verify() catch refusal {
+    fail Damaged { reason: wording.history_refusal(refusal) }
+  }
+
   archive
 }

@@ -20,7 +20,9 @@ fn Register.check_new_names(self, settled: Set<Name>) {
 
   @check_near_matches(person => person.key(), settled)
   for person in @people() {
-    if not settled.has(person) and person.has_unseen_char() { fail Refusal.unseen_char(person) }
+    if not settled.has(person) and person.has_unseen_char() {
+      fail HistoryRefusal.unseen_char(person)
+    }
   }
 }
 
@@ -45,6 +47,6 @@ fn Register.check_near_matches(self, key_of: fn(Name) -> Text, settled: Set<Name
     invariant every key, name in spellings { key_of(name) == key and @names(name) }
 
     known = spellings.get_or_insert(key_of(person), person)
-    if known != person and not settled.has(person) { fail Refusal.near_match(person, known) }
+    if known != person and not settled.has(person) { fail HistoryRefusal.near_match(person, known) }
   }
 }

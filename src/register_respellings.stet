@@ -1,7 +1,15 @@
 // A respelling puts one name for another throughout the history, the opening included.
 part of register
 
-pub fn Register.respell(edit self, respelling: Respelling) {
+pub type RespellingRefusal =
+  | unknown_name(Name)
+  | same_spelling(Name)
+  | would_join(Respelling)
+  | nobody_to_join(Name)
+  | has_both(EntryNumber, Entry)  // The entry has both the old spelling and the new.
+
+pub fn Register.respell(edit self, respelling: Respelling)
+    fails RespellingRefusal | HistoryRefusal {
   claim if succeeds { @is_respelled(old self, respelling) and @holds() }
   claim if fails { self == old self }
 
@@ -27,7 +35,8 @@ pub fn Register.respell(edit self, respelling: Respelling) {
   }
 
   // A refusal tells the truth.
-  claim if fails refusal {
+  claim if fails HistoryRefusal(refusal) { @cannot_become(@respelled(respelling), refusal) }
+  claim if fails RespellingRefusal(refusal) {
     match refusal {
       :unknown_name(name) => name == from and not @names(name)
       :same_spelling(name) => name == from and name == to
@@ -35,7 +44,6 @@ pub fn Register.respell(edit self, respelling: Respelling) {
         asked == respelling and not asked.is_join and @names(from) and @names(to)
       :nobody_to_join(name) => respelling.is_join and name == to and not @names(name)
       :has_both(number, entry) => @standing(number) == entry and entry.has_both(respelling)
-      else => @cannot_become(@respelled(respelling), refusal)
     }
   }
 
@@ -48,13 +56,15 @@ pub fn Register.respell(edit self, respelling: Respelling) {
 
 fn Register.check_respelling(self, respelling: Respelling) {
   people = @people()
-  if not people.has(respelling.from) { fail Refusal.unknown_name(respelling.from) }
-  if respelling.to == respelling.from { fail Refusal.same_spelling(respelling.from) }
+  if not people.has(respelling.from) { fail RespellingRefusal.unknown_name(respelling.from) }
+  if respelling.to == respelling.from { fail RespellingRefusal.same_spelling(respelling.from) }
   is_known = people.has(respelling.to)
-  if is_known and not respelling.is_join { fail Refusal.would_join(respelling) }
-  if respelling.is_join and not is_known { fail Refusal.nobody_to_join(respelling.to) }
+  if is_known and not respelling.is_join { fail RespellingRefusal.would_join(respelling) }
+  if respelling.is_join and not is_known { fail RespellingRefusal.nobody_to_join(respelling.to) }
   for number in @numbers_by_date() {
-    if @entry(number).has_both(respelling) { fail Refusal.has_both(number, @entry(number)) }
+    if @entry(number).has_both(respelling) {
+      fail RespellingRefusal.has_both(number, @entry(number))
+    }
   }
 }
 

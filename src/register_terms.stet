@@ -69,7 +69,7 @@ pub spec fn Register.names(self, person: Name) -> Bool {
 }
 
 // What the refusal says is true of this history.
-spec fn Register.deserves(self, refusal: Refusal) -> Bool {
+spec fn Register.deserves(self, refusal: HistoryRefusal) -> Bool {
   match refusal {
     :before_opening(first_day) => first_day == @opening.first_day and any each in @entries {
       each is some(entry) and entry.date().day_number() < first_day.day_number()
@@ -77,29 +77,24 @@ spec fn Register.deserves(self, refusal: Refusal) -> Bool {
     :near_match(given, known) => given != known and @names(given) and @names(known)
     :unseen_char(given) => @names(given) and given.has_unseen_char()
     :conflict(conflict) => @first_breaks_at(conflict)
-    :undermined(_) | :no_such_entry(_) | :already_struck(_) | :unchanged(_) => false
-    :unknown_name(_) | :same_spelling(_) | :has_both(_, _) => false
-    :would_join(_) | :nobody_to_join(_) | :retired(_, _) => false
   }
 }
 
 // A name is only refused if it's new to this history, or is a near match that no version allowed.
-spec fn Register.spares_known_names(self, refusal: Refusal) -> Bool {
+spec fn Register.spares_known_names(self, refusal: HistoryRefusal) -> Bool {
   match refusal {
     :unseen_char(given) => not @names(given)
     :near_match(given, known) =>
       (given.key() == known.key() and not @names(given)) or given.saved_key() == known.saved_key()
-    else => true
+    :before_opening(_) | :conflict(_) => true
   }
 }
 
 // The refusal is true of the history that a correction proposes in this one's place.
-spec fn Register.cannot_become(self, proposed: Register, refusal: Refusal) -> Bool {
-  match refusal {
-    :undermined(conflict) => proposed.first_breaks_at(conflict)
-    :conflict(_) => false
-    else => proposed.deserves(refusal) and @spares_known_names(refusal)
-  }
+spec fn Register.cannot_become(self, proposed: Register, refusal: HistoryRefusal) -> Bool {
+  proposed.deserves(refusal)
+    and @spares_known_names(refusal)
+    and if refusal is :conflict(conflict) { conflict.cause is :correction } else { true }
 }
 
 // This is the ledger after all the entries that are dated on or before this day, and no others.

@@ -1,9 +1,12 @@
 // Entries, titles and refusals, in the steward's words.
 import ./entry { Entry }
 import ./ledger { Ledger, Obstacle }
-import ./name { Name, Respelling, Retirement }
+import ./name { Name, Respelling, RetiredSpelling, Retirement }
 import ./reason { Reason }
-import ./register { Conflict, Correction, Opening, Refusal, Register }
+import ./register {
+  Cause, Conflict, Correction, CorrectionRefusal, HistoryRefusal, Opening, Register,
+  RespellingRefusal,
+}
 import ./share { Share }
 import ./shift { Shift }
 import ./title { EntryNumber, Ownership, Tenancy }
@@ -73,38 +76,55 @@ pub fn lease_terms(standing: Ledger, tenancy: Tenancy, owner: Name) -> Text {
   "{terms}; the tenant has died (entry {inheritance})"
 }
 
-pub fn explain(refusal: Refusal) -> Text {
+pub fn history_refusal(refusal: HistoryRefusal) -> Text {
   match refusal {
     :before_opening(first_day) => "the register only begins on {first_day}."
     :near_match(given, known) => "{quoted(given)} is already written as {quoted(known)}."
     :unseen_char(given) => "{quoted(given)} has a character that can't be seen."
-    :retired(given, Retirement { spelling, correction }) =>
-      "{quoted(given)} was respelled as {quoted(spelling)} (correction {correction})."
-    :conflict(Conflict { number, entry, obstacle, proposed }) => {
-      reason = "on {entry.date()} {obstacle_text(obstacle, proposed)}."
-      if proposed is none {
-        "an entry doesn't hold.\n  {entry_line(number, entry)}\n  But {reason}"
-      } else if proposed == number {
-        reason
-      } else {
-        "it would undermine a later entry.\n  {entry_line(number, entry)}\n  But with the new entry, {reason}"
-      }
-    }
-    :undermined(Conflict { number, entry, obstacle, .. }) =>
-      "an entry would no longer hold.\n  {entry_line(number, entry)}\n"
-        + "  But with the correction, on {entry.date()} {obstacle_text(obstacle, none)}."
+    :conflict(conflict) => conflict_text(conflict)
+  }
+}
+
+fn conflict_text(conflict: Conflict) -> Text {
+  Conflict { number, entry, obstacle, cause } = conflict
+  reason = "on {entry.date()} {obstacle_text(obstacle, cause)}."
+  match cause {
+    :as_saved => "an entry doesn't hold.\n  {entry_line(number, entry)}\n  But {reason}"
+    :new_entry(proposed) if proposed == number => reason
+    :new_entry(_) => "it would undermine a later entry.\n  {entry_line(number, entry)}\n"
+      + "  But with the new entry, {reason}"
+    :correction => no_longer_holds(number, entry, reason)
+  }
+}
+
+fn no_longer_holds(number: EntryNumber, entry: Entry, reason: Str) -> Text {
+  "an entry would no longer hold.\n  {entry_line(number, entry)}\n  But with the correction, {reason}"
+}
+
+pub fn retired_spelling(refusal: RetiredSpelling) -> Text {
+  Retirement { spelling, correction } = refusal.retirement
+  "{quoted(refusal.given)} was respelled as {quoted(spelling)} (correction {correction})."
+}
+
+pub fn correction_refusal(refusal: CorrectionRefusal) -> Text {
+  match refusal {
     :no_such_entry(number) => "there is no entry {number}."
     :already_struck(number) => "entry {number} is already struck out."
     :unchanged(number) =>
       "entry {number} already reads that way, so the correction changes nothing."
+  }
+}
+
+pub fn respelling_refusal(refusal: RespellingRefusal) -> Text {
+  match refusal {
     :unknown_name(name) => "there is no {quoted(name)} in the register."
     :same_spelling(name) =>
       "{quoted(name)} is already spelled that way, so the correction changes nothing."
     :would_join(respelling) => "{quoted(respelling.to)} is already in the register. With --join, "
       + "{quoted(respelling.from)} and {quoted(respelling.to)} would become one person for good."
     :nobody_to_join(name) => "there is no {quoted(name)} in the register to join."
-    :has_both(number, entry) => "an entry would no longer hold.\n  {entry_line(number, entry)}\n"
-      + "  But with the correction, {parties(entry)} would be the same person."
+    :has_both(number, entry) =>
+      no_longer_holds(number, entry, "{parties(entry)} would be the same person.")
   }
 }
 
@@ -116,18 +136,19 @@ table parties(entry: Entry) -> Str {
 
 fn quoted(person: Name) -> Text { "\"{person.spelled_out()}\"" }
 
-fn obstacle_text(obstacle: Obstacle, proposed: EntryNumber?) -> Text {
+fn obstacle_text(obstacle: Obstacle, cause: Cause) -> Text {
   match obstacle {
-    :not_owner(claimant, stretch, actual) => "athars {stretch} belong to {actual.owner} ({source(actual.entry, proposed)}), not to {claimant}"
+    :not_owner(claimant, stretch, actual) =>
+      "athars {stretch} belong to {actual.owner} ({source(actual.entry, cause)}), not to {claimant}"
     :leased_out(stretch, tenancy) =>
       "athars {stretch} are leased to {tenancy.tenant} through {tenancy.last_day} "
-        + "({source(tenancy.entry, proposed)})"
-    :has_died(person, inheritance) => "{person} has already died ({source(inheritance, proposed)})"
+        + "({source(tenancy.entry, cause)})"
+    :has_died(person, inheritance) => "{person} has already died ({source(inheritance, cause)})"
     :owns_nothing(person) => "{person} owns no water"
   }
 }
 
-fn source(number: EntryNumber?, proposed: EntryNumber?) -> Text {
+fn source(number: EntryNumber?, cause: Cause) -> Text {
   cited = number else return "founding share"
-  if proposed == cited { "the new entry" } else { "entry {cited}" }
+  if cause == :new_entry(cited) { "the new entry" } else { "entry {cited}" }
 }
