@@ -1,12 +1,12 @@
 // Draws corrections among new entries, and compares all that's said of them with the box of deeds.
 import json
 import random { Rng }
-import server/scenarios { CommandResult, read_file, run_command, write_file }
+import server/scenarios { write_file }
+import ./commands/steward { refusal_of, with_no_register }
 import ./deed_box { Broken }
 import ./drawn_deals { box_on, deal_days, draw_deal, draw_heirs, nth_day, numbered, printed }
 import ./entry { Entry }
 import ./helpers { died }
-import ./main
 import ./wording
 
 // With no replacement, the entries are struck.
@@ -52,19 +52,13 @@ fn try_mend(edit entries: List<Entry?>, mend: Mend, ordinal: Int) -> List<Text>?
   }
 
   command = "{mend.command} --why 'a slip'"
-  before = read_file("falaj.json")
 
   // The box calls its last entry the new one, and here there is none.
   box = box_on(mended + [none], deal_days) catch Broken(broken) {
     blamed = numbered(mended, broken.number)
-    expect run_command(command) == CommandResult {
-      exit_code: 1,
-      stderr: "falaj: refused: an entry would no longer hold.\n"
-        + "  {wording.entry_line(broken.number, blamed)}\n"
-        + "  But with the correction, on {blamed.date()} {broken.reason}.\n",
-    }
-
-    expect read_file("falaj.json") == before
+    expect refusal_of(command)
+      == "an entry would no longer hold.\n  {wording.entry_line(broken.number, blamed)}\n"
+        + "  But with the correction, on {blamed.date()} {broken.reason}."
     return none
   }
 
@@ -98,7 +92,7 @@ fn mend_a_village(edit rng: Rng) -> List<List<Text>> {
   for _ in 0..12 {
     (deal, command) = draw_deal(edit rng, entries)
     if drawn_deals.refusal(entries + [some(deal)]) is some(why) {
-      expect run_command(command).stderr == "falaj: refused: {why}\n"
+      expect refusal_of(command) == why
     } else {
       entries.push(deal)
       expect printed(command) == drawn_deals.receipt(entries)
@@ -123,7 +117,7 @@ fn mend_a_village(edit rng: Rng) -> List<List<Text>> {
 
 test "after any corrections, all that's printed is what the corrected deeds give" with scenarios {
   set_time_limit(240s)
-  scenarios.run(main.main, autostart: false, () => {
+  with_no_register(() => {
     var receipts = List<List<Text>>()
     for seed in 0..40 {
       var rng = random.new(u64(seed))

@@ -2,12 +2,12 @@
 import json
 import random { Rng }
 import time { Date }
-import server/scenarios { CommandResult, read_file, run_command, write_file }
+import server/scenarios { write_file }
+import ./commands/steward { falaj, refusal_of, with_no_register }
 import ./deed_box { Broken, DeedBox, Span }
 import ./entry { Entry }
 import ./fraction { Fraction }
 import ./helpers { day, died, leased, shares_of, sold }
-import ./main
 import ./register { Opening, Register }
 import ./wording
 
@@ -91,9 +91,8 @@ pub fn refusal(entries: [Entry?]) -> Text? {
 
 // Returns the lines that a command prints, with one space between words and no blank lines.
 pub fn printed(arguments: Str) -> List<Text> {
-  result = run_command(arguments)
-  expect result.stderr == "" and result.exit_code == 0
-  result.stdout.lines()
+  falaj(arguments)
+    .lines()
     .filter(line => not line.is_blank())
     .map(line => line.words().list().join(" "))
 }
@@ -160,11 +159,8 @@ fn record_deals(edit rng: Rng, count: Int) -> List<Entry?> {
   var entries = List<Entry?>()
   for _ in 0..count {
     (deal, command) = draw_deal(edit rng, entries)
-    before = read_file("falaj.json")
     if refusal(entries + [some(deal)]) is some(why) {
-      expect run_command(command)
-        == CommandResult { exit_code: 1, stderr: "falaj: refused: {why}\n" }
-      expect read_file("falaj.json") == before
+      expect refusal_of(command) == why
     } else {
       entries.push(deal)
       expect printed(command) == receipt(entries)
@@ -176,7 +172,7 @@ fn record_deals(edit rng: Rng, count: Int) -> List<Entry?> {
 
 test "every refusal, turn and trace is the one that the deeds give" (seed: u64) with scenarios {
   set_time_limit(120s)
-  scenarios.run(main.main, autostart: false, () => {
+  with_no_register(() => {
     var rng = random.new(seed)
     entries = record_deals(edit rng, 24)
     check_reports(edit rng, entries)
@@ -251,7 +247,7 @@ pub fn draw_bereaved_village(edit rng: Rng) -> Register {
 
 test "whatever moves between heirs is told, as the deeds tell it" with scenarios {
   set_time_limit(120s)
-  scenarios.run(main.main, autostart: false, () => {
+  with_no_register(() => {
     var receipts = List<List<Text>>()
     for seed in 0..120 {
       var rng = random.new(u64(seed))
@@ -278,7 +274,7 @@ test "whatever moves between heirs is told, as the deeds tell it" with scenarios
 // Few drawn tenants die before their lease ends, so this draws many, and looks at those that do.
 test "a tenant's death is told on just the days that the deeds tell it" with scenarios {
   set_time_limit(120s)
-  scenarios.run(main.main, autostart: false, () => {
+  with_no_register(() => {
     var deaths = 0
     for seed in 0..60 {
       var rng = random.new(u64(seed))

@@ -2,11 +2,11 @@
 // right from the start.
 import json
 import random { Rng }
-import server/scenarios { CommandResult, read_file, run_command, write_file }
+import server/scenarios { write_file }
+import ./commands/steward { refusal_of, with_no_register }
 import ./deed_box { Broken, Deed, DeedBox }
 import ./drawn_deals { box_on, deal_days, draw_deal, numbered, printed }
 import ./helpers { named }
-import ./main
 import ./register { Register }
 import ./wording
 
@@ -29,13 +29,6 @@ fn relabeled(box: DeedBox, from: Str, to: Str) -> DeedBox {
   })
 
   DeedBox { ..box, deeds }
-}
-
-fn refusal_of(command: Str) -> Text {
-  before = read_file("falaj.json")
-  result = run_command(command)
-  expect result.exit_code == 1 and result.stdout == "" and read_file("falaj.json") == before
-  result.stderr.trim_prefix("falaj: refused: ").trim_end()
 }
 
 // Returns what the steward is told. The village only changes if that's a receipt.
@@ -115,7 +108,7 @@ fn respell_a_village(edit rng: Rng) -> List<Text> {
 test "after any respellings, all reads as if the names had been right from the start"
     with scenarios {
   set_time_limit(240s)
-  scenarios.run(main.main, autostart: false, () => {
+  with_no_register(() => {
     var told = List<Text>()
     for seed in 0..40 {
       var rng = random.new(u64(seed))

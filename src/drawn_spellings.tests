@@ -1,8 +1,8 @@
 // Draws deals, strikes and respellings among a few spellings, to see which of those are refused.
 import random { Rng }
-import server/scenarios { CommandResult, read_file, run_command }
+import server/scenarios
+import ./commands/steward { refusal_of, with_no_register }
 import ./drawn_deals { printed }
-import ./main
 
 const spellings: List<Text> = ["Ahmed", "Ahmad", "Hamad", "Hamed"]
 
@@ -38,10 +38,7 @@ fn Village.try_deal(self, command: Str, name: Text) -> Bool {
     return true
   }
 
-  before = read_file("falaj.json")
-  expect run_command(command)
-    == CommandResult { exit_code: 1, stderr: "falaj: refused: {complaint}\n" }
-  expect read_file("falaj.json") == before
+  expect refusal_of(command) == complaint
   false
 }
 
@@ -80,7 +77,7 @@ fn Village.step(edit self, edit rng: Rng) {
 test "a deal is refused exactly when it has a spelling that respell took away" (seed: u64)
     with scenarios {
   set_time_limit(120s)
-  scenarios.run(main.main, autostart: false, () => {
+  with_no_register(() => {
     _ = printed("open --on 2027-01-01 {List.filled_by(48, at => "F{at}=8").join(" ")}")
     var rng = random.new(seed), village = Village {}
     for _ in 0..30 { village.step(edit rng) }

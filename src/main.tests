@@ -1,26 +1,11 @@
 // These tests run the real main on a simulated machine.
 import tasks
 import server/scenarios {
-  CommandResult, check_all_or_nothing, check_concurrent, read_file, run_command, start_command,
-  write_file,
+  check_all_or_nothing, check_concurrent, read_file, run_command, start_command, write_file,
 }
-
-// Returns what a command prints, and expects it to succeed.
-fn falaj(arguments: Str) -> Text {
-  result = run_command(arguments)
-  expect result.stderr == "" and result.exit_code == 0
-  result.stdout
-}
-
-fn with_register(scene: fn()) {
-  scenarios.run(main, autostart: false, () => {
-    _ = falaj("open --on 2027-01-01 Salim=40 Aisha=344")
-    scene()
-  })
-}
-
-fn saved() -> Text {
-  read_file("falaj.json") else panic("the register was opened")
+import ./commands/steward {
+  check_complaint, complaint_of, falaj, opening, refusal_of, saved, with_no_register, with_register,
+  with_three_founders,
 }
 
 const june_sale = "sell 0..4 --from Salim --to Hamad --on 2027-06-01"
@@ -42,22 +27,16 @@ test "entries are kept, and listed by date" with scenarios {
 test "a refused entry is explained, and changes nothing" with scenarios {
   with_register(() => {
     _ = falaj(june_sale)
-    before = saved()
-    expect run_command("sell 3..9 --from Salim --to Zahra --on 2027-05-01") == CommandResult {
-      exit_code: 1,
-      stderr: "falaj: refused: it would undermine a later entry.\n"
+    expect refusal_of("sell 3..9 --from Salim --to Zahra --on 2027-05-01")
+      == "it would undermine a later entry.\n"
         + "  Entry 1, 2027-06-01: Salim sells athars 0..4 to Hamad.\n"
         + "  But with the new entry, on 2027-06-01 athars 3..4 belong to Zahra (the new entry), "
-        + "not to Salim.\n",
-    }
-
-    expect saved() == before
+        + "not to Salim."
   })
 }
 
 test "an entry that makes no sense by itself is a mistake in the arguments" with scenarios {
   with_register(() => {
-    before = saved()
     for (arguments, complaint) in [
       ("sell 0..385 --from Salim --to Hamad", "between 0 and 384"),
       ("sell 0..4 --from Salim --to Salim", "the same person"),
@@ -71,18 +50,15 @@ test "an entry that makes no sense by itself is a mistake in the arguments" with
       ("open Salim=383", "add up to 384"),
       ("open Salim=384", "exists"),
     ] {
-      result = run_command("{arguments} --on 2027-02-01")
-      expect result.exit_code == 2 and result.stderr.contains(complaint)
+      check_complaint("{arguments} --on 2027-02-01", 2, complaint)
     }
-
-    expect saved() == before
   })
 }
 
 test "a missing register isn't made by an entry" with scenarios {
   with_register(() => {
-    expect run_command("--register other.json {june_sale}")
-      == CommandResult { exit_code: 2, stderr: "falaj: other.json: no such file or folder\n" }
+    expect complaint_of("--register other.json {june_sale}", 2)
+      == "falaj: other.json: no such file or folder\n"
     expect read_file("other.json") is none
   })
 }
@@ -94,9 +70,7 @@ test "a damaged register is reported, and left as it is" with scenarios {
     for damaged in [copy good[..50], good.replace("0..4", "0..41"), good.replace("=40", "=39")] {
       write_file("falaj.json", damaged)
       for command in ["history", "sell 50..51 --from Aisha --to Hamad --on 2027-02-01"] {
-        result = run_command(command)
-        expect result.exit_code == 2 and result.stderr.starts_with("falaj: the register is damaged")
-        expect saved() == damaged
+        expect complaint_of(command, 2).starts_with("falaj: the register is damaged")
       }
     }
   })
@@ -129,10 +103,7 @@ test "the turns say who has the water, and why" with scenarios {
       """
     expect falaj("turns --on 2027-02-10 --days 1").contains("9+1/7..40  Badr")
     expect falaj("turns --on 2027-01-01 --days 1").contains("0..40   Salim")
-    expect run_command("turns --on 2026-12-31") == CommandResult {
-      exit_code: 1,
-      stderr: "falaj: refused: the register only begins on 2027-01-01.\n",
-    }
+    expect refusal_of("turns --on 2026-12-31") == "the register only begins on 2027-01-01."
   })
 }
 
@@ -236,34 +207,29 @@ test "a name that's joined up, or pasted from elsewhere, doesn't make a second p
   )
   with_register(() => {
     _ = falaj("sell 0..4 --from Salim --to '{known}' --on 2027-02-01")
-    before = saved()
-    result = run_command("sell 4..8 --from Salim --to '{given}' --on 2027-02-01")
-    expect result.exit_code == 1 and result.stderr.contains("already written as \"{known}\"")
-    expect saved() == before
+    expect refusal_of("sell 4..8 --from Salim --to '{given}' --on 2027-02-01")
+      .contains("already written as \"{known}\"")
   })
 }
 
 test "water can't go to a name that the steward can't see or type" with scenarios {
   (given, shown) = each(("\u{200b}", "<U+200B>"), ("\u{feff}Hamad", "<U+FEFF>Hamad"))
   with_register(() => {
-    expect run_command("sell 0..4 --from Salim --to '{given}' --on 2027-02-01") == CommandResult {
-      exit_code: 1,
-      stderr: "falaj: refused: \"{shown}\" has a character that can't be seen.\n",
-    }
+    expect refusal_of("sell 0..4 --from Salim --to '{given}' --on 2027-02-01")
+      == "\"{shown}\" has a character that can't be seen."
   })
 }
 
 test "a refusal shows how two spellings differ, when they'd print alike" with scenarios {
   with_register(() => {
     _ = falaj("sell 0..4 --from Salim --to 'Abu\u{a0}Ali' --on 2027-02-01")
-    expect run_command("sell 0..4 --from 'Abu Ali' --to Aisha --on 2027-03-01").stderr
-      == "falaj: refused: \"Abu Ali\" is already written as \"Abu<U+00A0>Ali\".\n"
+    expect refusal_of("sell 0..4 --from 'Abu Ali' --to Aisha --on 2027-03-01")
+      == `"Abu Ali" is already written as "Abu<U+00A0>Ali".`
   })
 }
 
 test "a sale to two buyers isn't recorded as a sale to the second" with scenarios {
   with_register(() => {
-    before = saved()
     for (arguments, option) in [
       ("sell 0..4 --from Salim --to Hamad --to Badr --on 2027-02-01", "--to"),
       ("inherit --from Salim --from Aisha Badr=1 --on 2027-02-01", "--from"),
@@ -273,30 +239,18 @@ test "a sale to two buyers isn't recorded as a sale to the second" with scenario
       ),
       ("--register other.json {june_sale} --register falaj.json", "--register"),
     ] {
-      result = run_command(arguments)
-      expect result.exit_code == 2 and result.stderr.contains("{option} was given twice")
+      check_complaint(arguments, 2, "{option} was given twice")
     }
-
-    expect saved() == before
   })
 }
 
-const opening = "open --on 2027-01-01 Salim=40 Aisha=344"
-
 test "whatever fails, a register is opened whole or not at all" with scenarios {
-  scenarios.run(main, autostart: false, () => check_all_or_nothing(opening, reads: ["history"]))
+  with_no_register(() => check_all_or_nothing(opening, reads: ["history"]))
 }
 
 test "an opening never overwrites another that runs at the same time" with scenarios {
   other = each("open --on 2028-01-01 Hamad=384", june_sale)
-  scenarios.run(main, autostart: false, () => check_concurrent(opening, other))
-}
-
-fn with_three_founders(scene: fn()) {
-  scenarios.run(main, autostart: false, () => {
-    _ = falaj("open --on 2027-01-01 Salim=40 Aisha=200 Khalfan=144")
-    scene()
-  })
+  with_no_register(() => check_concurrent(opening, other))
 }
 
 const salims_death = "inherit --from Salim Zahra=1/2 Badr=1/2 --on 2027-02-01"
@@ -424,19 +378,16 @@ test "an entry that's saved but can't be printed is told in full on standard err
 }
 
 test "an opening that's saved but can't be printed is told on standard error" with scenarios {
-  scenarios.run(main, autostart: false, () => {
+  with_no_register(() => {
     told = falaj_unread(opening)
     expect told.starts_with("falaj: the register was opened") and told.ends_with(falaj("history"))
   })
 }
 
 test "a register isn't opened in the year 0000" with scenarios {
-  scenarios.run(main, autostart: false, () => {
-    expect run_command("open --on 0000-01-01 Salim=384") == CommandResult {
-      exit_code: 2,
-      stderr: "falaj: the calendar has no rotation for 0000-01-01: it has no year 0\n",
-    }
-
+  with_no_register(() => {
+    expect complaint_of("open --on 0000-01-01 Salim=384", 2)
+      == "falaj: the calendar has no rotation for 0000-01-01: it has no year 0\n"
     expect read_file("falaj.json") is none
   })
 }
@@ -454,7 +405,7 @@ test "however early a register is opened, it prints its turns, or else was never
     with scenarios {
   year = each(0, 1, 2, 100, 1582)
   date = "{year.zero_pad(4)}-{each("01-01", "02-28", "12-25", "12-31")}"
-  scenarios.run(main, autostart: false, () => {
+  with_no_register(() => {
     exit_code = run_command("open --on {date} Salim=384").exit_code
     if exit_code == 0 {
       expect falaj("turns --on {date}").starts_with("{date}: rotation 1, day 1")
@@ -466,7 +417,7 @@ test "however early a register is opened, it prints its turns, or else was never
 }
 
 test "the calendar's last day is printed like any other" with scenarios {
-  scenarios.run(main, autostart: false, () => {
+  with_no_register(() => {
     _ = falaj("open --on 2027-01-07 Salim=384")
     expect falaj("turns --on 9999-12-31 --days 1")
       == "9999-12-31: rotation 364009, day 8\n"
@@ -478,7 +429,7 @@ test "the calendar's last day is printed like any other" with scenarios {
 test "turns prints each day that the calendar has, and fails just when it's asked for another"
     with scenarios {
   spare_days = each(0..8)  // How many days of 9999 are left after its last whole rotation.
-  scenarios.run(main, autostart: false, () => {
+  with_no_register(() => {
     _ = falaj("open --on 9999-12-{(16 - spare_days).zero_pad(2)} Salim=384")
     for left in 1..=3 {
       for days in 1..=4 {
@@ -491,8 +442,8 @@ test "turns prints each day that the calendar has, and fails just when it's aske
     }
 
     for day in 32 - spare_days..32 {
-      expect run_command("who --on 9999-12-{day} --at 06:00")
-        == CommandResult { exit_code: 2, stderr: past_the_calendar("9999-12-{day}") }
+      expect complaint_of("who --on 9999-12-{day} --at 06:00", 2)
+        == past_the_calendar("9999-12-{day}")
     }
   })
 }
@@ -539,14 +490,6 @@ test "the journal of an earlier version's register begins with its entries" with
   })
 }
 
-// Expects a command to end with this code and complaint, and to change nothing.
-fn check_refused(arguments: Str, exit_code: Int, complaint: Str) {
-  before = saved()
-  result = run_command(arguments)
-  expect result.exit_code == exit_code and result.stderr.contains(complaint)
-  expect result.stdout == "" and saved() == before
-}
-
 test "struck entries leave the history, and stay in the journal" with scenarios {
   with_register(() => {
     write_file("falaj.json", earlier_register)
@@ -560,8 +503,8 @@ test "struck entries leave the history, and stay in the journal" with scenarios 
     expect falaj("history").lines() == before.lines()[..2]
     expect falaj("journal") == before + told
     expect falaj("trace 4..40 --on 2027-03-01").contains("held by Salim")
-    check_refused("strike 1 2 --why again", 1, "entry 2 is already struck out")
-    check_refused("strike 1 4 --why more", 1, "there is no entry 4")
+    check_complaint("strike 1 2 --why again", 1, "entry 2 is already struck out")
+    check_complaint("strike 1 4 --why more", 1, "there is no entry 4")
   })
 }
 
@@ -577,7 +520,7 @@ test "striking needs different numbers from 1 up, and a reason of one line" with
       ("1 --why ' '", "not blank"),
       ("1 --why 'a\nb'", "one line"),
     ] {
-      check_refused("strike {arguments}", 2, complaint)
+      check_complaint("strike {arguments}", 2, complaint)
     }
   })
 }
@@ -597,7 +540,7 @@ test "an earlier version's register is corrected, and its journal tells how" wit
     write_file("falaj.json", earlier_register)
     before = falaj("history")
     var told = falaj(ten_athars)
-    check_refused("strike 1 --why 'the sale fell through'", 1, "AbdulRahman")
+    check_complaint("strike 1 --why 'the sale fell through'", 1, "AbdulRahman")
     told.add(falaj(thirds))
     told.add(falaj(both_sales_struck))
     told.add(
@@ -631,7 +574,7 @@ test "a sale mistyped as 2072 is made a lease, frees the inheritance, and is cor
     with scenarios {
   with_three_founders(() => {
     _ = falaj("sell 0..4 --from Salim --to Hamad --on 2072-01-09")
-    check_refused(salims_death, 1, "undermine")
+    check_complaint(salims_death, 1, "undermine")
     lease = "lease 0..4 --from Salim --to Hamad --on 2027-01-09 --through 2027-04-30"
     expect falaj("{lease} --corrects 1 --why 'it was a lease, in 2027'").lines() == [
       "Correction 1 (it was a lease, in 2027):",
@@ -659,7 +602,7 @@ test "a deal only corrects an entry with both a number and a reason" with scenar
       ("--corrects 2 --why slip", 1, "there is no entry 2"),
       ("--corrects 1 --why slip", 1, "changes nothing"),
     ] {
-      check_refused("{deal} {arguments}", exit_code, complaint)
+      check_complaint("{deal} {arguments}", exit_code, complaint)
     }
   })
 }
@@ -788,7 +731,7 @@ test "respelling needs a known name, another name, and a reason of one line" wit
       ("Badr Bader --why ' '", 2, "not blank"),
       ("Badr Bader --why 'a\nb'", 2, "one line"),
     ] {
-      check_refused("respell {arguments}", exit_code, complaint)
+      check_complaint("respell {arguments}", exit_code, complaint)
     }
   })
 }
@@ -843,14 +786,9 @@ test "a founder is respelled before there's any entry, and the journal keeps the
 
 test "one slip in respell doesn't join two people" with scenarios {
   with_three_founders(() => {
-    before = saved()
-    expect run_command("respell Salim Aisha --why slip") == CommandResult {
-      exit_code: 1,
-      stderr: `falaj: refused: "Aisha" is already in the register. `
-        + "With --join, \"Salim\" and \"Aisha\" would become one person for good.\n",
-    }
-
-    expect saved() == before
+    expect refusal_of("respell Salim Aisha --why slip")
+      == `"Aisha" is already in the register. `
+        + `With --join, "Salim" and "Aisha" would become one person for good.`
   })
 }
 
@@ -862,16 +800,16 @@ test "a braille blank doesn't make a second person, a name or a reason" with sce
       ("Badr\u{2800}", `"Badr<U+2800>" has a character that can't be seen.`),
       ("\u{2800}", `"<U+2800>" has a character that can't be seen.`),
     ] {
-      check_refused("sell 4..8 --from Salim --to {buyer} --on 2027-01-09", 1, complaint)
+      check_complaint("sell 4..8 --from Salim --to {buyer} --on 2027-01-09", 1, complaint)
     }
 
-    check_refused("strike 1 --why \u{2800}", 2, "not blank")
+    check_complaint("strike 1 --why \u{2800}", 2, "not blank")
   })
 }
 
 test "a joiner at the end of a name doesn't shut out the plain name" with scenarios {
   with_register(() => {
-    check_refused(june_sale.replace("Hamad", "Hamad\u{200d}"), 1, "Hamad<U+200D>")
+    check_complaint(june_sale.replace("Hamad", "Hamad\u{200d}"), 1, "Hamad<U+200D>")
     _ = falaj(june_sale)
   })
 }
@@ -889,7 +827,7 @@ test "a mark of direction in a name is refused by its code, and is never printed
       "respell NAME Salim --why slip",
       "--register new.json open --on 2027-01-01 NAME=384",
     ] {
-      check_refused(arguments.replace("NAME", "بدر\u{200f}"), 1, `"بدر<U+200F>"`)
+      check_complaint(arguments.replace("NAME", "بدر\u{200f}"), 1, `"بدر<U+200F>"`)
     }
   })
 }
@@ -915,7 +853,7 @@ test "a spelling that was respelled doesn't come back as a second person" with s
     _ = falaj("sell 0..4 --from Salim --to Ahmed --on 2027-01-09")
     _ = falaj("respell Ahmed Ahmad --why 'as on his deed'")
     sale = "sell 4..8 --from Salim --to Ahmed --on 2027-01-10"
-    check_refused(sale, 1, `falaj: refused: "Ahmed" was respelled as "Ahmad" (correction 1).`)
+    expect refusal_of(sale) == `"Ahmed" was respelled as "Ahmad" (correction 1).`
     expect falaj("respell Ahmad Ahmed --why 'it was right at first'")
       == "Correction 2 (it was right at first):\n  Respelled: Ahmad is now Ahmed.\n"
     _ = falaj(sale)
@@ -927,7 +865,7 @@ test "a retired spelling is refused for the giver too, ahead of its likeness to 
   with_register(() => {
     _ = falaj("respell Salim SALIM --why capitals")
     for arguments in [june_sale, salims_death] {
-      check_refused(arguments, 1, `"Salim" was respelled as "SALIM" (correction 1).`)
+      check_complaint(arguments, 1, `"Salim" was respelled as "SALIM" (correction 1).`)
     }
   })
 }
@@ -947,8 +885,7 @@ fn past_the_calendar(date: Str) -> Text {
 test "a day whose rotation runs past the year 9999 is explained in plain words" with scenarios {
   with_register(() => {
     for arguments in ["turns --on 9999-12-31 --days 1", "who --on 9999-12-31 --at 07:00"] {
-      expect run_command(arguments)
-        == CommandResult { exit_code: 2, stderr: past_the_calendar("9999-12-31") }
+      expect complaint_of(arguments, 2) == past_the_calendar("9999-12-31")
     }
   })
 }
@@ -971,7 +908,7 @@ test "an heir who is also the tenant can't sell until the lease ends, and then h
     with scenarios {
   with_three_founders(() => {
     record_a_tenant_heir()
-    check_refused(
+    check_complaint(
       "sell 0..4 --from Badr --to Hamad --on 2027-03-01",
       1,
       "on 2027-03-01 athars 0..4 are leased to Badr through 2027-04-30 (entry 1).",
@@ -989,7 +926,7 @@ test "an heir who is also the tenant can't sell until the lease ends, and then h
 test "a sale on the day of a death is refused once the inheritance is in" with scenarios {
   with_three_founders(() => {
     record_a_tenant_heir()
-    check_refused(
+    check_complaint(
       "sell 20..24 --from Salim --to Hamad --on 2027-02-01",
       1,
       "on 2027-02-01 Salim has already died (entry 2).",
@@ -1008,7 +945,7 @@ test "a lease is accepted even if its athars never flow during it" with scenario
 test "two heirs of one inheritance can't be joined" with scenarios {
   with_three_founders(() => {
     record_a_tenant_heir()
-    check_refused(
+    check_complaint(
       "respell Badr Zahra --join --why 'one person'",
       1,
       "two of those named would be the same person",
@@ -1028,6 +965,6 @@ test "a file whose history doesn't hold is reported with the entry that's in the
   with_register(() => {
     _ = falaj(june_sale)
     write_file("falaj.json", saved().replace(`"0..4"`, `"0..41"`))
-    check_refused("history", 2, "athars 40..41 belong to Aisha (founding share), not to Salim")
+    check_complaint("history", 2, "athars 40..41 belong to Aisha (founding share), not to Salim")
   })
 }
