@@ -11,6 +11,9 @@ pub fn named(text: Str) -> Name { Name.read(text) else panic("not a name") }
 pub fn athars(text: Str) -> Stretch { Stretch.read(text) else panic("not a stretch") }
 pub fn day(text: Str) -> Date { Date.parse(text) else panic("not a date") }
 
+// Counts from the first day of 2027.
+pub fn nth_day(offset: Int) -> Date { day("2027-01-01").plus_days(offset) else panic("not a date") }
+
 pub fn shares_of(text: Str) -> List<Share> {
   text.words().map(word => Share.read(word) else panic("not a share"))
 }

@@ -2,7 +2,7 @@
 import json
 import ./entry { Entry }
 import ./fraction { Fraction }
-import ./helpers { day, died, leased, shares_of, sold }
+import ./helpers { died, leased, nth_day, shares_of, sold }
 import ./register { Opening, Register, Replay }
 import ./rotations
 import ./schedule
@@ -10,8 +10,6 @@ import ./schedule
 fn opened(founders: Str) -> Register {
   Register.open(Opening { founders: shares_of(founders), first_day: nth_day(0) })
 }
-
-fn nth_day(offset: Int) -> Date { day("2027-01-01").plus_days(offset) else panic("not a date") }
 
 fn old_turns(opening: Opening, entries: List<Entry?>, days: Int) -> List<List<OldTurn>> {
   OldBook.turns(opening.first_day, json.encode(opening.founders), json.encode(entries), days)

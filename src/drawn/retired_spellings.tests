@@ -1,8 +1,7 @@
-// Draws deals, strikes and respellings among a few spellings, to see which of those are refused.
+// Draws deals, strikes and respellings among a few spellings, to see which are retired.
 import random { Rng }
 import server/scenarios
-import ./commands/steward { refusal_of, with_no_register }
-import ./drawn_deals { printed }
+import ../commands/steward { falaj, refusal_of, with_no_register }
 
 const spellings: List<Text> = ["Ahmed", "Ahmad", "Hamad", "Hamed"]
 
@@ -22,7 +21,7 @@ fn Village.complaint(self, name: Text) -> Text? {
   "\"{name}\" was respelled as \"{latest.to}\" (correction {latest.correction})."
 }
 
-fn draw_deal(edit rng: Rng, at: Int, receiver: Str) -> Text {
+fn draw_command(edit rng: Rng, at: Int, receiver: Str) -> Text {
   terms = "--from F{at} --on 2027-02-01"
   match rng.below(3) {
     0 => "sell {8 * at}..{8 * at + 1} {terms} --to {receiver}"
@@ -34,7 +33,7 @@ fn draw_deal(edit rng: Rng, at: Int, receiver: Str) -> Text {
 // Returns false if the deal is rightly refused.
 fn Village.try_deal(self, command: Str, name: Text) -> Bool {
   complaint = @complaint(name) else {
-    _ = printed(command)
+    _ = falaj(command)
     return true
   }
 
@@ -46,7 +45,7 @@ fn Village.step(edit self, edit rng: Rng) {
   name = copy spellings[rng.below(spellings.size)]
   at = rng.below(@receivers.size + 2)
   was = @receivers.get(at) else {
-    if @try_deal(draw_deal(edit rng, @receivers.size, name), name) { @receivers.push(name) }
+    if @try_deal(draw_command(edit rng, @receivers.size, name), name) { @receivers.push(name) }
     return
   }
 
@@ -54,16 +53,16 @@ fn Village.step(edit self, edit rng: Rng) {
   if from == name { return }
   match rng.below(4) {
     0 => {
-      _ = printed("strike {at + 1} --why slip")
+      _ = falaj("strike {at + 1} --why slip")
       @receivers[at] = none
     }
     1 => {
-      command = "{draw_deal(edit rng, at, name)} --corrects {at + 1} --why slip"
+      command = "{draw_command(edit rng, at, name)} --corrects {at + 1} --why slip"
       if not @try_deal(command, name) { return }
       @receivers[at] = name
     }
     else => {
-      _ = printed(
+      _ = falaj(
         "respell {from} {name} --why slip {if @receivers.has(name) { "--join" } else { "" }}"
       )
       @receivers = @receivers.map(each => if each == from { some(name) } else { each })
@@ -78,7 +77,7 @@ test "a deal is refused exactly when it has a spelling that respell took away" (
     with scenarios {
   set_time_limit(120s)
   with_no_register(() => {
-    _ = printed("open --on 2027-01-01 {List.filled_by(48, at => "F{at}=8").join(" ")}")
+    _ = falaj("open --on 2027-01-01 {List.filled_by(48, at => "F{at}=8").join(" ")}")
     var rng = random.new(seed), village = Village {}
     for _ in 0..30 { village.step(edit rng) }
   })

@@ -3,12 +3,14 @@
 import json
 import random { Rng }
 import server/scenarios { write_file }
-import ./commands/steward { refusal_of, with_no_register }
-import ./deed_box { Broken, Deed, DeedBox }
-import ./drawn_deals { box_on, deal_days, draw_deal, numbered, printed }
-import ./helpers { named }
-import ./register { Register }
-import ./wording
+import ../commands/steward { refusal_of, with_no_register }
+import ../deed_box { Broken, Deed, DeedBox }
+import ../helpers { named }
+import ../register { Register }
+import ../wording
+import ./comparing { check_reports, printed }
+import ./drawing { draw_bereaved_village, draw_deal }
+import ./expected { box_on, deal_days, numbered }
 
 // Edits the saved text, as one might by hand. It's none if an entry then names someone twice.
 fn rewritten(village: Register, from: Str, to: Str) -> Register? {
@@ -79,7 +81,7 @@ fn listing(village: Register) -> List<Text> {
 
 // Returns all that the steward was told. P1 is among the names, and so are P10 to P15.
 fn respell_a_village(edit rng: Rng) -> List<Text> {
-  var village = drawn_deals.draw_bereaved_village(edit rng)
+  var village = draw_bereaved_village(edit rng)
   for _ in 0..rng.below(10) {
     _ = village.record(draw_deal(edit rng, village.entries).0) catch _ {}
   }
@@ -101,7 +103,7 @@ fn respell_a_village(edit rng: Rng) -> List<Text> {
   }
 
   expect printed("journal") == journal
-  drawn_deals.check_reports(edit rng, village.entries, founders_of(village))
+  check_reports(edit rng, village.entries, founders_of(village))
   told
 }
 

@@ -2,12 +2,14 @@
 import json
 import random { Rng }
 import server/scenarios { write_file }
-import ./commands/steward { refusal_of, with_no_register }
-import ./deed_box { Broken }
-import ./drawn_deals { box_on, deal_days, draw_deal, draw_heirs, nth_day, numbered, printed }
-import ./entry { Entry }
-import ./helpers { died }
-import ./wording
+import ../commands/steward { refusal_of, with_no_register }
+import ../deed_box { Broken }
+import ../entry { Entry }
+import ../helpers { died, nth_day }
+import ../wording
+import ./comparing { check_reports, printed }
+import ./drawing { draw_bereaved_village, draw_deal, draw_heirs }
+import ./expected { box_on, deal_days, numbered }
 
 // With no replacement, the entries are struck.
 data Mend { numbers: List<Int>, replacement: Entry?, command: Text }
@@ -85,18 +87,18 @@ fn listing(entries: [Entry?], mends: [Mend]) -> List<Text> {
 
 // Returns the receipts of the corrections that were accepted.
 fn mend_a_village(edit rng: Rng) -> List<List<Text>> {
-  village = drawn_deals.draw_bereaved_village(edit rng)
+  village = draw_bereaved_village(edit rng)
   write_file("falaj.json", json.encode(village))
   var entries = copy village.entries, journal = printed("journal")
   var mends = List<Mend>(), receipts = List<List<Text>>()
   for _ in 0..12 {
     (deal, command) = draw_deal(edit rng, entries)
-    if drawn_deals.refusal(entries + [some(deal)]) is some(why) {
+    if expected.refusal(entries + [some(deal)]) is some(why) {
       expect refusal_of(command) == why
     } else {
       entries.push(deal)
-      expect printed(command) == drawn_deals.receipt(entries)
-      journal.append(drawn_deals.receipt(entries))
+      expect printed(command) == expected.receipt(entries)
+      journal.append(expected.receipt(entries))
     }
 
     mend = draw_mend(edit rng, entries) else continue
@@ -107,11 +109,11 @@ fn mend_a_village(edit rng: Rng) -> List<List<Text>> {
     expect printed("history")[1..] == listing(entries, mends)
     offset = rng.below(2 * deal_days)
     expect printed("trace 0..384 --on {nth_day(offset)}")
-      == drawn_deals.lineage(box_on(entries, offset), offset, deed_box.rotation())
+      == expected.lineage(box_on(entries, offset), offset, deed_box.rotation())
   }
 
   expect printed("journal") == journal
-  drawn_deals.check_reports(edit rng, entries)
+  check_reports(edit rng, entries)
   receipts
 }
 
