@@ -61,26 +61,6 @@ spec fn have_pieces(
   }
 }
 
-// Returns each unbroken stretch that the person owns.
-pub fn holdings(parcels: Parcels, person: Name) -> List<Stretch> {
-  claim every stretch: Stretch { result.has(stretch) == is_holding(parcels, person, stretch) }
-  claim every moment: Fraction {
-    owns(parcels, person, moment) == any holding in result { holding.covers(moment) }
-  }
-
-  claim every j in 0..result.size {
-    every i in 0..j { not less(result[j].start, result[i].end) }
-  }
-
-  owned = parcels.owned_by(person)
-  prove every at, holding in owned { is_holding(parcels, person, holding) } by {
-    lies_between_gaps(parcels, person, owned, at)
-  }
-
-  proof has_every_holding(parcels, person, owned)
-  owned
-}
-
 // Gives one holding to the heirs.
 pub fn divide(edit parcels: Parcels, holding: Stretch, heirs: [Share], entry: EntryNumber) {
   claim is_shared_out(parcels, holding, heirs, entry)

@@ -158,7 +158,8 @@ fn Ledger.inherit(edit self, inheritance: Inheritance, number: EntryNumber) {
   // No tenant is turned out by an owner's death, and no lease is prolonged.
   claim has_same_leases(old @parcels, @parcels)
 
-  holdings = estate.holdings(@parcels, inheritance.deceased)
+  holdings = @parcels.holdings_of(inheritance.deceased)
+  proof estate.are_holdings(@parcels, inheritance.deceased, holdings)
   if holdings.is_empty() { fail Obstacle.owns_nothing(inheritance.deceased) }
 
   prove holdings[0].covers(holdings[0].start)

@@ -98,6 +98,5 @@ test "a share is still exact after sixty generations of sevenths" {
   }
 
   end = Fraction.whole(100)
-  expect estate.holdings(after(entries).parcels, named("Heir60"))
-    == [Stretch(end.minus(share), end)]
+  expect after(entries).parcels.holdings_of(named("Heir60")) == [Stretch(end.minus(share), end)]
 }

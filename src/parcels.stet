@@ -4,10 +4,10 @@ part proofs/parcels
 import ./acquisitions { Acquisitions }
 import ./block_list { BlockList }
 import ./fraction { Fraction, less }
+import ./index_range { IndexRange }
 import ./name { Name }
 import ./ratio
 import ./share { Share }
-import ./span { Span }
 import ./stretch { Stretch, rotation_end }
 import ./title { EntryNumber, Grant, Ownership, Title }
 
@@ -146,8 +146,9 @@ pub fn Parcels.overlapping(self, stretch: Stretch) -> List<read Parcel> {
   found
 }
 
-// Returns each unbroken stretch that the person owns, in order.
-pub fn Parcels.owned_by(self, person: Name) -> List<Stretch> {
+// Returns each unbroken stretch that the person owns, in order. `estate.are_holdings` shows that
+// these are just the holdings that an inheritance has to divide.
+pub fn Parcels.holdings_of(self, person: Name) -> List<Stretch> {
   claim stretch.are_apart(result)
   claim every moment: Fraction {
     (any owned in result { owned.covers(moment) })
@@ -157,34 +158,35 @@ pub fn Parcels.owned_by(self, person: Name) -> List<Stretch> {
   acquired = @acquisitions.of_owner(person)
   candidates = acquired.map(stretch => {
     (first, end) = @overlap(stretch)
-    Span { first, end }
+    IndexRange { first, end }
   })
 
   prove every i, parcel in @list.items {
-    if parcel.title.ownership.owner == person { span.includes(candidates, i) }
+    if parcel.title.ownership.owner == person { index_range.includes(candidates, i) }
   } by {
     prove @acquisitions.have(parcel.title.ownership, parcel.stretch.start)
   }
 
-  runs = span.runs_among(candidates, at => @list.item(at).title.owner() == person)
-  @stretches_of(runs)
+  ranges = index_range.passing_among(candidates, at => @list.item(at).title.owner() == person)
+  @stretches_of(ranges)
 }
 
-fn Parcels.stretches_of(self, runs: [Span]) -> List<Stretch> {
-  proved require span.are_apart(runs)
+fn Parcels.stretches_of(self, ranges: [IndexRange]) -> List<Stretch> {
+  proved require index_range.are_apart(ranges)
 
   claim stretch.are_apart(result)
   claim every moment: Fraction {
     (any each in result { each.covers(moment) })
-      == (less(moment, rotation_end) and span.includes(runs, index_at(@list.items, moment)))
+      == (less(moment, rotation_end)
+        and index_range.includes(ranges, index_at(@list.items, moment)))
   }
 
-  stretches = runs.map(run => @stretch_of(run))
-  prove every j in 0..runs.size {
+  stretches = ranges.map(range => @stretch_of(range))
+  prove every j in 0..ranges.size {
     every i in 0..j { less(stretches[i].end, stretches[j].start) }
   } by {
-    in_order(@list.items, runs[i].end, runs[j].first)
-    gap = @list.items[runs[i].end].stretch
+    in_order(@list.items, ranges[i].end, ranges[j].first)
+    gap = @list.items[ranges[i].end].stretch
     prove stretches[i].end == gap.start and less(gap.start, gap.end)
     prove not less(stretches[j].start, gap.end)
   }
@@ -192,21 +194,22 @@ fn Parcels.stretches_of(self, runs: [Span]) -> List<Stretch> {
   stretches
 }
 
-fn Parcels.stretch_of(self, run: Span) -> Stretch {
-  require run.first < run.end <= @list.size
+fn Parcels.stretch_of(self, range: IndexRange) -> Stretch {
+  require range.first < range.end <= @list.size
 
-  claim result.start == @list.items[run.first].stretch.start
-  claim result.end == @list.items[run.end - 1].stretch.end
+  claim result.start == @list.items[range.first].stretch.start
+  claim result.end == @list.items[range.end - 1].stretch.end
   claim every moment: Fraction {
-    result.covers(moment) == (less(moment, rotation_end) and run.has(index_at(@list.items, moment)))
+    result.covers(moment)
+      == (less(moment, rotation_end) and range.has(index_at(@list.items, moment)))
   } by {
     all_in_order(@list.items)
     locate(@list.items, moment)
     at = index_at(@list.items, moment)
-    if less(moment, rotation_end) { prove (at < run.first) == less(moment, result.start) }
+    if less(moment, rotation_end) { prove (at < range.first) == less(moment, result.start) }
   }
 
-  Stretch(@list.item(run.first).stretch.start, @list.item(run.end - 1).stretch.end)
+  Stretch(@list.item(range.first).stretch.start, @list.item(range.end - 1).stretch.end)
 }
 
 // Returns the stretches whose ownership the entry granted, in the order that it granted them.

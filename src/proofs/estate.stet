@@ -1,5 +1,24 @@
 part of estate
 
+// If an estate is listed as stretches with gaps between them, those are just its holdings.
+pub proof fn are_holdings(parcels: Parcels, person: Name, owned: [Stretch]) {
+  require stretch.are_apart(owned)
+  require every moment: Fraction {
+    owns(parcels, person, moment) == any each in owned { each.covers(moment) }
+  }
+
+  claim every stretch: Stretch { owned.has(stretch) == is_holding(parcels, person, stretch) }
+  claim every j in 0..owned.size {
+    every i in 0..j { not less(owned[j].start, owned[i].end) }
+  }
+
+  prove every at, holding in owned { is_holding(parcels, person, holding) } by {
+    lies_between_gaps(parcels, person, owned, at)
+  }
+
+  has_every_holding(parcels, person, owned)
+}
+
 // If all of an estate is in stretches with gaps between them, each of those is a holding.
 proof fn lies_between_gaps(parcels: Parcels, person: Name, owned: [Stretch], at: Int) {
   require 0 <= at < owned.size, stretch.are_apart(owned)
