@@ -340,52 +340,29 @@ pub fn Parcels.grant(edit self, stretch: Stretch, grant: Grant) {
   first = @cut_at(stretch.start)
   end = @cut_at(stretch.end)
   spec before = @list.items
-  prove every i, parcel in before {
-    every moment: Fraction {
-      if parcel.stretch.covers(moment) { (first <= i < end) == stretch.covers(moment) }
-    }
-  } by {
-    inside_or_outside(parcel.stretch, stretch, moment)
-  }
+  proof just_these_are_inside(before, first, end, stretch)
 
   if grant is :ownership(ownership) { @acquisitions.add(ownership, stretch) }
   for at in first..end {
-    // No boundary moves, and only the parcels that the loop has passed have a new title.
-    invariant @list.size == before.size and every i, parcel in @list.items {
-      if first <= i < at { parcel.has_accepted(before[i], grant) } else { parcel == before[i] }
-    }
+    invariant have_accepted(@list.items, before, first, at, grant)
 
-    accept_at(edit @list, at, grant)
+    @list.change(at, (edit parcel) => parcel.accept(grant))
   }
 
-  prove every parcel in @list.items {
-    every moment: Fraction {
-      if parcel.stretch.covers(moment) { @acquisitions.have(parcel.title.ownership, moment) }
-    }
-  }
-
-  prove every moment: Fraction {
-    if less(moment, rotation_end) {
-      was = before[index_at(before, moment)]
-      now = @parcel_at(moment)
-      if stretch.covers(moment) { now.has_accepted(was, grant) } else { now == was }
-    }
-  } by {
-    locate(before, moment)
-    index = index_at(before, moment)
-    prove (first <= index < end) == stretch.covers(moment)
-    locate(@list.items, moment)
-    prove index_at(@list.items, moment) == index
-  }
+  proof grant_is_exact(before, @list.items, first, end, stretch, grant)
 }
 
-fn accept_at(edit list: BlockList<Parcel>, at: Int, grant: Grant) {
-  claim list.size == old list.size and every i, parcel in list.items {
-    was = (old list.items)[i]
-    if i == at { parcel.has_accepted(was, grant) } else { parcel == was }
+// No boundary has moved, and just the parcels from `first` up to `end` have a new title.
+spec fn have_accepted(
+  list: [Parcel],
+  before: [Parcel],
+  first: Int,
+  end: Int,
+  grant: Grant,
+) -> Bool {
+  list.size == before.size and every i, parcel in list {
+    if first <= i < end { parcel.has_accepted(before[i], grant) } else { parcel == before[i] }
   }
-
-  list.change(at, (edit parcel) => parcel.accept(grant))
 }
 
 spec fn Parcel.has_accepted(self, before: Parcel, grant: Grant) -> Bool {
@@ -438,36 +415,7 @@ fn Parcels.cut_at(edit self, cut: Fraction) -> Int {
   later = Parcel { ..@list.item(at), stretch: Stretch(cut, @list.item(at).stretch.end) }
   @list.change(at, (edit parcel) => parcel.stretch = earlier)
   @list.insert(at + 1, later)
-
-  prove every moment: Fraction {
-    if (old self).is_cut_at(moment) { @is_cut_at(moment) }
-  } by {
-    prove not (old @list.items)[at].stretch.straddles(moment)
-  }
-
-  prove fill_rotation(@list.items)
-  prove every moment: Fraction {
-    if less(moment, rotation_end) {
-      @title_at(moment) == (old self).title_at(moment)
-        and @past_at(moment) == (old self).past_at(moment)
-    }
-  } by {
-    locate(old @list.items, moment)
-    locate(@list.items, moment)
-    was = index_at(old @list.items, moment)
-    now = if was < at or (was == at and less(moment, cut)) { was } else { was + 1 }
-    prove @list.items[now].stretch.covers(moment)
-  }
-
-  prove every moment: Fraction {
-    every count: Int {
-      if less(moment, cut) and (old self).have_ended_by(count, moment) {
-        @have_ended_by(count, moment)
-      }
-    }
-  } by {
-    prove less(moment, (old @list.items)[at].stretch.end) and count <= at
-  }
-
+  proof split_is_sound(old self, @list.items, at, cut)
+  proof split_changes_no_moment(old self, self, at, cut)
   at + 1
 }
