@@ -189,7 +189,7 @@ one asked for.
 - How corrections are numbered and marked in `history`, which reasons are accepted, that a missing or
   struck entry can't be struck, and the journal's lines for an earlier version's entries.
 - Which correction is named when a retired spelling is refused.
-- That the time grows in step with the turns (test/four_generations.py and test/pace.py).
+- That the time grows in step with the turns (test/pace.py).
 - Which athars fall on a date, and at what time on the clock. Reading and writing fractions.
 - Which names are refused as near matches, or for a character that can't be seen. The proofs take each
   spelling for a person of its own.

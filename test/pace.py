@@ -1,45 +1,24 @@
 #!/usr/bin/env python3
 """Checks that the time grows in step with the turns, however they came to be so many."""
 
-import random
 import re
 import sys
 from fractions import Fraction
 
 sys.dont_write_bytecode = True
 
-from villages import check_pace, death, falaj, generations, register
+from harness import falaj, save
+from villages import generations, intermarried, shuffled, slivers, smallholders
 
 
-def shuffled(items):
-    return random.Random(1).sample(items, len(items))
-
-
-def intermarried(count):
-    """Three of each four heirs own water already."""
-    draw = random.Random(1)
-    founders = [f"P{n}" for n in range(96)]
-    living, entries = list(founders), []
-    for n in range(count):
-        deceased = living.pop(draw.randrange(96))
-        heirs = draw.sample(living, 3) + [f"P{96 + n}"]
-        living.append(heirs[3])
-        entries.append(death(deceased, [f"{heir}=1/4" for heir in heirs], 1940 + n // 3))
-    return register(founders, entries)
-
-
-def slivers(count):
-    """One owner sells from the end of the rotation to its start."""
-    sales = [
-        {"kind": "sale", "stretch": f"{n}/401..{n + 1}/401", "seller": "P0", "buyer": f"B{n}", "date": "1910-01-01"}
-        for n in reversed(range(1, count))
-    ]
-    return register(["P0"], sales)
-
-
-def smallholders(count):
-    founders = [f"P{n}" for n in range(count)]
-    return register(founders, [death(name, [f"Heir{name}=1"], 1910) for name in shuffled(founders)])
+def check_pace(small, large, growth, arguments):
+    """`large` has `growth` times the turns. Each may cost a little more, as its past is longer."""
+    save(small)
+    short = falaj(arguments)
+    save(large)
+    long = falaj(arguments)
+    assert long.seconds < 2.5 * growth * short.seconds, f"the time grows faster than {growth:.1f} times the turns"
+    return long.stdout
 
 
 def plain_turns(village):
@@ -62,9 +41,15 @@ def plain_turns(village):
 
 
 def printed_turns(village):
-    rows = re.findall(r"(\S+)\.\.(\S+) +(\S+)", falaj(village, "turns --on 2027-01-07")[0])
+    save(village)
+    rows = re.findall(r"(\S+)\.\.(\S+) +(\S+)", falaj("turns --on 2027-01-07").stdout)
     return {(*(sum(map(Fraction, moment.split("+"))) for moment in row[:2]), row[2]) for row in rows}
 
+
+three, four = generations(3), generations(4)
+who = check_pace(three, four, 6, "who --on 2027-01-07 --at 07:00")
+assert "Athars 1+41291/41472..2+2039/82944, held by P0.1.0.1.1 " in who
+assert check_pace(three, four, 6, "history").count("Entry") == 96 * 2 * (1 + 3 + 9 + 27)
 
 small, large = intermarried(150), intermarried(210)
 turns = plain_turns(large)

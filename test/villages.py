@@ -1,19 +1,31 @@
-"""Builds old villages, and times the built program, $PROGRAM, on them."""
+"""The large histories that the scripts try."""
 
-import json
-import os
-import resource
-import subprocess
+import random
 from fractions import Fraction
 
-
-def register(founders, entries):
-    shares = [f"{name}={Fraction(384, len(founders))}" for name in founders]
-    return {"opening": {"founders": shares, "first_day": "1900-01-01"}, "entries": entries}
+from harness import inheritance, lease, register, sale
 
 
-def death(deceased, heirs, year):
-    return {"kind": "inheritance", "deceased": deceased, "heirs": heirs, "date": f"{year}-06-01"}
+def two_founders(entries):
+    return register(["Salim=380", "Heir0=4"], "2027-01-01", entries)
+
+
+def halvings(count):
+    """Heir0's water is halved in each generation."""
+    return [inheritance(f"Heir{n}", [f"Heir{n + 1}=1/2", f"Cousin{n}=1/2"], "2027-02-01") for n in range(count)]
+
+
+def sliver_leases(tenants):
+    """Salim leases a sliver to each tenant for the year."""
+    return [lease(f"{n}/101..{n + 1}/101", "Salim", tenant, "2027-01-01", "2027-12-31") for n, tenant in enumerate(tenants)]
+
+
+def old_village(founders, entries):
+    return register([f"{name}={Fraction(384, len(founders))}" for name in founders], "1900-01-01", entries)
+
+
+def shuffled(items):
+    return random.Random(1).sample(items, len(items))
 
 
 def generations(count, founders=96, order=list):
@@ -23,26 +35,31 @@ def generations(count, founders=96, order=list):
     for year in range(1910, 1910 + 15 * count, 15):
         sons = {man: [f"{man}.{n}" for n in range(3)] for man in order(men)}
         for man in sons:
-            entries.append(death(man, [f"W{man}=1/8"] + [f"{son}=7/24" for son in sons[man]], year))
-            entries.append(death(f"W{man}", [f"{son}=1/3" for son in sons[man]], year + 5))
+            entries.append(inheritance(man, [f"W{man}=1/8"] + [f"{son}=7/24" for son in sons[man]], f"{year}-06-01"))
+            entries.append(inheritance(f"W{man}", [f"{son}=1/3" for son in sons[man]], f"{year + 5}-06-01"))
         men = [son for man in men for son in sons[man]]
-    return register(first, entries)
+    return old_village(first, entries)
 
 
-def falaj(village, arguments):
-    """Returns what's printed, and the processor's time, which other work on the machine affects least."""
-    with open("falaj.json", "w") as file:
-        json.dump(village, file)
-    before = resource.getrusage(resource.RUSAGE_CHILDREN)
-    result = subprocess.run([os.environ["PROGRAM"], *arguments.split()], stdout=subprocess.PIPE, text=True, check=True)
-    after = resource.getrusage(resource.RUSAGE_CHILDREN)
-    return result.stdout, after.ru_utime + after.ru_stime - before.ru_utime - before.ru_stime
+def intermarried(count):
+    """Three of each four heirs own water already."""
+    draw = random.Random(1)
+    founders = [f"P{n}" for n in range(96)]
+    living, entries = list(founders), []
+    for n in range(count):
+        deceased = living.pop(draw.randrange(96))
+        heirs = draw.sample(living, 3) + [f"P{96 + n}"]
+        living.append(heirs[3])
+        entries.append(inheritance(deceased, [f"{heir}=1/4" for heir in heirs], f"{1940 + n // 3}-06-01"))
+    return old_village(founders, entries)
 
 
-def check_pace(small, large, growth, arguments):
-    """`large` has `growth` times the turns. Each may cost a little more, as its past is longer."""
-    _, short = falaj(small, arguments)
-    printed, long = falaj(large, arguments)
-    print(f"{short:.2f}s, and {long:.2f}s for {growth:.1f} times the turns: {arguments}")
-    assert long < 2.5 * growth * short, "the time grows faster than the turns"
-    return printed
+def slivers(count):
+    """One owner sells from the end of the rotation to its start."""
+    sales = [sale(f"{n}/401..{n + 1}/401", "P0", f"B{n}", "1910-01-01") for n in reversed(range(1, count))]
+    return old_village(["P0"], sales)
+
+
+def smallholders(count):
+    founders = [f"P{n}" for n in range(count)]
+    return old_village(founders, [inheritance(name, [f"Heir{name}=1"], "1910-06-01") for name in shuffled(founders)])
