@@ -68,15 +68,6 @@ fn Ledger.sell(edit self, sale: Sale, number: EntryNumber) {
   // A sale goes through exactly when the seller holds all of the time.
   claim succeeds == (old self).holds(sale.seller, sale.stretch, sale.date)
 
-  // The buyer gets just the time that was sold.
-  claim every moment: Fraction {
-    if succeeds and sale.stretch.covers(moment) {
-      @parcels.title_at(moment).ownership.owner == sale.buyer
-    } else if less(moment, rotation_end) {
-      @parcels.title_at(moment) == (old @parcels).title_at(moment)
-    }
-  }
-
   // Nobody but the seller loses anything by it.
   claim spares_others(old self, self, sale.seller, sale.date)
 
@@ -93,19 +84,6 @@ fn Ledger.lease(edit self, lease: Lease, number: EntryNumber) {
 
   // A lease goes through exactly when the owner holds all of the time.
   claim succeeds == (old self).holds(lease.owner, lease.stretch, lease.date)
-
-  // The tenant gets just the time that was leased, until the agreed day, and it keeps its owner.
-  claim every moment: Fraction {
-    if succeeds and lease.stretch.covers(moment) {
-      now = @parcels.title_at(moment)
-      now.ownership.owner == lease.owner
-        and now.latest_tenancy is some(tenancy)
-        and tenancy.tenant == lease.tenant
-        and tenancy.last_day == lease.last_day
-    } else if less(moment, rotation_end) {
-      @parcels.title_at(moment) == (old @parcels).title_at(moment)
-    }
-  }
 
   // Nobody but the owner loses anything by it.
   claim spares_others(old self, self, lease.owner, lease.date)

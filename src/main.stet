@@ -89,7 +89,7 @@ fn run(options: Options) {
   match options.command {
     :open(opening) => {
       // This isn't a rule of Opening, since a register that's already saved has to stay readable.
-      rotations.check_years(opening.first_day, opening.first_day)
+      rotations.check_first_day(opening.first_day)
       register_file.create(path, opening)
       print_receipt(Receipt.of_opening(opening))
     }

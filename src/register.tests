@@ -234,7 +234,7 @@ test "striking an inheritance undoes the death, and frees the heirs' names" {
   expect history.record(june_sale()) == 2
 }
 
-test "a name can be respelled unless the opening or another entry has it" {
+test "replacing an entry can change a name's capitals, unless another entry has that name" {
   slip = sold("0..4", "Salim", "hamad", "2027-06-01")
   other = sold("8..9", "Salim", "hamad", "2027-06-01")
   expect correction_outcome(:replace(1, june_sale()), [slip]) == "accepted"

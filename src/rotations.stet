@@ -19,6 +19,10 @@ pub data WaterDay { date: Date, rotation: Int, index: DayIndex }
 
 pub data NoRotation { date: Date, reason: Text }
 
+fn NoRotation.before_the_start(date: Date) -> NoRotation {
+  NoRotation { date, reason: "it has no year 0" }
+}
+
 pub fn NoRotation.past_the_end(date: Date) -> NoRotation {
   NoRotation { date, reason: "it ends after the year 9999" }
 }
@@ -26,7 +30,7 @@ pub fn NoRotation.past_the_end(date: Date) -> NoRotation {
 pub fn water_day(first_day: Date, date: Date) -> WaterDay {
   claim if succeeds { result.date == date }
 
-  check_years(first_day, date)
+  if is_too_early(first_day) or is_too_early(date) { fail NoRotation.before_the_start(date) }
   answer = OldCalendar.rotation_on(first_day, date) catch e {
     fail NoRotation { date, reason: e.message }
   }
@@ -40,10 +44,12 @@ pub fn water_day(first_day: Date, date: Date) -> WaterDay {
   WaterDay { date, rotation: rotation.number, index }
 }
 
-// Python's dates begin with the year 1, so the calendar can't count from or to an earlier one.
-pub fn check_years(first_day: Date, date: Date) {
-  if first_day.year == 0 or date.year == 0 { fail NoRotation { date, reason: "it has no year 0" } }
+pub fn check_first_day(first_day: Date) {
+  if is_too_early(first_day) { fail NoRotation.before_the_start(first_day) }
 }
+
+// Python's dates begin with the year 1, so the calendar can't count from or to an earlier one.
+fn is_too_early(date: Date) -> Bool { date.year == 0 }
 
 pub fn WaterDay.stretch(self) -> Stretch {
   claim result.start.value() == ratio.whole(48 * @index)
