@@ -102,6 +102,8 @@ pub fn Parcels.founded(founders: [Share]) -> Parcels? {
   for done, founder in founders {
     // There's a parcel for each founder so far, and they lie end to end.
     invariant list.size == done and is_indexed(list.items, acquisitions)
+
+    // Each parcel is its own founder's share.
     invariant every at, parcel in list.items { parcel.is_founded_by(founders[at]) }
     invariant if done == 0 {
       start.is_zero()

@@ -56,13 +56,6 @@ proof fn locate_between(list: [Parcel], from: Int, until: Int, moment: Fraction)
   all_in_order(list)
 }
 
-// A piece that neither end of a stretch cuts through is wholly inside it, or wholly outside.
-proof fn inside_or_outside(piece: Stretch, stretch: Stretch, moment: Fraction) {
-  require piece.covers(moment), not piece.straddles(stretch.start), not piece.straddles(stretch.end)
-
-  claim stretch.covers(moment) == piece.overlaps(stretch)
-}
-
 // Once both ends of a stretch are cut, the parcels between the cuts are the ones inside it.
 proof fn just_these_are_inside(list: [Parcel], first: Int, end: Int, stretch: Stretch) {
   require every i, parcel in list {
@@ -73,14 +66,6 @@ proof fn just_these_are_inside(list: [Parcel], first: Int, end: Int, stretch: St
   }
 
   claim are_inside(list, first, end, stretch)
-
-  prove every i, parcel in list {
-    every moment: Fraction {
-      if parcel.stretch.covers(moment) { (first <= i < end) == stretch.covers(moment) }
-    }
-  } by {
-    inside_or_outside(parcel.stretch, stretch, moment)
-  }
 }
 
 spec fn are_inside(list: [Parcel], first: Int, end: Int, stretch: Stretch) -> Bool {
@@ -114,8 +99,6 @@ proof fn grant_is_exact(
     locate(before, moment)
     index = index_at(before, moment)
     prove (first <= index < end) == stretch.covers(moment)
-    locate(after, moment)
-    prove index_at(after, moment) == index
   }
 }
 
